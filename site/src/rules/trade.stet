@@ -1,0 +1,160 @@
+// A trader's purse and stock, and the one function that moves coins from one trader to another.
+// Households and canoes are both traders.
+import ./calendar { Day }
+import ./goods { Good, Item, Price, worth }
+
+pub type Trader {
+  pub readonly coins: Int,
+  pub readonly capacity: Size,
+  pub readonly items: List<Item>,
+}
+  claim @coins >= 0
+  claim @items.size <= @capacity
+
+pub fn Trader.new(coins: Size, capacity: Size) -> Trader { Trader { coins, capacity, items: [] } }
+
+pub fn Trader.count(self, good: Good) -> Size { @items.count(item => item.good == good) }
+
+// Where the oldest item of this good is in the stock.
+fn Trader.find_oldest(self, good: Good) -> Size? {
+  claim (result is none) == (@count(good) == 0)
+  claim if result is some(at) {
+    at < @items.size and @items[at].good == good and is_oldest(@items[at], @items)
+  }
+
+  var oldest: Size? = none
+  for at, item in @items {
+    if item.good != good { continue }
+    if oldest is some(best) and @items[best].made_on <= item.made_on { continue }
+    oldest = at
+  }
+
+  oldest
+}
+
+pub spec fn is_oldest(item: Item, stock: [Item]) -> Bool {
+  every other in stock { other.good != item.good or item.made_on <= other.made_on }
+}
+
+// Adds newly made goods, as many of them as there's room for.
+pub fn Trader.store(edit self, item: Item, count: Size) {
+  claim @coins == old @coins
+
+  @items.grow_by(min(count, @capacity - @items.size), item)
+}
+
+// Uses up goods, oldest first, and returns how many were lacking.
+pub fn Trader.use_up(edit self, good: Good, count: Size) -> Size {
+  claim @coins == old @coins
+
+  for used in 0..count {
+    at = @find_oldest(good) else return count - used
+    _ = @items.remove(at)
+  }
+
+  0
+}
+
+// Returns how many fish were thrown out.
+pub fn Trader.throw_out_spoiled(edit self, today: Day) -> Size {
+  claim @coins == old @coins
+  claim @items == (old @items).filter(item => not item.is_spoiled(today))
+
+  before = @items.size
+  @items.retain(item => not item.is_spoiled(today))
+  before - @items.size
+}
+
+// The least that a seller takes for fresh goods, and how many they won't part with.
+pub data Ask { price: Price, marks_down: Bool = true, keeps: Size = 0 }
+
+// The most that a buyer pays for fresh goods, and how many they want to have in all.
+pub data Bid { price: Price, up_to: Size }
+
+// Where the price falls, between the two limits.
+pub type Pricing = at_ask | at_bid | halfway
+
+pub data Terms { good: Good, ask: Ask, bid: Bid, pricing: Pricing }
+
+pub fn Terms.least(self, age: Int) -> Price {
+  if @ask.marks_down { worth(@ask.price, @good, age) } else { @ask.price }
+}
+
+pub fn Terms.most(self, age: Int) -> Price { worth(@bid.price, @good, age) }
+
+fn Terms.price(self, age: Int) -> Price {
+  match @pricing {
+    :at_ask => @least(age)
+    :at_bid => @most(age)
+    :halfway => (@least(age) + @most(age)) / 2
+  }
+}
+
+pub type Refusal = no_room | sold_out | prices_apart | no_coins
+pub data Sale { item: Item, price: Price }
+
+// Sells one item, or fails with the reason and changes nothing.
+pub fn sell_one(edit seller: Trader, edit buyer: Trader, terms: Terms, today: Day) -> Sale {
+  claim if fails {
+    identical(seller, old seller) and identical(buyer, old buyer)
+  }
+
+  claim if succeeds { is_fair(result, terms, today, old seller, old buyer) }
+  claim if succeeds { is_handed_over(result, old seller, old buyer, seller, buyer) }
+  claim succeeds == can_trade(terms, today, old seller, old buyer)
+
+  // Whatever the terms, nobody is charged above their limit, and no coin is made or lost.
+  claim old buyer.coins - buyer.coins <= terms.bid.price
+  claim seller.coins + buyer.coins == old seller.coins + old buyer.coins
+
+  good = terms.good
+  if buyer.items.size == buyer.capacity or buyer.count(good) >= terms.bid.up_to {
+    fail Refusal.no_room
+  }
+
+  if seller.count(good) <= terms.ask.keeps { fail Refusal.sold_out }
+  at = seller.find_oldest(good) else panic("a seller with stock has an oldest item")
+  age = seller.items[at].age(today)
+  if terms.least(age) > terms.most(age) { fail Refusal.prices_apart }
+  price = terms.price(age)
+  if buyer.coins < price { fail Refusal.no_coins }
+
+  item = seller.items.remove(at)
+  buyer.items.push(item)
+  buyer.coins -= price
+  seller.coins += price
+  Sale { item, price }
+}
+
+// The price suits both sides, the buyer has the money and the room, and the item is the oldest.
+pub spec fn is_fair(sale: Sale, terms: Terms, today: Day, seller: Trader, buyer: Trader) -> Bool {
+  age = sale.item.age(today)
+  terms.least(age) <= sale.price <= terms.most(age)
+    and sale.price <= buyer.coins
+    and buyer.items.size < buyer.capacity
+    and buyer.count(terms.good) < terms.bid.up_to
+    and seller.count(terms.good) > terms.ask.keeps
+    and sale.item.good == terms.good
+    and is_oldest(sale.item, seller.items)
+}
+
+// The very same item changes hands, with its date, and the price goes the other way.
+pub spec fn is_handed_over(
+  sale: Sale,
+  seller: Trader,
+  buyer: Trader,
+  seller_after: Trader,
+  buyer_after: Trader,
+) -> Bool {
+  is_permutation(seller.items, seller_after.items + [sale.item])
+    and buyer_after.items == buyer.items + [sale.item]
+    and seller_after.coins == seller.coins + sale.price
+    and buyer_after.coins == buyer.coins - sale.price
+}
+
+// Some item could be sold fairly. Claiming this rules out a trader who just refuses everything.
+pub spec fn can_trade(terms: Terms, today: Day, seller: Trader, buyer: Trader) -> Bool {
+  any item in seller.items {
+    is_fair(Sale { item, price: terms.price(item.age(today)) }, terms, today, seller, buyer)
+  }
+}

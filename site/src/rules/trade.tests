@@ -1,0 +1,66 @@
+fn fish(day: Day) -> Item { Item { good: :fish, made_on: day } }
+
+// The stock is out of order, and has older flour in it, so the first item is never the one to sell.
+fn fishmonger() -> Trader {
+  var seller = Trader(0, 10)
+  for item in [Item { good: :flour, made_on: 0 }, fish(5), fish(3), fish(4)] {
+    seller.store(item, 1)
+  }
+
+  seller
+}
+
+fn fish_terms(ask: Price, bid: Price, pricing: Pricing = :at_ask) -> Terms {
+  Terms { good: :fish, ask: Ask { price: ask }, bid: Bid { price: bid, up_to: 9 }, pricing }
+}
+
+test "the oldest fish goes first, keeps its age, and fetches less" {
+  var seller = fishmonger(), buyer = Trader(30, 10)
+  terms = fish_terms(10, 12)
+  expect sell_one(edit seller, edit buyer, terms, 5) == Sale { item: fish(3), price: 6 }
+  expect sell_one(edit seller, edit buyer, terms, 5) == Sale { item: fish(4), price: 8 }
+  expect sell_one(edit seller, edit buyer, terms, 5) == Sale { item: fish(5), price: 10 }
+  expect sell_one(edit seller, edit buyer, terms, 5) fails Refusal.sold_out
+  expect buyer.items == [fish(3), fish(4), fish(5)]
+  expect (seller.coins, buyer.coins) == (24, 6)
+}
+
+test "the price is the ask, the bid, or halfway with the odd coin left to the buyer" {
+  for (pricing, price) in [(Pricing.at_ask, 4), (Pricing.at_bid, 9), (Pricing.halfway, 6)] {
+    var seller = fishmonger(), buyer = Trader(30, 10)
+    expect sell_one(edit seller, edit buyer, fish_terms(4, 9, pricing: pricing), 3).price == price
+  }
+}
+
+test "an old fish that isn't marked down holds up the fresh ones behind it" {
+  var seller = fishmonger(), buyer = Trader(30, 10)
+  firm = Terms { ..fish_terms(10, 12), ask: Ask { price: 10, marks_down: false } }
+  expect sell_one(edit seller, edit buyer, firm, 5) fails Refusal.prices_apart
+}
+
+test "equal limits and the exact money are enough, and a coin less is not" {
+  var seller = fishmonger(), buyer = Trader(7, 10), poorer = Trader(6, 10)
+  expect sell_one(edit seller, edit buyer, fish_terms(7, 6), 3) fails Refusal.prices_apart
+  expect sell_one(edit seller, edit poorer, fish_terms(7, 7), 3) fails Refusal.no_coins
+  expect sell_one(edit seller, edit buyer, fish_terms(7, 7), 3).price == 7
+}
+
+test "a buyer whose hold is full of something else has no room" {
+  var seller = fishmonger(), buyer = Trader(30, 2)
+  buyer.store(Item { good: :firewood, made_on: 0 }, 5)
+  expect buyer.count(:firewood) == 2
+  expect sell_one(edit seller, edit buyer, fish_terms(1, 9), 5) fails Refusal.no_room
+}
+
+test "supper takes the oldest, and says how many were lacking" {
+  var home = fishmonger()
+  expect home.use_up(:fish, 2) == 0
+  expect home.items == [Item { good: :flour, made_on: 0 }, fish(5)]
+  expect home.use_up(:fish, 3) == 2
+}
+
+test "only fish of four days or more is thrown out" {
+  var home = fishmonger()
+  expect home.throw_out_spoiled(8) == 2
+  expect home.items == [Item { good: :flour, made_on: 0 }, fish(5)]
+}
