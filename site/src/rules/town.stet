@@ -26,7 +26,7 @@ pub table nightly_use(home: Home, good: Good) -> Size {
   _                      | _                  => 1
 }
 
-table usual_ask(good: Good) -> Price {
+pub table usual_ask(good: Good) -> Price {
   :fish     => 4
   :firewood => 3
   :flour    => 5

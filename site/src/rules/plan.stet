@@ -1,0 +1,125 @@
+// What the player decides: each canoe's round, starting cargo and standing offers.
+import ./goods { Good, Item, Price }
+import ./lake { Spot }
+import ./town { Home }
+import ./trade { Ask, Bid, Trader }
+
+pub table Paddler | label: Str {
+  afi             | "Afi"
+  sika            | "Sika"
+  bayi            | "Bayi"
+  dansi           | "Dansi"
+  yabo            | "Yabo"
+}
+
+pub type Stop = market | home(Home)
+
+pub const all_stops: List<Stop> = Home.all.map(home => Stop.home(home)) + [Stop.market]
+
+pub fn Stop.spot(self) -> Spot {
+  if self is :home(home) { home.spot } else { :market }
+}
+
+pub fn Stop.label(self) -> Str {
+  if self is :home(home) { home.label } else { "Floating Market" }
+}
+
+pub const hold_size = 16
+
+// Each trader starts with this many coins, and her starting cargo is paid for out of them.
+pub const stake = 100
+
+pub type Load = Int where 0 <= it <= hold_size, "A canoe holds 0 to 16."
+
+// A canoe's instructions for one good. A price is remembered while its offer is switched off.
+pub data Order {
+  cargo: Load = 0,
+  buys: Bool = false,
+  buy_price: Price,
+  up_to: Load = 8,
+  sells: Bool = false,
+  sell_price: Price,
+}
+
+fn idle_order(good: Good) -> Order {
+  Order { buy_price: town.usual_ask(good), sell_price: town.usual_ask(good) + 3 }
+}
+
+fn has_repeats(stops: [Stop]) -> Bool { stops.any(stop => stops.count(other => other == stop) > 1) }
+
+pub data Canoe {
+  stops: List<Stop> = [],
+  orders: [Order; 3] = [idle_order(:fish), idle_order(:firewood), idle_order(:flour)],
+  marks_down: Bool = true,
+} where not has_repeats(stops) and orders.sum(order => order.cargo) <= hold_size
+
+pub data Plan { canoes: [Canoe; 5] = [Canoe {}, Canoe {}, Canoe {}, Canoe {}, Canoe {}] }
+
+pub fn Plan.canoe(self, paddler: Paddler) -> read Canoe { @canoes[Int(paddler)] }
+
+// The traders who go out this month.
+pub fn Plan.crew(self) -> List<Paddler> {
+  Paddler.all.filter(paddler => not @canoe(paddler).is_ashore())
+}
+
+// A canoe with no stops takes no part in the month.
+pub fn Canoe.is_ashore(self) -> Bool { @stops.is_empty() }
+
+pub fn Canoe.order(self, good: Good) -> Order { @orders[Int(good)] }
+
+pub fn Canoe.ask(self, good: Good) -> Ask? {
+  order = @order(good)
+  if order.sells { Ask { price: order.sell_price, marks_down: @marks_down } } else { none }
+}
+
+pub fn Canoe.bid(self, good: Good) -> Bid? {
+  order = @order(good)
+  if order.buys { Bid { price: order.buy_price, up_to: order.up_to } } else { none }
+}
+
+pub fn Canoe.cargo(self) -> Int { @orders.sum(order => order.cargo) }
+
+// What's left of the stake, once the starting cargo has been bought at its makers' prices.
+pub fn Canoe.purse(self) -> Size {
+  stake - Good.all.sum(good => @order(good).cargo * town.usual_ask(good))
+}
+
+// The canoe on the first morning.
+pub fn Canoe.opening(self) -> Trader {
+  if @is_ashore() { return Trader(0, 0) }
+  var trader = Trader(@purse(), hold_size)
+  for good in Good.all { trader.store(Item { good, made_on: 0 }, @order(good).cargo) }
+
+  trader
+}
+
+// Adds the stop to the end of the round, or takes it out if it's there already.
+pub fn Canoe.toggle_stop(edit self, stop: Stop) {
+  if @stops.has(stop) { @stops.retain(other => other != stop) } else { @stops.push(stop) }
+}
+
+// Starting cargo that wouldn't fit beside the other goods is left behind.
+pub fn Canoe.set_order(edit self, good: Good, order: Order) {
+  room = hold_size - @cargo() + @order(good).cargo
+  @orders[Int(good)] = Order { ..order, cargo: min(order.cargo, room) }
+}
+
+test "starting cargo is paid for from the stake, and can't overfill the hold" {
+  var canoe = Canoe { stops: [:market] }
+  canoe.set_order(:fish, Order { ..canoe.order(:fish), cargo: 6 })
+  canoe.set_order(:flour, Order { ..canoe.order(:flour), cargo: 14 })
+  trader = canoe.opening()
+  expect Good.all.map(good => trader.count(good)) == [6, 0, 10]
+  expect trader.coins == 100 - 6 * 4 - 10 * 5
+}
+
+test "the stake covers a full hold of any good" {
+  for good in Good.all { expect hold_size * town.usual_ask(good) <= stake }
+}
+
+test "a stop that's chosen twice is taken out again" {
+  var canoe = Canoe {}
+  for stop in [Stop.home(:mill), :market, :home(:school), :market] { canoe.toggle_stop(stop) }
+
+  expect canoe.stops == [:home(:mill), :home(:school)]
+}
