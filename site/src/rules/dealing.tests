@@ -1,0 +1,78 @@
+import ./helpers { buying, canoe_with, carrying, plan_with, selling }
+import ./plan { Order }
+
+fn opening(plan: Plan) -> Trading {
+  homes = Home.all.map(home => home.opening())
+  Trading(Market(homes + plan.canoes.map(canoe => canoe.opening())))
+}
+
+fn afloat(good: Good, order: Order) -> plan.Canoe { canoe_with([:market], [(good, order)]) }
+
+fn sold(trading: Trading) -> List<Text> {
+  trading.deals.map(it => "{it.seller.label()} > {it.buyer.label()}: {it.count} at {it.price}")
+}
+
+test "a household sells at the canoe's price, and keeps back its supper" {
+  fleet = plan_with([afloat(:flour, buying(6, up_to: 16))])
+  var trading = opening(fleet)
+  expect trading.call(fleet, :afi, :mill, 0) == :traded
+  expect sold(trading) == ["Maize Mill > Afi: 6 at 6"]
+  expect trading.call(fleet, :afi, :mill, 1) == :house_empty
+}
+
+test "a household buys at the canoe's price, until its shelf is full" {
+  fleet = plan_with([afloat(:flour, selling(7, cargo: 9))])
+  var trading = opening(fleet)
+  expect trading.call(fleet, :afi, :school, 0) == :traded
+  expect sold(trading) == ["Afi > School: 4 at 7"]
+  expect trading.cause(:school, :flour) == :long_wait
+  expect trading.cause(:school, :fish) == :no_seller
+  expect trading.call(fleet, :afi, :school, 1) == :house_full
+}
+
+test "a steep price is paid only for what's needed tonight" {
+  fleet = plan_with([afloat(:flour, selling(13, cargo: 9))])
+  var trading = opening(fleet)
+  expect trading.call(fleet, :afi, :school, 0) == :prices_apart
+  _ = trading.market.use_up(Party.home(:school).seat(), :flour, 4)
+  expect trading.call(fleet, :afi, :school, 1) == :traded
+  expect sold(trading) == ["Afi > School: 2 at 13"]
+  expect trading.cause(:school, :flour) == :too_dear
+}
+
+test "a canoe with a full hold sells before she buys" {
+  canoe = canoe_with([:market], [(:fish, buying(4)), (:flour, selling(7, cargo: 16))])
+  fleet = plan_with([canoe])
+  var trading = opening(fleet)
+  _ = trading.call(fleet, :afi, :reed_end, 0)
+  expect sold(trading) == ["Afi > Reed End: 2 at 7", "Reed End > Afi: 2 at 4"]
+}
+
+test "a call that comes to nothing says why" {
+  for (order, home, outcome) in [
+    (buying(4), Home.mill, Outcome.prices_apart),
+    (buying(5), Home.school, Outcome.no_offer),
+    (buying(5, up_to: 3, cargo: 3), Home.mill, Outcome.hold_full),
+    (selling(5), Home.school, Outcome.hold_empty),
+  ] {
+    fleet = plan_with([afloat(:flour, order)])
+    var trading = opening(fleet)
+    expect trading.call(fleet, :afi, home, 0) == outcome
+  }
+}
+
+test "two canoes split the difference, whichever of them is selling" {
+  fleet = plan_with([afloat(:flour, buying(9, up_to: 3)), afloat(:flour, selling(5, cargo: 8))])
+  var trading = opening(fleet)
+  expect trading.meet(fleet, :afi, :sika, 0) == :traded
+  expect sold(trading) == ["Sika > Afi: 3 at 7"]
+  expect trading.meet(fleet, :afi, :sika, 1) == :no_deal
+}
+
+test "two canoes don't sell a good straight back" {
+  eager = afloat(:flour, carrying(6, 6, cargo: 4))
+  fleet = plan_with([eager, eager])
+  var trading = opening(fleet)
+  _ = trading.meet(fleet, :afi, :sika, 0)
+  expect sold(trading) == ["Afi > Sika: 4 at 6"]
+}
