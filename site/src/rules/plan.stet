@@ -95,10 +95,12 @@ pub fn Canoe.opening(self) -> Trader {
 
 // Adds the stop to the end of the round, or takes it out if it's there already.
 pub fn Canoe.toggle_stop(edit self, stop: Stop) {
+  // allow(slow-guard): A round has at most ten stops.
   if @stops.has(stop) { @stops.retain(other => other != stop) } else { @stops.push(stop) }
 }
 
 // Starting cargo that wouldn't fit beside the other goods is left behind.
+// allow(slow-guard): There are only three orders to add up.
 pub fn Canoe.set_order(edit self, good: Good, order: Order) {
   room = hold_size - @cargo() + @order(good).cargo
   @orders[Int(good)] = Order { ..order, cargo: min(order.cargo, room) }

@@ -8,6 +8,11 @@ pub data Step { from: Spot, to: Spot, bound_for: Stop }
 
 pub fn Step.is_call(self) -> Bool { @from == @to }
 
+// A call takes an hour, but a canoe at the market stays on through the next dawn's hour.
+pub fn Step.ends_call(self, hour: Int) -> Bool {
+  @is_call() and (@bound_for != :market or is_dawn(hour))
+}
+
 // A step for every hour of the month, or none at all for a canoe that has no stops.
 pub fn timetable(lake: Lake, stops: [Stop]) -> List<Step> {
   first = stops.first() else return []
@@ -19,9 +24,8 @@ pub fn timetable(lake: Lake, stops: [Stop]) -> List<Step> {
         here = next
       }
 
-      // A call takes an hour, but a canoe at the market stays on through the next dawn's hour.
       call = Step { from: here, to: here, bound_for: stop }
-      while stop == :market and not is_dawn(steps.size) { steps.push(call) }
+      while not call.ends_call(steps.size) { steps.push(call) }
 
       steps.push(call)
     }

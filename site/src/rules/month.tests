@@ -1,0 +1,98 @@
+import ./helpers { canoe_with, carrying, plan_with, selling }
+import ./lake { open_lake }
+import ./records { Cause }
+
+fn lacked(month: Month, home: Home, good: Good) -> List<Shortage> {
+  month.shortages.filter(it => it.home == home and it.good == good)
+}
+
+test "with no canoes, the shelves are bare by the third night and no coin moves" {
+  month = Month(open_lake, Plan {})
+  expect month.deals.is_empty() and month.journeys.is_empty()
+  expect month.coins == Home.all.sum(home => home.savings)
+  expect lacked(month, :school, :flour).size == 28
+  expect lacked(month, :school, :flour)[0]
+    == Shortage { day: 2, home: :school, good: :flour, count: 2, cause: :no_seller }
+  expect lacked(month, :mill, :flour).is_empty()
+}
+
+test "fish that nobody collects spoils after its fourth day" {
+  month = Month(open_lake, Plan {})
+
+  // Reed End ate four of its first nine.
+  expect month.spoilage[0] == Spoilage { day: 3, party: :home(:reed_end), count: 5 }
+}
+
+test "a shuttle keeps the school in flour, and earns the difference" {
+  shuttle = canoe_with([:home(:mill), :home(:school)], [(:flour, carrying(5, 7, up_to: 4))])
+  month = Month(open_lake, plan_with([shuttle]))
+  expect lacked(month, :school, :flour).is_empty()
+
+  // The school fills its shelf with 4, and then makes up 2 on each of 29 days. Afi ends with 4.
+  expect month.trader(:canoe(:afi), 360).coins == 100 + 62 * 7 - 66 * 5
+  expect month.trader(:home(:school), 360).coins == Home.school.savings - 62 * 7
+
+  // She calls twice a day at each end, and the second call at each finds nothing to do.
+  expect month.journeys[..3].map(it => (it.began, it.ended, it.outcome))
+    == [(1, 4, :traded), (4, 7, :traded), (7, 10, :house_full)]
+  expect month.journeys.size == 119
+}
+
+test "a household that goes short makes less the next morning" {
+  var market = Market(Home.all.map(home => Trader(0, 99)))
+  hungry = [Good.fish, Good.firewood].map(good => {
+    Shortage { day: 0, home: :far_pens, good, count: 1, cause: :no_seller }
+  })
+
+  make_goods(edit market, 1, hungry)
+  expect market.traders[Party.home(:far_pens).seat()].count(:fish) == 4
+  expect market.traders[Party.home(:reed_end).seat()].count(:fish) == 9
+}
+
+test "fish is handed on at the dawn market, and keeps its age" {
+  fetcher = canoe_with([:home(:reed_end), :market], [(:fish, carrying(4, 5))])
+  seller = canoe_with([:market, :home(:school)], [(:fish, carrying(7, 9, up_to: 4))])
+  month = Month(open_lake, plan_with([fetcher, seller]))
+  expect month.deals[..3] == [
+    Deal {
+      hour: 0,
+      seller: :home(:reed_end),
+      buyer: :canoe(:afi),
+      good: :fish,
+      age: 0,
+      price: 4,
+      count: 8,
+    },
+    Deal {
+      hour: 5,
+      seller: :canoe(:afi),
+      buyer: :canoe(:sika),
+      good: :fish,
+      age: 0,
+      price: 6,
+      count: 4,
+    },
+    Deal {
+      hour: 15,
+      seller: :canoe(:sika),
+      buyer: :home(:school),
+      good: :fish,
+      age: 1,
+      price: 7,
+      count: 2,
+    },
+  ]
+}
+
+test "a shortage is blamed on the price, or on an empty canoe" {
+  for (order, cause) in [(selling(20, cargo: 9), Cause.too_dear), (selling(5), Cause.sold_out)] {
+    month = Month(open_lake, plan_with([canoe_with([:home(:school)], [(:flour, order)])]))
+    expect lacked(month, :school, :flour)[0].cause == cause
+  }
+}
+
+test "a household that only ever buys runs out of money" {
+  route: List<plan.Stop> = [:home(:reed_end), :home(:old_quarter), :home(:woodyard)]
+  month = Month(open_lake, plan_with([canoe_with(route, [(:fish, carrying(4, 9))])]))
+  expect lacked(month, :woodyard, :fish).last()?.cause == Cause.no_coins
+}
