@@ -3,10 +3,11 @@
 import random
 import ./goods { Good, Price }
 import ./helpers { canoe_with, plan_with }
-import ./lake { open_lake }
+import ./lake
 import ./month { Month }
 import ./plan { Canoe, Load, Order, Paddler, Stop }
 import ./records { Deal, Party, all_parties }
+import ./season
 import ./town { Home }
 
 // `stock` has the day that each item was made, for each good.
@@ -46,8 +47,9 @@ fn most(month: Month, deal: Deal, buyer: Account) -> Int {
   held = buyer.stock[Int(deal.good)].size
   match deal.buyer {
     :home(home) => {
-      expect home.makes != deal.good and held < home.room_for(deal.good)
-      hunger = if held < town.nightly_use(home, deal.good) { 3 } else { 0 }
+      nightly = home.during(month.plan.season).nightly_use(deal.good)
+      expect home.makes != deal.good and held < nightly * [2, 4, 4][Int(deal.good)]
+      hunger = if held < nightly { 3 } else { 0 }
       faded([9, 7, 10][Int(deal.good)] + home.premium + hunger, deal)
     }
     :canoe(paddler) => {
@@ -92,7 +94,7 @@ fn enter_night(edit books: List<Account>, month: Month, day: Int) {
   for seat, home in Home.all {
     for good in Good.all {
       edit stock = books[seat].stock[Int(good)]
-      wanted = town.nightly_use(home, good)
+      wanted = home.during(month.plan.season).nightly_use(good)
       lacking = max(0, wanted - stock.size)
       stock.remove_range(0, wanted - lacking)
       noted = month.shortages.filter(it => (it.day, it.home, it.good) == (day, home, good))
@@ -110,8 +112,9 @@ fn enter_night(edit books: List<Account>, month: Month, day: Int) {
   if day == 29 { return }
   for seat, home in Home.all {
     edit stock = books[seat].stock[Int(home.makes else continue)]
-    for _ in 0..(home.output * (4 - goods_lacked[seat])).ceil_div(4) {
-      if stock.size < 2 * home.output { stock.push(day + 1) }
+    output = home.during(month.plan.season).output()
+    for _ in 0..(output * (4 - goods_lacked[seat])).ceil_div(4) {
+      if stock.size < 2 * output { stock.push(day + 1) }
     }
   }
 }
@@ -153,7 +156,7 @@ test "every deal, supper and catch of a busy month agrees with the auditor's boo
   var dice = random.new(each(0..25)), canoes = List<Canoe>()
   for _ in Paddler.all { canoes.push(some_canoe(edit dice)) }
 
-  month = Month(open_lake, plan_with(canoes))
+  month = Month(plan.Plan { ..plan_with(canoes), season: each(season.Season.all) })
   expect month.deals.size > 0
   audit(month)
 }

@@ -84,12 +84,12 @@ fn Trading.sell_all(
 // A household takes a canoe's offer as it stands, and two canoes split the difference.
 fn terms_between(plan: Plan, seller: Party, buyer: Party, good: Good, buyer_has: Size) -> Terms? {
   ask = try match seller {
-    :home(home) => home.ask(good)
+    :home(home) => home.during(plan.season).ask(good)
     :canoe(paddler) => plan.canoe(paddler).ask(good)
   }
 
   bid = try match buyer {
-    :home(home) => home.bid(good, buyer_has)
+    :home(home) => home.during(plan.season).bid(good, buyer_has)
     :canoe(paddler) => plan.canoe(paddler).bid(good)
   }
 

@@ -1,10 +1,7 @@
 import ./helpers { buying, canoe_with, carrying, plan_with, selling }
 import ./plan { Order }
 
-fn opening(plan: Plan) -> Trading {
-  homes = Home.all.map(home => home.opening())
-  Trading(Market(homes + plan.canoes.map(canoe => canoe.opening())))
-}
+fn opening(plan: Plan) -> Trading { Trading(Market(plan.opening())) }
 
 fn afloat(good: Good, order: Order) -> plan.Canoe { canoe_with([:market], [(good, order)]) }
 

@@ -3,12 +3,12 @@
 import ./calendar { Day, Hour, day_of, days_a_month, hours_a_day, hours_a_month }
 import ./dealing { Trading }
 import ./goods { Good, Item }
-import ./lake { Lake }
 import ./market { Market }
 import ./plan { Paddler, Plan }
 import ./records { Deal, Journey, Outcome, Party, Shortage, Spoilage, all_parties }
+import ./season { Season }
 import ./timetable { Step, do_meet, timetable }
-import ./town { Home, nightly_use }
+import ./town { Home }
 import ./trade { Trader }
 
 pub type Month {
@@ -29,10 +29,10 @@ pub fn Month.trader(self, party: Party, hour: Hour) -> read Trader {
   @markets[hour].traders[party.seat()]
 }
 
-pub fn Month.new(lake: Lake, take plan: Plan) -> Month {
+pub fn Month.new(take plan: Plan) -> Month {
+  lake = plan.season.lake()
   timetables = plan.canoes.map(canoe => timetable(lake, canoe.stops))
-  homes = Home.all.map(home => home.opening())
-  var trading = Trading(Market(homes + plan.canoes.map(canoe => canoe.opening())))
+  var trading = Trading(Market(plan.opening()))
   coins = trading.market.coins
 
   var markets: List<Market> = [trading.market], outcomes = List<List<Outcome>>()
@@ -41,9 +41,12 @@ pub fn Month.new(lake: Lake, take plan: Plan) -> Month {
     outcomes.push(pass_hour(edit trading, plan, timetables, hour))
     if (hour + 1) % hours_a_day == 0 {
       day = day_of(hour)
-      lacked = have_supper(edit trading, day)
+      lacked = have_supper(edit trading, plan.season, day)
       spoilage.append(throw_out_spoiled(edit trading.market, day))
-      if day + 1 < days_a_month { make_goods(edit trading.market, day + 1, lacked) }
+      if day + 1 < days_a_month {
+        make_goods(edit trading.market, plan.season, day + 1, lacked)
+      }
+
       shortages.append(lacked)
     }
 
@@ -85,13 +88,14 @@ fn pass_hour(
   outcomes
 }
 
-fn have_supper(edit trading: Trading, day: Day) -> List<Shortage> {
+fn have_supper(edit trading: Trading, season: Season, day: Day) -> List<Shortage> {
   claim trading.market.coins == old trading.market.coins
 
   var shortages = List<Shortage>()
   for home in Home.all {
     for good in Good.all {
-      count = trading.market.use_up(Party.home(home).seat(), good, nightly_use(home, good))
+      wanted = home.during(season).nightly_use(good)
+      count = trading.market.use_up(Party.home(home).seat(), good, wanted)
       if count == 0 { continue }
       shortages.push(Shortage { day, home, good, count, cause: trading.cause(home, good) })
     }
@@ -113,14 +117,15 @@ fn throw_out_spoiled(edit market: Market, day: Day) -> List<Spoilage> {
   spoilage
 }
 
-fn make_goods(edit market: Market, day: Day, last_night: [Shortage]) {
+fn make_goods(edit market: Market, season: Season, day: Day, last_night: [Shortage]) {
   claim market.coins == old market.coins
 
   for home in Home.all {
     good = home.makes else continue
     seat = Party.home(home).seat()
-    output = home.output_after(last_night.count(shortage => shortage.home == home))
-    room = home.room_for(good) - market.traders[seat].count(good)
+    household = home.during(season)
+    output = household.output(goods_lacked: last_night.count(shortage => shortage.home == home))
+    room = household.room_for(good) - market.traders[seat].count(good)
     market.store(seat, Item { good, made_on: day }, min(output, room))
   }
 }

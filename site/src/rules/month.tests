@@ -1,5 +1,4 @@
 import ./helpers { canoe_with, carrying, plan_with, selling }
-import ./lake { open_lake }
 import ./records { Cause }
 
 fn lacked(month: Month, home: Home, good: Good) -> List<Shortage> {
@@ -7,7 +6,7 @@ fn lacked(month: Month, home: Home, good: Good) -> List<Shortage> {
 }
 
 test "with no canoes, the shelves are bare by the third night and no coin moves" {
-  month = Month(open_lake, Plan {})
+  month = Month(Plan {})
   expect month.deals.is_empty() and month.journeys.is_empty()
   expect month.coins == Home.all.sum(home => home.savings)
   expect lacked(month, :school, :flour).size == 28
@@ -17,7 +16,7 @@ test "with no canoes, the shelves are bare by the third night and no coin moves"
 }
 
 test "fish that nobody collects spoils after its fourth day" {
-  month = Month(open_lake, Plan {})
+  month = Month(Plan {})
 
   // Reed End ate four of its first nine.
   expect month.spoilage[0] == Spoilage { day: 3, party: :home(:reed_end), count: 5 }
@@ -25,7 +24,7 @@ test "fish that nobody collects spoils after its fourth day" {
 
 test "a shuttle keeps the school in flour, and earns the difference" {
   shuttle = canoe_with([:home(:mill), :home(:school)], [(:flour, carrying(5, 7, up_to: 4))])
-  month = Month(open_lake, plan_with([shuttle]))
+  month = Month(plan_with([shuttle]))
   expect lacked(month, :school, :flour).is_empty()
 
   // The school fills its shelf with 4, and then makes up 2 on each of 29 days. Afi ends with 4.
@@ -44,7 +43,7 @@ test "a household that goes short makes less the next morning" {
     Shortage { day: 0, home: :far_pens, good, count: 1, cause: :no_seller }
   })
 
-  make_goods(edit market, 1, hungry)
+  make_goods(edit market, :calm, 1, hungry)
   expect market.traders[Party.home(:far_pens).seat()].count(:fish) == 4
   expect market.traders[Party.home(:reed_end).seat()].count(:fish) == 9
 }
@@ -52,7 +51,7 @@ test "a household that goes short makes less the next morning" {
 test "fish is handed on at the dawn market, and keeps its age" {
   fetcher = canoe_with([:home(:reed_end), :market], [(:fish, carrying(4, 5))])
   seller = canoe_with([:market, :home(:school)], [(:fish, carrying(7, 9, up_to: 4))])
-  month = Month(open_lake, plan_with([fetcher, seller]))
+  month = Month(plan_with([fetcher, seller]))
   expect month.deals[..3] == [
     Deal {
       hour: 0,
@@ -86,13 +85,13 @@ test "fish is handed on at the dawn market, and keeps its age" {
 
 test "a shortage is blamed on the price, or on an empty canoe" {
   for (order, cause) in [(selling(20, cargo: 9), Cause.too_dear), (selling(5), Cause.sold_out)] {
-    month = Month(open_lake, plan_with([canoe_with([:home(:school)], [(:flour, order)])]))
+    month = Month(plan_with([canoe_with([:home(:school)], [(:flour, order)])]))
     expect lacked(month, :school, :flour)[0].cause == cause
   }
 }
 
 test "a household that only ever buys runs out of money" {
   route: List<plan.Stop> = [:home(:reed_end), :home(:old_quarter), :home(:woodyard)]
-  month = Month(open_lake, plan_with([canoe_with(route, [(:fish, carrying(4, 9))])]))
+  month = Month(plan_with([canoe_with(route, [(:fish, carrying(4, 9))])]))
   expect lacked(month, :woodyard, :fish).last()?.cause == Cause.no_coins
 }

@@ -1,6 +1,7 @@
 // What the player decides: each canoe's round, starting cargo and standing offers.
 import ./goods { Good, Item, Price }
 import ./lake { Spot }
+import ./season { Season }
 import ./town { Home }
 import ./trade { Ask, Bid, Trader }
 
@@ -53,9 +54,17 @@ pub data Canoe {
   marks_down: Bool = true,
 } where not has_repeats(stops) and orders.sum(order => order.cargo) <= hold_size
 
-pub data Plan { canoes: [Canoe; 5] = [Canoe {}, Canoe {}, Canoe {}, Canoe {}, Canoe {}] }
+pub data Plan {
+  season: Season = :calm,
+  canoes: [Canoe; 5] = [Canoe {}, Canoe {}, Canoe {}, Canoe {}, Canoe {}],
+}
 
 pub fn Plan.canoe(self, paddler: Paddler) -> read Canoe { @canoes[Int(paddler)] }
+
+// Everyone on the first morning, in the order of their seats in the market.
+pub fn Plan.opening(self) -> List<Trader> {
+  Home.all.map(home => home.during(@season).opening()) + @canoes.map(canoe => canoe.opening())
+}
 
 // The traders who go out this month.
 pub fn Plan.crew(self) -> List<Paddler> {
