@@ -35,6 +35,8 @@ pub data Deal {
   count: Int = 1,
 }
 
+pub fn Deal.total(self) -> Int { @price * @count }
+
 // Why a household went short, going by the last canoe that called with an offer to sell.
 pub table Cause | label: Str {
   no_seller     | "No canoe has called to sell it"
