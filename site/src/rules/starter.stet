@@ -1,0 +1,42 @@
+// The plan that each season starts from. It shows a relay at the market and a plain round, and it
+// leaves the east of the town for the player to see to.
+import ./month
+import ./plan { Canoe, Order, Plan }
+import ./season { Season }
+
+const fish_fetcher = Canoe {
+  stops: [:home(:reed_end), :home(:guesthouse), :market],
+  orders: [
+    Order { buys: true, buy_price: 4, up_to: 8, sells: true, sell_price: 6 },
+    Order { buy_price: 3, sell_price: 6 },
+    Order { cargo: 4, buys: true, buy_price: 8, up_to: 4, sells: true, sell_price: 9 },
+  ],
+}
+
+const flour_carrier = Canoe {
+  stops: [:market, :home(:school), :home(:mill)],
+  orders: [
+    Order { buys: true, buy_price: 6, up_to: 4, sells: true, sell_price: 8 },
+    Order { buy_price: 3, sell_price: 6 },
+    Order { cargo: 6, buys: true, buy_price: 5, up_to: 10, sells: true, sell_price: 7 },
+  ],
+}
+
+const wood_carrier = Canoe {
+  stops: [:home(:woodyard), :home(:old_quarter), :home(:guesthouse), :home(:far_pens)],
+  orders: [
+    Order { buy_price: 4, sell_price: 7 },
+    Order { cargo: 6, buys: true, buy_price: 3, up_to: 12, sells: true, sell_price: 7 },
+    Order { buy_price: 5, sell_price: 8 },
+  ],
+}
+
+pub fn starter_plan(season: Season) -> Plan {
+  Plan { season, canoes: [fish_fetcher, flour_carrier, wood_carrier, Canoe {}, Canoe {}] }
+}
+
+test "the starter's canoes hand both fish and flour to each other" {
+  deals = month.Month(starter_plan(each(Season.all))).deals
+  handed = deals.filter(deal => deal.seller is :canoe(_) and deal.buyer is :canoe(_))
+  expect handed.any(deal => deal.good == :fish) and handed.any(deal => deal.good == :flour)
+}
