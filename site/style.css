@@ -16,6 +16,12 @@
   --flour: #d4a021;
 }
 
+.paddler-afi { --paddler: #dc3d2c }
+.paddler-sika { --paddler: #7d4bd1 }
+.paddler-bayi { --paddler: #d97706 }
+.paddler-dansi { --paddler: #d6338a }
+.paddler-yabo { --paddler: #2458c9 }
+
 html, body { background: var(--paper) }
 
 .page { max-width: 1480px; margin-inline: auto; padding: 12px 20px 48px }

@@ -1,3 +1,4 @@
+import ./controls { Controls }
 import ./map/lake_map { LakeMap }
 
 view Page() {
@@ -9,7 +10,10 @@ view Page() {
       </hgroup>
     </header>
     <main class="desk">
-      <div class="stage"><LakeMap/></div>
+      <div class="water">
+        <Controls/>
+        <div class="stage"><LakeMap/></div>
+      </div>
     </main>
   </div>
 }

@@ -2,8 +2,10 @@
 import ../game
 import ../rules/town { Home }
 import ./buildings { Building, MarketStalls }
+import ./canoes { Canoe }
 import ./layout { height, site_of, width }
 import ./scenery { Scenery }
+import ./signs { HouseSign, MarketSign }
 
 pub view LakeMap() {
   live season = game.plan.season
@@ -15,9 +17,13 @@ pub view LakeMap() {
     aria-label="The town"
   >
     <Scenery season={@season}/>
-    <g transform={site_of(:market).translation()}><MarketStalls/></g>
+    <g transform={site_of(:market).translation()}><MarketStalls/><MarketSign/></g>
     for home in Home.all {
-      <g transform={site_of(:home(home)).translation()}><Building home={home}/></g>
+      <g class="house-{home.name}" transform={site_of(:home(home)).translation()}>
+        <Building home={home}/>
+        <HouseSign home={home}/>
+      </g>
     }
+    for paddler in game.plan.crew() { <Canoe paddler={paddler}/> }
   </svg>
 }

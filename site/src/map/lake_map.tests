@@ -1,0 +1,34 @@
+import test_tabs { css, open_tab }
+
+with test_tabs
+
+test "a house's sign follows its shelves and its purse" {
+  tab = open_tab("/")
+  expect tab.texts(css(".house-reed_end .stock")) == ["9", "2", "2"]
+  expect tab.texts(css(".house-reed_end .coins")) == ["120"]
+
+  // In the first hour, Afi sells two flour at 9, and buys eight fish at 4.
+  tab.type("Time", "1")
+  expect tab.texts(css(".house-reed_end .stock")) == ["1", "2", "4"]
+  expect tab.texts(css(".house-reed_end .coins")) == ["134"]
+}
+
+test "a house shows what it lacked, on the morning after" {
+  tab = open_tab("/")
+  tab.type("Time", "35")
+  expect tab.count(css(".house-gari .bubble")) == 0
+  tab.type("Time", "36")
+  expect tab.count(css(".house-gari .bubble .fish")) == 1
+  expect tab.count(css(".house-gari .bubble .firewood")) == 1
+  expect tab.count(css(".house-gari .bubble .flour")) == 0
+}
+
+test "a canoe is drawn where its timetable has it, with what it's carrying" {
+  tab = open_tab("/")
+  expect tab.count(css(".canoe")) == 3
+  expect tab.attribute(css(".canoe.paddler-afi"), "transform") == "translate(255.0 550.0)"
+  expect tab.count(css(".canoe.paddler-afi .fish")) == 0
+  tab.type("Time", "4")
+  expect tab.attribute(css(".canoe.paddler-afi"), "transform") == "translate(500.0 492.0)"
+  expect tab.count(css(".canoe.paddler-afi .fish")) == 3
+}

@@ -1,0 +1,46 @@
+// The sign under each house, which shows what it has, and the bubble that shows what it lacked.
+import ../art { CoinShape, GoodShape }
+import ../clock
+import ../game
+import ../rules/calendar { day_of }
+import ../rules/goods { Good }
+import ../rules/town { Home }
+
+pub view HouseSign(home: Home) {
+  live trader = game.month.trader(:home(home), clock.hour)
+  live yesterday = day_of(clock.hour) - 1
+  live lacked = game.month.shortages.filter(it => it.home == home and it.day == @yesterday)
+
+  <rect class="board" x="-70" y="5" width="140" height="42" rx="8"/>
+  <text class="name" y="21">{home.label}</text>
+  for good in Good.all {
+    <g transform="translate({-52 + 43 * Int(good)} 35)">
+      <g transform="scale(0.82)"><GoodShape good={good}/></g>
+      <text class="stock" class.bare={@trader.count(good) == 0} x="12" y="5">
+        {@trader.count(good)}
+      </text>
+    </g>
+  }
+  <g transform="translate(14 -14)">
+    <rect class="purse" width="56" height="18" rx="9"/>
+    <g transform="translate(9 9)"><CoinShape/></g>
+    <text class="coins" x="35" y="13.5">{@trader.coins}</text>
+  </g>
+  if not @lacked.is_empty() { <Bubble goods={@lacked.map(shortage => shortage.good)}/> }
+}
+
+view Bubble(goods: List<Good>) {
+  live span = 12 + goods.size * 20
+
+  <g class="bubble" transform="translate({-6 - @span / 2} -76)">
+    <path d="M10 0 H{@span - 10} q10 0 10 10 v4 q0 10 -10 10 H{@span / 2 + 6} l0 8 l-8 -8 H10 q-10 0 -10 -10 v-4 q0 -10 10 -10 Z"/>
+    for i, good in goods key good {
+      <g transform="translate({16 + 20 * i} 12) scale(0.85)"><GoodShape good={good}/></g>
+    }
+  </g>
+}
+
+pub view MarketSign() {
+  <rect class="board" x="-60" y="3" width="120" height="22" rx="8"/>
+  <text class="name" y="19">"Floating Market"</text>
+}
