@@ -33,3 +33,7 @@ html, body { background: var(--paper) }
 
 .desk { display: grid; grid-template-columns: minmax(0, 1fr) 380px; gap: 0 16px; align-items: start }
 .stage { overflow: hidden; border-radius: 14px }
+
+.heading { display: flex; flex-wrap: wrap; align-items: baseline; justify-content: space-between; gap: 0 12px }
+h2 { margin: 0; font-size: 1.15rem }
+.note { margin: 0; color: var(--muted-foreground) }

@@ -1,4 +1,5 @@
 import ./controls { Controls }
+import ./fleet/fleet { Fleet }
 import ./map/lake_map { LakeMap }
 
 view Page() {
@@ -14,6 +15,7 @@ view Page() {
         <Controls/>
         <div class="stage"><LakeMap/></div>
       </div>
+      <Fleet/>
     </main>
   </div>
 }

@@ -1,0 +1,90 @@
+// The stops of the chosen canoe's round, to add, take out and put in order.
+import icons { Icon }
+import extra/sortable { Sortable }
+import ../art { GoodIcon }
+import ../game
+import ../rules/plan { Stop, all_stops }
+import ../rules/timetable { lap }
+
+pub view Round() {
+  <section>
+    <header class="heading">
+      <h2>"{game.paddler.label}’s round"</h2>
+      <span class="lap">{lap_text(game.canoe.stops)}</span>
+    </header>
+    if game.canoe.is_ashore() {
+      <p class="note">
+        "{game.paddler.label} is staying ashore. To send her out, press + beside a few houses on the map."
+      </p>
+    } else {
+      <Sortable
+        class="stops"
+        items={game.canoe.stops}
+        id={stop => stop}
+        name={stop => stop.label()}
+        label="Stops"
+        on.move={reorder(value)}
+      >
+        view row(stop) { <StopRow stop={stop}/> }
+      </Sortable>
+    }
+    <AddStop/>
+  </section>
+}
+
+fn lap_text(stops: [Stop]) -> Text {
+  if stops.size <= 1 {
+    return if stops.is_empty() { "" } else { "She stays moored" }
+  }
+
+  round = lap(game.plan.season.lake(), stops)
+  if round.waiting == 0 { return "{round.hours} hours" }
+  "{round.hours} hours, {round.waiting} of them waiting"
+}
+
+fn reorder(move: sortable.Move<Stop>) {
+  var stops = copy game.canoe.stops
+  move.apply(edit stops, stop => stop)
+  game.set_stops(stops)
+}
+
+view StopRow(stop: Stop) {
+  at = game.canoe.stops.find(stop) else return
+
+  <span class="order">{at + 1}</span>
+  <span class="place">{stop.label()}</span>
+  <small class="about">
+    match stop {
+      :market => "waits for dawn"
+      :home(home) => if home.makes is some(good) {
+        <GoodIcon good={good}/>
+        " sells {good.name}"
+      } else {
+        "only buys"
+      }
+    }
+  </small>
+  <button
+    class="ghost icon small"
+    aria-label="Remove {stop.label()}"
+    on.click={game.toggle_stop(stop)}
+  >
+    <Icon name={icons.x}/>
+  </button>
+}
+
+// This does what the map's + buttons do, for a small screen.
+view AddStop() {
+  live others = all_stops.filter(stop => not game.canoe.stops.has(stop))
+
+  fn add(label: Str) {
+    game.toggle_stop(@others.first_where(stop => stop.label() == label) else return)
+  }
+
+  if not @others.is_empty() {
+    <select aria-label="Add a stop" value={""} on.change={add(value)}>
+      <option value="">"Add a stop…"</option>
+      for stop in @others key stop { <option value={stop.label()}>{stop.label()}</option> }
+    </select>
+  }
+}

@@ -1,0 +1,47 @@
+import test_tabs { BrowserTab, css, open_tab }
+
+with test_tabs
+
+fn stops(tab: BrowserTab) -> List<Text> { tab.texts(css(".stops .place")) }
+
+test "a stop is added and taken out on the map, for the chosen canoe alone" {
+  tab = open_tab("/")
+  tab.click("Sika")
+  tab.click("Sika calls at Gari Landing")
+  expect stops(tab) == ["Floating Market", "School", "Maize Mill", "Gari Landing"]
+  tab.press_in("Sika calls at School", "enter")
+  expect stops(tab) == ["Floating Market", "Maize Mill", "Gari Landing"]
+  expect tab.texts(css(".house-gari .stop")) == ["3"]
+  tab.click("Afi")
+  expect stops(tab) == ["Reed End", "Guesthouse", "Floating Market"]
+}
+
+test "a canoe goes out once she has a stop, and goes ashore when her last is removed" {
+  tab = open_tab("/")
+  tab.click("Dansi")
+  expect tab.has_text(css(".fleet"), "Dansi is staying ashore")
+  tab.type("Add a stop", "School")
+  expect tab.texts(css(".lap")) == ["She stays moored"] and tab.count(css(".canoe")) == 4
+  expect tab.value("Add a stop") == ""
+  tab.click("Remove School")
+  expect tab.count(css(".canoe")) == 3 and tab.count(css(".route")) == 0
+}
+
+test "the round's line follows the channels, and its hours are counted" {
+  tab = open_tab("/")
+  expect tab.texts(css(".lap")) == ["12 hours, 1 of them waiting"]
+  tab.click("Yabo")
+  tab.click("Yabo calls at Maize Mill")
+  tab.click("Yabo calls at School")
+  expect tab.attribute(css(".route .line"), "points") == "270,168 388,172 505,204 388,172 270,168"
+  expect tab.texts(css(".lap")) == ["6 hours"]
+}
+
+test "the keys put the stops in another order, and the canoe starts from the new first one" {
+  tab = open_tab("/")
+  tab.focus(css(".stops li:first-child button:first-of-type"))
+  for key in ["space", "down", "space"] { tab.press(key) }
+
+  expect stops(tab) == ["Guesthouse", "Reed End", "Floating Market"]
+  expect tab.attribute(css(".canoe.paddler-afi"), "transform") == "translate(500.0 492.0)"
+}
