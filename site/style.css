@@ -10,6 +10,7 @@
   --paper: light-dark(#f7f0e1, #141c1e);
   --panel: light-dark(#fffdf8, #1d282b);
   --rule: light-dark(#e4d9c1, #344447);
+  --caution: light-dark(#9a5200, #f0b45c);
 
   --fish: #3182bd;
   --firewood: #a85a2a;

@@ -1,3 +1,4 @@
+import widgets/tooltips
 import ./controls { Controls }
 import ./fleet/fleet { Fleet }
 import ./map/lake_map { LakeMap }
@@ -17,5 +18,6 @@ view Page() {
       </div>
       <Fleet/>
     </main>
+    <tooltips.Tooltips/>
   </div>
 }

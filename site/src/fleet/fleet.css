@@ -16,3 +16,5 @@
 
 .dot { width: 11px; height: 11px; border: 2px solid var(--paddler); border-radius: 50%; background: var(--paddler) }
 .dot.ashore { background: none }
+
+.fleet :global(input[type="number"]) { width: 3.9em; height: 27px; min-height: 0; padding: 0 2px 0 7px; border-radius: 7px }

@@ -2,6 +2,8 @@
 import widgets/tabs
 import ../game
 import ../rules/plan { Paddler }
+import ./cargo { Aboard, StartingCargo }
+import ./offers { Offers }
 import ./round { Round }
 
 pub view Fleet() {
@@ -24,6 +26,9 @@ pub view Fleet() {
     </tabs.Tabs>
     <tabs.Panel id="fleet" class="instructions" key={game.paddler}>
       <Round/>
+      <Offers/>
+      <StartingCargo/>
+      if not game.canoe.is_ashore() { <Aboard/> }
     </tabs.Panel>
   </aside>
 }

@@ -33,7 +33,7 @@ pub table usual_ask(good: Good) -> Price {
   :flour    => 5
 }
 
-table usual_bid(good: Good) -> Int {
+pub table usual_bid(good: Good) -> Int {
   :fish     => 9
   :firewood => 7
   :flour    => 10

@@ -1,0 +1,64 @@
+// What the chosen canoe sets out with, and what she has aboard at the moment on show.
+import ../art { GoodIcon }
+import ../clock
+import ../game
+import ../rules/calendar { day_of }
+import ../rules/goods { Good, Item }
+import ../rules/plan { Order, hold_size, stake }
+
+pub view StartingCargo() {
+  <section>
+    <header class="heading">
+      <h2>"Starting cargo"</h2>
+      <span class="note purse">"leaves {game.canoe.purse()} of her {stake} coins"</span>
+    </header>
+    <div class="loads">
+      for good in Good.all {
+        order = game.canoe.order(good)
+        <label>
+          <GoodIcon good={good}/>
+          <input
+            type="number"
+            aria-label="Starting {good.name}"
+            min="0"
+            max={hold_size}
+            value={order.cargo}
+            on.change={game.set_order(good, Order { ..order, cargo: value })}
+          />
+        </label>
+      }
+      <span class="note load">"{game.canoe.cargo()} of {hold_size}"</span>
+    </div>
+  </section>
+}
+
+pub view Aboard() {
+  live trader = game.month.trader(:canoe(game.paddler), clock.hour)
+  live items = @trader.items.sorted_by(item => (Int(item.good), item.made_on))
+
+  <section>
+    <header class="heading">
+      <h2>"Aboard now"</h2>
+      <span class="note coins">{@trader.coins.with_noun("coin", "coins")}</span>
+    </header>
+    <ul class="hold" aria-label="Hold">
+      for i, item in @items key i { <Stowed item={item}/> }
+      for _space in @items.size..hold_size { <li aria-hidden="true"></li> }
+    </ul>
+  </section>
+}
+
+// A fish carries its age in days, and fades with it.
+view Stowed(item: Item) {
+  live age = item.age(day_of(clock.hour))
+  live label = "{item.good.label}, {@age.with_noun("day", "days")} old"
+
+  <li class="stowed" aria-label={@label} data-tip={@label}>
+    if item.good == :fish and @age > 0 {
+      <span style.opacity={1.0 - 0.18 * F64(@age)}><GoodIcon good={item.good}/></span>
+      <b>{@age}</b>
+    } else {
+      <GoodIcon good={item.good}/>
+    }
+  </li>
+}
