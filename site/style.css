@@ -10,6 +10,8 @@
   --paper: light-dark(#f7f0e1, #141c1e);
   --panel: light-dark(#fffdf8, #1d282b);
   --rule: light-dark(#e4d9c1, #344447);
+  --good: light-dark(#1b7443, #6fd39a);
+  --bad: light-dark(#bb3324, #ff9385);
   --caution: light-dark(#9a5200, #f0b45c);
 
   --fish: #3182bd;

@@ -1,6 +1,8 @@
 import widgets/tooltips
+import ./caption { Caption }
 import ./controls { Controls }
 import ./fleet/fleet { Fleet }
+import ./ledger/scoreboard { Scoreboard }
 import ./map/lake_map { LakeMap }
 
 view Page() {
@@ -14,7 +16,8 @@ view Page() {
     <main class="desk">
       <div class="water">
         <Controls/>
-        <div class="stage"><LakeMap/></div>
+        <div class="stage"><LakeMap/><Caption/></div>
+        <Scoreboard/>
       </div>
       <Fleet/>
     </main>

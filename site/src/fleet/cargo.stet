@@ -5,6 +5,7 @@ import ../game
 import ../rules/calendar { day_of }
 import ../rules/goods { Good, Item }
 import ../rules/plan { Order, hold_size, stake }
+import ../words
 
 pub view StartingCargo() {
   <section>
@@ -51,7 +52,7 @@ pub view Aboard() {
 // A fish carries its age in days, and fades with it.
 view Stowed(item: Item) {
   live age = item.age(day_of(clock.hour))
-  live label = "{item.good.label}, {@age.with_noun("day", "days")} old"
+  live label = "{item.good.label}, {words.age(@age)}"
 
   <li class="stowed" aria-label={@label} data-tip={@label}>
     if item.good == :fish and @age > 0 {

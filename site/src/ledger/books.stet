@@ -1,0 +1,8 @@
+// The ledger as it stands at the moment on show.
+import ../clock
+import ../game
+import ../rules/goals
+import ../rules/ledger { Ledger }
+
+pub live ledger = Ledger(game.month, clock.hour)
+pub live scores = goals.scores(@ledger, game.plan.season)

@@ -1,0 +1,142 @@
+// Spoilers: this file has a winning plan for each season.
+import ./audit { audit }
+import ./goods { Good }
+import ./helpers { buying, canoe_with, carrying, plan_with, selling }
+import ./month { Month }
+import ./plan { Canoe, Order, Plan, Stop }
+import ./starter { starter_plan }
+import ./town { Home }
+
+fn goals_met(plan: Plan) -> List<Goal> {
+  month = Month(plan)
+  audit(month)
+  scores(Ledger(month, 360), plan.season).filter(it => it.is_met()).map(it => it.goal)
+}
+
+fn round(homes: List<Home>, orders: List<(Good, Order)>) -> Canoe {
+  canoe_with(homes.map(home => Stop.home(home)), orders)
+}
+
+// Four canoes, evenly spaced, go right round the town with a little of everything.
+pub fn calm_winner() -> Plan {
+  ring: List<Home> = [
+    :mill, :school, :gari, :mangrove, :far_pens, :guesthouse, :reed_end, :old_quarter, :woodyard,
+  ]
+  orders: List<(Good, Order)> = [
+    (:fish, carrying(4, 7)),
+    (:firewood, carrying(4, 7, up_to: 4)),
+    (:flour, carrying(5, 8, up_to: 4)),
+  ]
+  plan_with([0, 2, 4, 6].map(start => round(ring[start..] + ring[..start], orders)))
+}
+
+test "a figure that equals its target meets it, and one that's missing doesn't" {
+  expect [94, 95].map(it => Score { goal: :fed, figure: it, target: 95 }.is_met()) == [false, true]
+  expect [45, 46].map(it => Score { goal: :fresh, figure: it, target: 45 }.is_met())
+    == [true, false]
+  expect not Score { goal: :busy, figure: none, target: 15 }.is_met()
+}
+
+test "doing nothing, or keeping the starter plan, leaves most goals unmet" {
+  season = each(Season.all)
+  expect goals_met(Plan { season }) == [:solvent]
+  expect goals_met(starter_plan(season)).size <= 2
+}
+
+test "calm water can be won, but the same plan doesn't win the other seasons" {
+  season = each(Season.all)
+  expect (goals_met(Plan { ..calm_winner(), season }) == Goal.all) == (season == :calm)
+}
+
+// The next two plans were found by a search, which is why they look untidy.
+test "the hyacinth season can be won" {
+  fleet = plan_with([
+    round(
+      [
+        :mill, :school, :mangrove, :gari, :far_pens, :guesthouse, :reed_end, :old_quarter,
+        :woodyard,
+      ],
+      [(:fish, carrying(4, 6, up_to: 15)), (:flour, carrying(6, 10, up_to: 4))],
+    ),
+    round(
+      [:gari, :mangrove, :far_pens, :guesthouse, :reed_end, :mill, :old_quarter, :school],
+      [(:fish, carrying(5, 9, up_to: 12, cargo: 4)), (:flour, carrying(5, 9, up_to: 12, cargo: 8))],
+    ),
+    round(
+      [:guesthouse, :reed_end, :old_quarter, :woodyard, :school, :gari, :mangrove, :far_pens],
+      [
+        (:fish, carrying(5, 6, up_to: 12, cargo: 3)),
+        (:firewood, carrying(3, 3, up_to: 5, cargo: 7)),
+        (:flour, carrying(5, 10, up_to: 16, cargo: 4)),
+      ],
+    ),
+    round(
+      [:school, :mangrove, :reed_end, :old_quarter, :guesthouse],
+      [
+        (:fish, carrying(1, 15, up_to: 2)),
+        (:firewood, carrying(3, 6, up_to: 14, cargo: 4)),
+        (:flour, buying(7, up_to: 1)),
+      ],
+    ),
+    round(
+      [
+        :school, :old_quarter, :woodyard, :mill, :mangrove, :far_pens, :gari, :guesthouse,
+        :reed_end,
+      ],
+      [
+        (:fish, carrying(4, 8, up_to: 8)),
+        (:firewood, carrying(5, 6, up_to: 11, cargo: 4)),
+        (:flour, selling(7, cargo: 6)),
+      ],
+    ),
+  ])
+
+  expect goals_met(Plan { ..fleet, season: :hyacinth }) == Goal.all
+}
+
+test "the harmattan can be won" {
+  fleet = plan_with([
+    round(
+      [:gari, :mangrove, :far_pens, :guesthouse, :reed_end, :old_quarter, :woodyard, :school],
+      [
+        (:fish, carrying(4, 7, up_to: 15, cargo: 4)),
+        (:firewood, carrying(3, 5, up_to: 11, cargo: 4)),
+        (:flour, Order { ..selling(20, cargo: 7), sells: false }),
+      ],
+    ),
+    round(
+      [:reed_end, :woodyard, :old_quarter, :guesthouse, :mangrove, :school],
+      [
+        (:fish, carrying(15, 11, up_to: 3, cargo: 1)),
+        (:firewood, carrying(3, 5, up_to: 10, cargo: 6)),
+        (:flour, selling(10, cargo: 7)),
+      ],
+    ),
+    round(
+      [:mill, :guesthouse, :far_pens, :mangrove, :gari, :school],
+      [
+        (:fish, carrying(4, 9, up_to: 8)),
+        (:firewood, carrying(5, 5, up_to: 13, cargo: 4)),
+        (:flour, Order { ..selling(20, cargo: 1), sells: false }),
+      ],
+    ),
+    round(
+      [:gari, :guesthouse, :woodyard, :old_quarter, :far_pens],
+      [
+        (:fish, carrying(7, 12, up_to: 0, cargo: 2)),
+        (:firewood, buying(3, up_to: 6, cargo: 3)),
+        (:flour, carrying(5, 7, up_to: 10, cargo: 5)),
+      ],
+    ),
+    round(
+      [:old_quarter, :mill, :mangrove, :school, :reed_end],
+      [
+        (:fish, carrying(4, 6, up_to: 6)),
+        (:firewood, selling(13, cargo: 1)),
+        (:flour, carrying(6, 9, up_to: 9, cargo: 1)),
+      ],
+    ),
+  ])
+
+  expect goals_met(Plan { ..fleet, season: :harmattan }) == Goal.all
+}
