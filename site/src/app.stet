@@ -2,6 +2,7 @@ import widgets/tooltips
 import ./caption { Caption }
 import ./controls { Controls }
 import ./fleet/fleet { Fleet }
+import ./ledger/ledger_pages { LedgerPages }
 import ./ledger/scoreboard { Scoreboard }
 import ./map/lake_map { LakeMap }
 
@@ -18,6 +19,7 @@ view Page() {
         <Controls/>
         <div class="stage"><LakeMap/><Caption/></div>
         <Scoreboard/>
+        <LedgerPages/>
       </div>
       <Fleet/>
     </main>

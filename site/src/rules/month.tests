@@ -31,7 +31,7 @@ test "a shuttle keeps the school in flour, and earns the difference" {
   expect month.trader(:canoe(:afi), 360).coins == 100 + 62 * 7 - 66 * 5
   expect month.trader(:home(:school), 360).coins == Home.school.savings - 62 * 7
 
-  // She calls twice a day at each end, and the second call at each finds nothing to do.
+  // She calls twice a day at each end, and her second call at the school finds nothing to do.
   expect month.journeys[..3].map(it => (it.began, it.ended, it.outcome))
     == [(1, 4, :traded), (4, 7, :traded), (7, 10, :house_full)]
   expect month.journeys.size == 119

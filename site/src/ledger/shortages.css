@@ -1,0 +1,3 @@
+.fish { fill: var(--fish) }
+.firewood { fill: var(--firewood) }
+.flour { fill: var(--flour) }
