@@ -2,12 +2,18 @@
 import widgets/tabs
 import ../clock
 import ../words
+import ./daybook { Daybook }
 import ./journeys { Journeys }
+import ./money { Money }
 import ./shortages { Shortages }
+import ./spoiled { Spoiled }
 
 table Leaf  | label: Str {
   shortages | "Shortages"
   journeys  | "Wasted journeys"
+  money     | "Money"
+  spoiled   | "Spoiled fish"
+  deals     | "Deals"
 }
 
 pub view LedgerPages() {
@@ -33,6 +39,9 @@ pub view LedgerPages() {
       match @leaf {
         :shortages => <Shortages/>
         :journeys => <Journeys/>
+        :money => <Money/>
+        :spoiled => <Spoiled/>
+        :deals => <Daybook/>
       }
     </tabs.Panel>
   </section>

@@ -8,6 +8,12 @@ test "the pages say so while there's nothing in them" {
   expect tab.is_visible("Nobody has gone short.")
   tab.click("Wasted journeys")
   expect tab.is_visible("No journey has been wasted.")
+  tab.click("Spoiled fish")
+  expect tab.is_visible("No fish has spoiled.")
+  tab.click("Deals")
+  expect tab.is_visible("Nothing has been traded yet.")
+  tab.click("Money")
+  expect tab.texts(css(".summary")) == ["The town began with 4302 coins, and has 4302 now."]
 }
 
 test "shortages are counted, explained, and marked on their nights" {
@@ -37,4 +43,47 @@ test "wasted journeys are counted, explained, and drawn at their hours" {
   ]
   expect tab.count(css(".journey")) == 8 and tab.count(css(".wasted")) == 3
   expect tab.count(css(`.wasted[x="7"][width="2.5"]`)) == 1
+}
+
+test "the money page follows each purse, and each kind of purse" {
+  tab = open_shuttle()
+  tab.click("Money")
+  tab.click("Skip to the end")
+
+  // In all, Afi buys 66 at 5 and sells 62 at 7.
+  expect tab.texts(css(".summary"))
+    == ["The town began with 4170 coins, and has 4170 now. Maize Mill has gained the most."]
+  expect rows(tab)[..2]
+    == ["Maize Mill | 120 | 330 | 0 | 450 | +330", "Afi | 100 | 434 | 330 | 204 | +104"]
+  expect rows(tab).last() == "School | 1200 | 0 | 434 | 766 | −434"
+  expect tab.texts(css(".key b")) == ["2916", "240", "240", "570", "204"]
+
+  // The chart is 170 high, and the lowest band falls from 3,350 of the 4,170 coins to 2,916.
+  lowest = tab.attribute(css(".band.buyers"), "points") else ""
+  expect lowest.starts_with("0,170 0,33.4 ") and lowest.ends_with(" 360,51.1 360,170")
+  expect (tab.attribute(css(".band.canoes"), "points") else "").ends_with(" 360,0.0 360,170")
+}
+
+test "spoiled fish is put down to whoever held it" {
+  tab = open_shuttle()
+  tab.click("Spoiled fish")
+  tab.type("Time", "48")
+
+  // Each fishing house has eaten four of its first catch.
+  expect tab.has_text(css(".summary"), "9 fish reached 4 days old")
+  expect rows(tab)
+    == ["Reed End | 5 | No canoe bought it in time", "Far Pens | 4 | No canoe bought it in time"]
+}
+
+test "the deals are listed, newest first" {
+  tab = open_shuttle()
+  tab.click("Deals")
+  tab.type("Time", "16")
+  expect rows(tab) == [
+    "Day 2, 09:00 | Afi | School | Flour | 2 | 1 | 7",
+    "Day 2, 06:00 | Maize Mill | Afi | Flour | 2 | 0 | 5",
+    "Day 1, 12:00 | Maize Mill | Afi | Flour | 2 | 0 | 5",
+    "Day 1, 09:00 | Afi | School | Flour | 4 | 0 | 7",
+    "Day 1, 06:00 | Maize Mill | Afi | Flour | 4 | 0 | 5",
+  ]
 }

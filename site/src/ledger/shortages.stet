@@ -35,7 +35,7 @@ pub view Shortages() {
   )
 
   <p class="summary">
-    "Households went without {books.ledger.lacked().with_commas()} of the {books.ledger.needed.with_commas()} things that they needed."
+    "Households went without {books.ledger.lacked()} of the {books.ledger.needed} things that they needed."
   </p>
   <figure>
     <figcaption>

@@ -3,6 +3,7 @@ import ../game
 import ../rules/town { Home }
 import ./buildings { Building, MarketStalls }
 import ./canoes { Canoe }
+import ./handovers { Handovers }
 import ./layout { height, site_of, width }
 import ./route { RouteLine, StopButton }
 import ./scenery { Scenery }
@@ -32,5 +33,6 @@ pub view LakeMap() {
       </g>
     }
     for paddler in game.plan.crew() { <Canoe paddler={paddler}/> }
+    <Handovers/>
   </svg>
 }

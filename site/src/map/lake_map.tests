@@ -32,3 +32,14 @@ test "a canoe is drawn where its timetable has it, with what it's carrying" {
   expect tab.attribute(css(".canoe.paddler-afi"), "transform") == "translate(500.0 492.0)"
   expect tab.count(css(".canoe.paddler-afi .fish")) == 3
 }
+
+test "goods and coins are shown changing hands, and then they're gone" {
+  tab = open_tab("/")
+  expect tab.count(css(".flight")) == 0
+  tab.type("Time", "1")
+
+  // Afi sells flour and buys fish, and Bayi buys firewood.
+  expect tab.texts(css(".parcel")) == ["2", "8", "5"]
+  tab.type("Time", "2")
+  expect tab.count(css(".flight")) == 0
+}

@@ -39,7 +39,7 @@ pub fn scores(ledger: Ledger, season: Season) -> List<Score> {
 fn figure(goal: Goal, ledger: Ledger) -> Int? {
   match goal {
     :fed => ledger.percent_met()
-    :fresh => ledger.spoiled
+    :fresh => ledger.spoiled()
     :busy => ledger.percent_wasted()
     :living => ledger.purses.filter(it => it.party is :canoe(_)).map(it => it.coins).min()
     :solvent => ledger.purses.filter(it => it.party is :home(_)).map(it => it.coins).min()

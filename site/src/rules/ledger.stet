@@ -3,7 +3,7 @@ import ./calendar { Day, Hour, day_of }
 import ./goods { Good }
 import ./month { Month }
 import ./plan { Paddler, Stop }
-import ./records { Cause, Deal, Journey, Outcome, Party, Shortage }
+import ./records { Cause, Deal, Journey, Outcome, Party, Shortage, Spoilage }
 import ./town { Home }
 
 // What one household has lacked of one good, and the cause of most of it.
@@ -19,6 +19,9 @@ pub data Errand {
   why: Outcome,
 }
 
+// The fish that one household or trader has thrown out.
+pub data Loss { party: Party, count: Int }
+
 pub data Purse { party: Party, opening: Int, took: Int, paid: Int, coins: Int }
 
 pub fn Purse.gain(self) -> Int { @coins - @opening }
@@ -27,7 +30,7 @@ pub data Ledger {
   nights: Day,
   needed: Int,
   shortages: List<Shortage>,
-  spoiled: Int,
+  spoilage: List<Spoilage>,
   journeys: List<Journey>,
   deals: List<Deal>,
   // The households', and then those of the traders who went out.
@@ -43,7 +46,7 @@ pub fn Ledger.new(month: Month, hour: Hour) -> Ledger {
     nights,
     needed: nights * households.sum(it => Good.all.sum(good => it.nightly_use(good))),
     shortages: month.shortages.filter(it => it.day < nights),
-    spoiled: month.spoilage.filter(it => it.day < nights).sum(it => it.count),
+    spoilage: month.spoilage.filter(it => it.day < nights),
     journeys: month.journeys.filter(journey => journey.ended <= hour),
     purses: parties.map(party => Purse {
       party,
@@ -57,6 +60,8 @@ pub fn Ledger.new(month: Month, hour: Hour) -> Ledger {
 }
 
 pub fn Ledger.lacked(self) -> Int { @shortages.sum(shortage => shortage.count) }
+
+pub fn Ledger.spoiled(self) -> Int { @spoilage.sum(it => it.count) }
 
 pub fn Ledger.wasted(self) -> Int { @journeys.count(journey => journey.is_wasted()) }
 
@@ -97,6 +102,13 @@ pub fn Ledger.errands(self) -> List<Errand> {
   }
 
   errands.sorted_by(errand => -errand.hours_lost)
+}
+
+pub fn Ledger.losses(self) -> List<Loss> {
+  records.all_parties.filter_map(party => {
+    count = @spoilage.filter(it => it.party == party).sum(it => it.count)
+    if count > 0 { Loss { party, count } } else { none }
+  })
 }
 
 // A tie goes to the one that came first.
