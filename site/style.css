@@ -29,11 +29,6 @@ html, body { background: var(--paper) }
 
 .page { max-width: 1480px; margin-inline: auto; padding: 12px 20px 48px }
 
-.masthead { display: flex; flex-wrap: wrap; align-items: center; gap: 8px 16px; margin-bottom: 10px }
-.masthead hgroup { margin-inline-end: auto }
-.masthead h1 { margin: 0; font-size: 1.7rem; line-height: 1.15 }
-.masthead p { margin: 0; color: var(--muted-foreground) }
-
 .desk { display: grid; grid-template-columns: minmax(0, 1fr) 380px; gap: 0 16px; align-items: start }
 .stage { overflow: hidden; border-radius: 14px }
 

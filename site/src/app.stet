@@ -1,3 +1,4 @@
+import widgets/toasts
 import widgets/tooltips
 import ./caption { Caption }
 import ./controls { Controls }
@@ -5,15 +6,11 @@ import ./fleet/fleet { Fleet }
 import ./ledger/ledger_pages { LedgerPages }
 import ./ledger/scoreboard { Scoreboard }
 import ./map/lake_map { LakeMap }
+import ./masthead { Masthead }
 
 view Page() {
   <div class="page">
-    <header class="masthead">
-      <hgroup>
-        <h1>"Market Rounds by Canoe"</h1>
-        <p>"Keep fish, firewood and flour moving through Sinvié, a town on stilts."</p>
-      </hgroup>
-    </header>
+    <Masthead/>
     <main class="desk">
       <div class="water">
         <Controls/>
@@ -24,5 +21,6 @@ view Page() {
       <Fleet/>
     </main>
     <tooltips.Tooltips/>
+    <toasts.ToastList/>
   </div>
 }

@@ -1,11 +1,21 @@
-// The player's plan, and the month that it leads to.
+// The player's plans, and the month that the chosen one leads to.
+import storage
+import extra/undo
+import ./clock
 import ./rules/goods { Good }
 import ./rules/month { Month }
-import ./rules/plan { Canoe, Order, Paddler, Stop }
-import ./rules/starter { starter_plan }
+import ./rules/plan { Canoe, Order, Paddler, Plan, Stop }
+import ./rules/saved { Saved }
+import ./rules/season { Season }
 
-pub var plan = starter_plan(:calm)
+// Undoing past another tab's change would erase it, so such a change ends the history.
+live saved = storage.slot("market-rounds", Saved {}, on.outside_change: @history.clear())
+var history = undo.History<Plan>.new()
+
+pub live plan = @saved.value.plan()
 pub live month = Month(@plan)
+pub live can_undo = @history.can_undo()
+pub live can_redo = @history.can_redo()
 
 // The trader whose canoe is being planned.
 pub var paddler = Paddler.afi
@@ -13,7 +23,45 @@ pub live canoe: Canoe = @plan.canoe(@paddler)
 
 pub fn choose(chosen: Paddler) { @paddler = chosen }
 
-fn change_canoe(change: fn(edit Canoe)) { change(edit @plan.canoes[Int(@paddler)]) }
+pub fn choose_season(season: Season) {
+  if season == @plan.season { return }
+  @saved.change(it => it.season = season)
+  @history.clear()
+  clock.go_to(0)
+}
+
+// Every change to the plan comes through here, and is one step to undo.
+pub fn replace_plan(next: Plan) {
+  choose_season(next.season)
+  if next == @plan { return }
+  @history.record(@plan)
+  @saved.change(it => it.keep(next))
+}
+
+pub fn step_back() {
+  var earlier = copy @plan
+  if @history.undo(edit earlier) { return_to(earlier) }
+}
+
+pub fn step_forward() {
+  var later = copy @plan
+  if @history.redo(edit later) { return_to(later) }
+}
+
+// Turns to a canoe that differs, or an undo in another canoe's orders would seem to do nothing.
+fn return_to(next: Plan) {
+  if next.canoe(@paddler) == @canoe {
+    @paddler = Paddler.all.first_where(it => next.canoe(it) != @plan.canoe(it)) else @paddler
+  }
+
+  @saved.change(it => it.keep(next))
+}
+
+fn change_canoe(change: fn(edit Canoe)) {
+  var next = copy @plan
+  change(edit next.canoes[Int(@paddler)])
+  replace_plan(next)
+}
 
 pub fn toggle_stop(stop: Stop) { change_canoe(canoe => canoe.toggle_stop(stop)) }
 
@@ -22,3 +70,9 @@ pub fn set_stops(stops: List<Stop>) { change_canoe(canoe => canoe.stops = copy s
 pub fn set_order(good: Good, order: Order) { change_canoe(canoe => canoe.set_order(good, order)) }
 
 pub fn set_marks_down(is_on: Bool) { change_canoe(canoe => canoe.marks_down = is_on) }
+
+// Gives the chosen canoe another's round, cargo and offers.
+pub fn copy_canoe(from: Paddler) {
+  model = @plan.canoe(from)
+  change_canoe(canoe => canoe = copy model)
+}

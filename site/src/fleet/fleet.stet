@@ -24,7 +24,7 @@ pub view Fleet() {
         {paddler.label}
       }
     </tabs.Tabs>
-    <tabs.Panel id="fleet" class="instructions" key={game.paddler}>
+    <tabs.Panel id="fleet" class="instructions" key={(game.plan.season, game.paddler)}>
       <Round/>
       <Offers/>
       <StartingCargo/>

@@ -17,3 +17,5 @@ section { display: grid; gap: 6px }
 
 .place { flex: 1; font-weight: 600 }
 .about, .lap { color: var(--muted-foreground) }
+.pickers { display: flex; gap: 6px }
+.pickers select { flex: 1; min-width: 0 }

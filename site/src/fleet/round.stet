@@ -3,7 +3,7 @@ import icons { Icon }
 import extra/sortable { Sortable }
 import ../art { GoodIcon }
 import ../game
-import ../rules/plan { Stop, all_stops }
+import ../rules/plan { Paddler, Stop, all_stops }
 import ../rules/timetable { lap }
 
 pub view Round() {
@@ -28,7 +28,7 @@ pub view Round() {
         view row(stop) { <StopRow stop={stop}/> }
       </Sortable>
     }
-    <AddStop/>
+    <div class="pickers"><AddStop/><CopyCanoe/></div>
   </section>
 }
 
@@ -85,6 +85,21 @@ view AddStop() {
     <select aria-label="Add a stop" value={""} on.change={add(value)}>
       <option value="">"Add a stop…"</option>
       for stop in @others key stop { <option value={stop.label()}>{stop.label()}</option> }
+    </select>
+  }
+}
+
+view CopyCanoe() {
+  live others = game.plan.crew().filter(other => other != game.paddler)
+
+  fn copy_from(name: Str) { game.copy_canoe(Paddler.from_name(name) else return) }
+
+  if not @others.is_empty() {
+    <select aria-label="Copy a canoe" value={""} on.change={copy_from(value)}>
+      <option value="">"Copy a canoe…"</option>
+      for other in @others {
+        <option value={other.name}>"{other.label}’s round and offers"</option>
+      }
     </select>
   }
 }

@@ -1,0 +1,5 @@
+.masthead { display: flex; flex-wrap: wrap; align-items: center; gap: 8px 16px }
+hgroup { margin-inline-end: auto }
+h1 { margin: 0; font-size: 1.7rem; line-height: 1.15 }
+p { margin: 0; color: var(--muted-foreground) }
+.tools { display: flex; flex-wrap: wrap; align-items: center }

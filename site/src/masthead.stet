@@ -1,0 +1,58 @@
+// The title, the choice of season, and what can be done with a plan as a whole.
+import icons { Icon }
+import widgets/toasts
+import ./game
+import ./rules/season { Season }
+import ./rules/starter { starter_plan }
+
+pub view Masthead() {
+  <header class="masthead">
+    <hgroup>
+      <h1>"Market Rounds by Canoe"</h1>
+      <p>"Keep fish, firewood and flour moving through Sinvié, a town on stilts."</p>
+    </hgroup>
+    <div class="segmented" role="group" aria-label="Season">
+      for season in Season.all {
+        <button
+          aria-pressed={season == game.plan.season}
+          data-tip={season.story()}
+          on.click={game.choose_season(season)}
+        >
+          {season.label}
+        </button>
+      }
+    </div>
+    <div class="tools">
+      <button
+        class="ghost icon"
+        aria-label="Undo"
+        data-tip="Undo"
+        disabled={not game.can_undo}
+        on.click={game.step_back()}
+      >
+        <Icon name={icons.undo_2}/>
+      </button>
+      <button
+        class="ghost icon"
+        aria-label="Redo"
+        data-tip="Redo"
+        disabled={not game.can_redo}
+        on.click={game.step_forward()}
+      >
+        <Icon name={icons.redo_2}/>
+      </button>
+      <button
+        class="ghost"
+        disabled={game.plan == starter_plan(game.plan.season)}
+        on.click={start_over()}
+      >
+        "Start over"
+      </button>
+    </div>
+  </header>
+}
+
+fn start_over() {
+  game.replace_plan(starter_plan(game.plan.season))
+  toasts.show("This season is back to its first plan. Undo brings yours back.")
+}
