@@ -33,5 +33,5 @@ html, body { background: var(--paper) }
 .stage { overflow: hidden; border-radius: 14px }
 
 .heading { display: flex; flex-wrap: wrap; align-items: baseline; justify-content: space-between; gap: 0 12px }
-h2 { margin: 0; font-size: 1.15rem }
+h2 { margin: 0; font-family: var(--font-heading); font-size: 1.22rem }
 .note { margin: 0; color: var(--muted-foreground) }

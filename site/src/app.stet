@@ -3,23 +3,30 @@ import widgets/tooltips
 import ./caption { Caption }
 import ./controls { Controls }
 import ./fleet/fleet { Fleet }
+import ./help { Help }
+import ./house_card { HouseCard }
 import ./ledger/ledger_pages { LedgerPages }
 import ./ledger/scoreboard { Scoreboard }
 import ./map/lake_map { LakeMap }
 import ./masthead { Masthead }
+import ./rules/town { Home }
 
 view Page() {
-  <div class="page">
+  var visiting: Home? = none
+
+  <div class="page" on.keydown={help.press(event)}>
     <Masthead/>
     <main class="desk">
       <div class="water">
         <Controls/>
-        <div class="stage"><LakeMap/><Caption/></div>
+        <div class="stage"><LakeMap on.open={@visiting = value}/><Caption/></div>
         <Scoreboard/>
         <LedgerPages/>
       </div>
       <Fleet/>
     </main>
+    if @visiting is some(home) { <HouseCard home={home} on.close={@visiting = none}/> }
+    <Help/>
     <tooltips.Tooltips/>
     <toasts.ToastList/>
   </div>

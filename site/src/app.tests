@@ -1,4 +1,4 @@
-import test_tabs { css, open_tab }
+import test_tabs { css, open_tab, wait }
 
 with test_tabs
 
@@ -6,4 +6,39 @@ test "the page opens on the town" {
   tab = open_tab("/")
   expect tab.texts(css("h1")) == ["Market Rounds by Canoe"]
   expect tab.count(css(".trade-sign")) == 6
+}
+
+test "a house's card gives its habits for the season, and its shelves at the moment on show" {
+  tab = open_tab("/")
+  tab.click("Harmattan")
+  tab.type("Time", "12")
+  tab.click("About Mangrove Camp")
+  expect tab.texts(css(".habits")) == [
+    "Uses 2 a night. Pays up to 9, or 12 if it’s short for tonight.",
+    "Makes 14 a day and uses 2. Sells for 3 or more.",
+    "Uses 1 a night. Pays up to 10, or 13 if it’s short for tonight.",
+  ]
+  expect tab.texts(css(".shelf")) == ["has 2 of 4", "has 26 of 28", "has 1 of 4"]
+  tab.click("Add to Afi’s round")
+  expect tab.count(css("dialog")) == 0 and tab.texts(css(".house-mangrove .stop")) == ["4"]
+}
+
+test "the keys work the clock and Undo, but not from inside a field or a dialog" {
+  tab = open_tab("/")
+  for key in ["j", "k", "k", "k", "j"] { tab.press(key) }
+
+  expect tab.texts(css(".now")) == ["Day 1, 08:00"]
+  tab.press("e")
+  expect tab.texts(css(".now")) == ["Month’s end"]
+  tab.press("b")
+  tab.press_in("Starting fish", "p")
+  tab.click("How to play")
+  tab.press("p")
+  tab.press("escape")
+  wait(1s)
+  expect tab.texts(css(".now")) == ["Day 1, 06:00"]
+
+  tab.click("Afi calls at School")
+  tab.press("ctrl+z")
+  expect tab.texts(css(".stops .place")).size == 3
 }

@@ -2,6 +2,7 @@
 import icons { Icon }
 import widgets/toasts
 import ./game
+import ./help
 import ./rules/season { Season }
 import ./rules/starter { starter_plan }
 
@@ -48,6 +49,7 @@ pub view Masthead() {
       >
         "Start over"
       </button>
+      <button on.click={help.open()}><Icon name={icons.life_buoy}/>"How to play"</button>
     </div>
   </header>
 }

@@ -9,7 +9,7 @@ import ./route { RouteLine, StopButton }
 import ./scenery { Scenery }
 import ./signs { HouseSign, MarketSign }
 
-pub view LakeMap() {
+pub view LakeMap(on.open: Home) {
   live season = game.plan.season
 
   <svg
@@ -27,12 +27,19 @@ pub view LakeMap() {
     </g>
     for home in Home.all {
       <g class="house-{home.name}" transform={site_of(:home(home)).translation()}>
-        <Building home={home}/>
-        <HouseSign home={home}/>
+        <House home={home} on.open={on.open(home)}/>
         <StopButton stop={:home(home)}/>
       </g>
     }
     for paddler in game.plan.crew() { <Canoe paddler={paddler}/> }
     <Handovers/>
   </svg>
+}
+
+view House(home: Home, on.open) {
+  <g class="house" role="button" tabindex="0" aria-label="About {home.label}" on.click={on.open()} on.keydown.enter.prevent={on.open()} on.keydown.space.prevent={on.open()}>
+    <rect class="outline" x="-74" y="-70" width="148" height="121" rx="12"/>
+    <Building home={home}/>
+    <HouseSign home={home}/>
+  </g>
 }
