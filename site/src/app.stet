@@ -10,6 +10,7 @@ import ./ledger/scoreboard { Scoreboard }
 import ./map/lake_map { LakeMap }
 import ./masthead { Masthead }
 import ./rules/town { Home }
+import ./sharing { SharedPlan }
 
 view Page() {
   var visiting: Home? = none
@@ -27,6 +28,7 @@ view Page() {
     </main>
     if @visiting is some(home) { <HouseCard home={home} on.close={@visiting = none}/> }
     <Help/>
+    <SharedPlan/>
     <tooltips.Tooltips/>
     <toasts.ToastList/>
   </div>

@@ -5,6 +5,7 @@ import ./game
 import ./help
 import ./rules/season { Season }
 import ./rules/starter { starter_plan }
+import ./sharing
 
 pub view Masthead() {
   <header class="masthead">
@@ -49,6 +50,7 @@ pub view Masthead() {
       >
         "Start over"
       </button>
+      <button class="ghost" on.click={sharing.copy_link()}><Icon name={icons.link}/>"Share"</button>
       <button on.click={help.open()}><Icon name={icons.life_buoy}/>"How to play"</button>
     </div>
   </header>

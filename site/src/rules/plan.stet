@@ -1,4 +1,5 @@
 // What the player decides: each canoe's round, starting cargo and standing offers.
+import json { Json }
 import ./goods { Good, Item, Price }
 import ./lake { Spot }
 import ./season { Season }
@@ -58,6 +59,8 @@ pub data Plan {
   season: Season = :calm,
   canoes: [Canoe; 5] = [Canoe {}, Canoe {}, Canoe {}, Canoe {}, Canoe {}],
 }
+
+pub Plan is Json
 
 pub fn Plan.canoe(self, paddler: Paddler) -> read Canoe { @canoes[Int(paddler)] }
 
