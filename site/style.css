@@ -27,10 +27,27 @@
 
 html, body { background: var(--paper) }
 
-.page { max-width: 1480px; margin-inline: auto; padding: 12px 20px 48px }
+/* The page is no wider than lets the map and the goals fit in the window's height. */
+.page {
+  max-width: clamp(1200px, (100dvh - 245px) * 1.515 + 436px, 1640px);
+  margin-inline: auto;
+  padding: 12px 20px 48px;
+}
 
-.desk { display: grid; grid-template-columns: minmax(0, 1fr) 380px; gap: 0 16px; align-items: start }
+.desk { display: grid; grid-template-columns: minmax(0, 1fr); align-items: start; column-gap: 16px }
 .stage { overflow: hidden; border-radius: 14px }
+
+/* The zoom buttons go over the palms, where they hide no house, and only while they can be used. */
+.stage .zoomable-buttons { inset: 4px 4px auto auto; flex-direction: column }
+.stage .zoomable-buttons [aria-disabled="true"]:not(:focus-visible) { display: none }
+
+@media (min-width: 1000px) {
+  .desk { grid-template-columns: minmax(0, 1fr) 380px; grid-template-rows: auto auto auto 1fr }
+}
+
+@media (max-width: 560px) {
+  .page { padding-inline: 10px }
+}
 
 .heading { display: flex; flex-wrap: wrap; align-items: baseline; justify-content: space-between; gap: 0 12px }
 h2 { margin: 0; font-family: var(--font-heading); font-size: 1.22rem }

@@ -1,3 +1,4 @@
+import extra/zoomable { Zoomable }
 import widgets/toasts
 import widgets/tooltips
 import ./caption { Caption }
@@ -18,13 +19,14 @@ view Page() {
   <div class="page" on.keydown={help.press(event)}>
     <Masthead/>
     <main class="desk">
-      <div class="water">
-        <Controls/>
-        <div class="stage"><LakeMap on.open={@visiting = value}/><Caption/></div>
-        <Scoreboard/>
-        <LedgerPages/>
+      <Controls/>
+      <div class="stage">
+        <Zoomable label="Map" most={3.0}><LakeMap on.open={@visiting = value}/></Zoomable>
+        <Caption/>
       </div>
+      <Scoreboard/>
       <Fleet/>
+      <LedgerPages/>
     </main>
     if @visiting is some(home) { <HouseCard home={home} on.close={@visiting = none}/> }
     <Help/>

@@ -42,3 +42,23 @@ test "the keys work the clock and Undo, but not from inside a field or a dialog"
   tab.press("ctrl+z")
   expect tab.texts(css(".stops .place")).size == 3
 }
+
+test "nothing runs off the side of a phone" {
+  tab = open_tab("/")
+  tab.resize(360, 740)
+  tab.click("Skip to the end")
+  expect not tab.overflows_horizontally(css(".instructions"))
+  for leaf in ["Shortages", "Wasted journeys", "Money", "Spoiled fish", "Deals"] {
+    tab.click(leaf)
+    expect not tab.overflows_horizontally(css("html"))
+  }
+}
+
+test "a stop's button that's pressed twice quickly doesn't zoom the map" {
+  tab = open_tab("/")
+  before = tab.bounding_box(css(".lake"))
+  tab.double_click("Afi calls at School")
+  wait(1s)
+  expect tab.texts(css(".stops .place")).size == 3
+  expect tab.bounding_box(css(".lake")) == before
+}

@@ -6,3 +6,8 @@
   color: #fdf6e3;
   font-variant-numeric: tabular-nums;
 }
+
+/* Two lines are kept for it, so that the page below doesn't jump with each deal. */
+@media (max-width: 560px) {
+  .caption { min-height: calc(2lh + 14px); font-size: 0.85rem }
+}

@@ -32,9 +32,13 @@ pub view Controls() {
       value={clock.hour}
       on.input={clock.go_to(value)}
     />
-    <button disabled={clock.is_over} on.click={clock.go_to(hours_a_month)}>
+    <button
+      aria-label="Skip to the end"
+      disabled={clock.is_over}
+      on.click={clock.go_to(hours_a_month)}
+    >
       <Icon name={icons.skip_forward}/>
-      "Skip to the end"
+      <span class="skip">"Skip to the end"</span>
     </button>
   </div>
 }

@@ -60,9 +60,15 @@ view Planning() {
   <div>
     <h3>"Canoes"</h3>
     <ul>
-      <li>"Choose a trader, and press + beside each house that she should call at. She starts at the first."</li>
-      <li>"She has {stake} coins and room for {hold_size}. Starting cargo costs what its makers ask."</li>
-      <li>"A day has {hours_a_day} hours, and a call takes one. At the Floating Market she waits for dawn, so it’s the surest place to meet another canoe."</li>
+      <li>
+        "Choose a trader, and press + beside each house that she should call at. She starts at the first."
+      </li>
+      <li>
+        "She has {stake} coins and room for {hold_size}. Starting cargo costs what its makers ask."
+      </li>
+      <li>
+        "A day has {hours_a_day} hours, and a call takes one. At the Floating Market she waits for dawn, so it’s the surest place to meet another canoe."
+      </li>
       <li>"Any change replays the month from its first day, up to the moment on show."</li>
     </ul>
   </div>
@@ -72,8 +78,12 @@ view Trading() {
   <div>
     <h3>"Trade"</h3>
     <ul>
-      <li>"A sale needs a price that suits both sides, and a buyer with the money and the room."</li>
-      <li>"A house takes a canoe’s offer or leaves it. Two canoes that meet split the difference."</li>
+      <li>
+        "A sale needs a price that suits both sides, and a buyer with the money and the room."
+      </li>
+      <li>
+        "A house takes a canoe’s offer or leaves it. Two canoes that meet split the difference."
+      </li>
       <li>"The oldest goods are sold first, and keep their age."</li>
       <li>
         "Prices are for fresh goods. Buyers offer {fish_percent(1)}% for day-old fish, then {fish_percent(2)}%, then {fish_percent(3)}%. At {fish_life} days old it’s thrown out."
@@ -87,7 +97,9 @@ view Households() {
     <h3>"Households"</h3>
     <ul>
       <li>"Press a house to see what it makes, uses and pays."</li>
-      <li>"Each uses fish, firewood and flour every night. A red bubble shows what it lacked last night."</li>
+      <li>
+        "Each uses fish, firewood and flour every night. A red bubble shows what it lacked last night."
+      </li>
       <li>"Each good that it lacked costs up to a quarter of its next day’s work."</li>
       <li>"Nobody is given any coins. Pay the makers too little, and they can’t buy from you."</li>
     </ul>

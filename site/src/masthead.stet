@@ -50,8 +50,12 @@ pub view Masthead() {
       >
         "Start over"
       </button>
-      <button class="ghost" on.click={sharing.copy_link()}><Icon name={icons.link}/>"Share"</button>
-      <button on.click={help.open()}><Icon name={icons.life_buoy}/>"How to play"</button>
+      <button class="ghost" on.click={sharing.copy_link()}>
+        <Icon class="wide-only" name={icons.link}/>"Share"
+      </button>
+      <button on.click={help.open()}>
+        <Icon class="wide-only" name={icons.life_buoy}/>"How to play"
+      </button>
     </div>
   </header>
 }

@@ -1,4 +1,4 @@
-section { display: grid; gap: 6px }
+section { display: grid; grid-template-columns: minmax(0, 1fr); gap: 6px }
 .stops { gap: 3px; margin: 0 }
 .stops :global(li) { min-height: 0; padding: 0 2px; gap: 6px; align-items: center }
 
@@ -18,4 +18,4 @@ section { display: grid; gap: 6px }
 .place { flex: 1; font-weight: 600 }
 .about, .lap { color: var(--muted-foreground) }
 .pickers { display: flex; gap: 6px }
-.pickers select { flex: 1; min-width: 0 }
+.pickers select { flex: 1; width: 0; min-width: 0; text-overflow: ellipsis }

@@ -25,7 +25,7 @@ pub view Journeys() {
     column("wasted", "Wasted"),
     column("made", "Out of"),
     column("hours", "Hours lost"),
-    column("why", "Usual reason"),
+    column("why", "Usual reason", cell_class: "wrap"),
   ]
   live table =
     data_table.table(@rows, row => "{row.trader} {row.stop}", @columns, default_sort: "-hours")

@@ -1,4 +1,4 @@
-.goals { display: grid; grid-template-columns: repeat(auto-fit, minmax(8.5rem, 1fr)); gap: 8px; margin: 8px 0 0 }
+.goals { display: grid; grid-template-columns: repeat(5, minmax(0, 1fr)); gap: 8px; margin: 8px 0 0 }
 .goal { padding: 7px 11px; border: 1px solid var(--rule); border-radius: 12px; background: var(--panel) }
 dt, dd { margin: 0 }
 dt { color: var(--foreground); font-weight: 600 }
@@ -11,3 +11,16 @@ dt { color: var(--foreground); font-weight: 600 }
 .missed { --verdict: var(--bad) }
 .met, .missed { border-color: var(--verdict); background: color-mix(in oklab, var(--verdict) 8%, var(--panel)) }
 .met dd, .missed dd { color: var(--verdict) }
+
+@media (min-width: 701px) and (max-width: 1190px) {
+  .goals { gap: 5px }
+  .goal { padding-inline: 6px }
+  dt, .target { font-size: 0.75rem; white-space: nowrap }
+  .target :global(svg) { display: none }
+}
+
+@media (max-width: 700px) {
+  .goals { grid-template-columns: minmax(0, 1fr); gap: 4px }
+  .goal { display: grid; grid-template-columns: 1fr auto 9.2rem; align-items: center; gap: 12px; padding-block: 4px }
+  .figure { font-size: 1.25rem }
+}

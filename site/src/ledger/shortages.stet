@@ -25,7 +25,7 @@ pub view Shortages() {
     column("good", "Lacked"),
     column("count", "How many"),
     column("nights", "Nights"),
-    column("cause", "Usual reason"),
+    column("cause", "Usual reason", cell_class: "wrap"),
   ]
   live table = data_table.table(
     @rows,

@@ -7,6 +7,6 @@ svg { display: block; width: 100%; border-radius: 3px; background: color-mix(in 
 .days span { display: flex; justify-content: center }
 
 @media (max-width: 560px) {
-  .strip { grid-template-columns: 5.6rem minmax(0, 1fr); gap: 5px }
+  .strip { grid-template-columns: 6.2rem minmax(0, 1fr); gap: 5px }
   .label { font-size: 0.8em }
 }

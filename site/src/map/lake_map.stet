@@ -37,7 +37,15 @@ pub view LakeMap(on.open: Home) {
 }
 
 view House(home: Home, on.open) {
-  <g class="house" role="button" tabindex="0" aria-label="About {home.label}" on.click={on.open()} on.keydown.enter.prevent={on.open()} on.keydown.space.prevent={on.open()}>
+  <g
+    class="house"
+    role="button"
+    tabindex="0"
+    aria-label="About {home.label}"
+    on.click={on.open()}
+    on.keydown.enter.prevent={on.open()}
+    on.keydown.space.prevent={on.open()}
+  >
     <rect class="outline" x="-74" y="-70" width="148" height="121" rx="12"/>
     <Building home={home}/>
     <HouseSign home={home}/>

@@ -41,6 +41,9 @@ pub view StopButton(stop: Stop) {
     aria-label="{game.paddler.label} calls at {stop.label()}"
     aria-pressed={@place is not none}
     on.click={game.toggle_stop(stop)}
+    // Otherwise the map would take two quick presses as a wish to zoom.
+    on.pointerdown={event.stop_propagation()}
+    on.dblclick={event.stop_propagation()}
     on.keydown.enter={game.toggle_stop(stop)}
     on.keydown.space.prevent={game.toggle_stop(stop)}
   >
