@@ -62,3 +62,10 @@ test "a stop's button that's pressed twice quickly doesn't zoom the map" {
   expect tab.texts(css(".stops .place")).size == 3
   expect tab.bounding_box(css(".lake")) == before
 }
+
+test "no run of clicks and typing makes the page panic" {
+  set_time_limit(3m)
+  tab = open_tab("/")
+  tab.set_frame_rate(4)
+  tab.run_random_steps(120)
+}

@@ -27,8 +27,9 @@ test "a shared plan can be turned down, or opened and undone" {
   tab.click("Open it")
   tab.click("Skip to the end")
   expect tab.count(css(".goal.met")) == 5 and tab.has_text(css(".caption"), "Every goal is met.")
+  expect tab.count(css(".victory")) == 1
   tab.click("Undo")
-  expect tab.count(css(".canoe")) == 3
+  expect tab.count(css(".canoe")) == 3 and tab.count(css(".victory")) == 0
 }
 
 test "a link that was cut short is refused" {

@@ -17,7 +17,7 @@ test "the starter's month ends with two goals met" {
   expect tab.texts(css(".figure")) == ["53%", "120", "6%", "211 coins", "57 coins"]
   expect tab.texts(css(".goal.met dt")) == ["Journeys wasted", "Poorest house"]
   expect tab.count(css(".goal.missed")) == 3
-  expect tab.has_text(css(".caption"), "2 of 5 goals met.")
+  expect tab.has_text(css(".caption"), "2 of 5 goals met. Woodyard went without fish on 28 nights.")
 }
 
 test "the caption tells of the latest deal" {

@@ -35,7 +35,11 @@ pub view Shortages() {
   )
 
   <p class="summary">
-    "Households went without {books.ledger.lacked()} of the {books.ledger.needed} things that they needed."
+    if books.ledger.nights == 0 {
+      "Households use their fish, firewood and flour at night, and the first night is still to come."
+    } else {
+      "Households went without {books.ledger.lacked()} of the {books.ledger.needed} things that they needed."
+    }
   </p>
   <figure>
     <figcaption>

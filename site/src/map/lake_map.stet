@@ -1,5 +1,6 @@
 // The picture of the town.
 import ../game
+import ../ledger/books
 import ../rules/town { Home }
 import ./buildings { Building, MarketStalls }
 import ./canoes { Canoe }
@@ -8,6 +9,7 @@ import ./layout { height, site_of, width }
 import ./route { RouteLine, StopButton }
 import ./scenery { Scenery }
 import ./signs { HouseSign, MarketSign }
+import ./victory { Victory }
 
 pub view LakeMap(on.open: Home) {
   live season = game.plan.season
@@ -33,6 +35,7 @@ pub view LakeMap(on.open: Home) {
     }
     for paddler in game.plan.crew() { <Canoe paddler={paddler}/> }
     <Handovers/>
+    if books.is_won { <Victory/> }
   </svg>
 }
 

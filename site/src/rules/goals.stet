@@ -41,7 +41,7 @@ fn figure(goal: Goal, ledger: Ledger) -> Int? {
     :fed => ledger.percent_met()
     :fresh => ledger.spoiled()
     :busy => ledger.percent_wasted()
-    :living => ledger.purses.filter(it => it.party is :canoe(_)).map(it => it.coins).min()
-    :solvent => ledger.purses.filter(it => it.party is :home(_)).map(it => it.coins).min()
+    :living => ledger.trader_purses().map(it => it.coins).min()
+    :solvent => ledger.house_purses().map(it => it.coins).min()
   }
 }

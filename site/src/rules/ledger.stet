@@ -61,6 +61,10 @@ pub fn Ledger.new(month: Month, hour: Hour) -> Ledger {
 
 pub fn Ledger.lacked(self) -> Int { @shortages.sum(shortage => shortage.count) }
 
+pub fn Ledger.house_purses(self) -> List<Purse> { @purses.filter(it => it.party is :home(_)) }
+
+pub fn Ledger.trader_purses(self) -> List<Purse> { @purses.filter(it => it.party is :canoe(_)) }
+
 pub fn Ledger.spoiled(self) -> Int { @spoilage.sum(it => it.count) }
 
 pub fn Ledger.wasted(self) -> Int { @journeys.count(journey => journey.is_wasted()) }

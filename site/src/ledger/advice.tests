@@ -1,0 +1,14 @@
+import ../rules/helpers { canoe_with, carrying, plan_with }
+import ../rules/month { Month }
+
+test "the advice names the worst case of each kind" {
+  shuttle = canoe_with([:home(:mill), :home(:school)], [(:flour, carrying(5, 7, up_to: 4))])
+  ledger = Ledger(Month(plan_with([shuttle])), 48)
+  expect Goal.all.map(goal => advice(goal, ledger)) == [
+    "Woodyard went without fish on 2 nights. No canoe has called to sell it.",
+    "Reed End threw out the most fish, 5 in all.",
+    "Afi lost 12 hours going to School. The household had enough.",
+    "Afi took in 70 and paid out 70, which left 100.",
+    "Reed End took in 0 and paid out 0, which left 120.",
+  ]
+}
