@@ -65,6 +65,8 @@ fn change_canoe(change: fn(edit Canoe)) {
 
 pub fn toggle_stop(stop: Stop) { change_canoe(canoe => canoe.toggle_stop(stop)) }
 
+pub fn start_from(stop: Stop) { change_canoe(canoe => canoe.start_from(stop)) }
+
 pub fn set_stops(stops: List<Stop>) { change_canoe(canoe => canoe.stops = copy stops) }
 
 pub fn set_order(good: Good, order: Order) { change_canoe(canoe => canoe.set_order(good, order)) }

@@ -61,7 +61,7 @@ view Planning() {
     <h3>"Canoes"</h3>
     <ul>
       <li>
-        "Choose a trader, and press + beside each house that she should call at. She starts at the first."
+        "Choose a trader, and press + beside each house that she should call at. Press a number in her list to start her there, and space canoes out."
       </li>
       <li>
         "She has {stake} coins and room for {hold_size}. Starting cargo costs what its makers ask."

@@ -6,8 +6,10 @@ section { display: grid; grid-template-columns: minmax(0, 1fr); gap: 6px }
   display: grid;
   flex: none;
   place-items: center;
-  width: 20px;
-  height: 20px;
+  width: 22px;
+  height: 22px;
+  min-height: 0;
+  padding: 0;
   border-radius: 50%;
   background: var(--paddler);
   color: #fff;

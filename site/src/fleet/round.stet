@@ -51,7 +51,14 @@ fn reorder(move: sortable.Move<Stop>) {
 view StopRow(stop: Stop) {
   at = game.canoe.stops.find(stop) else return
 
-  <span class="order">{at + 1}</span>
+  <button
+    class="plain order"
+    aria-label="Start from {stop.label()}"
+    data-tip="Start the round here"
+    on.click={game.start_from(stop)}
+  >
+    {at + 1}
+  </button>
   <span class="place">{stop.label()}</span>
   <small class="about">
     match stop {

@@ -45,3 +45,11 @@ test "the keys put the stops in another order, and the canoe starts from the new
   expect stops(tab) == ["Guesthouse", "Reed End", "Floating Market"]
   expect tab.attribute(css(".canoe.paddler-afi"), "transform") == "translate(500.0 492.0)"
 }
+
+test "starting from another stop keeps the round's order" {
+  tab = open_tab("/")
+  tab.click("Start from Reed End")
+  expect tab.is_disabled("Undo")
+  tab.click("Start from Floating Market")
+  expect stops(tab) == ["Floating Market", "Reed End", "Guesthouse"]
+}

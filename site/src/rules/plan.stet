@@ -111,6 +111,13 @@ pub fn Canoe.toggle_stop(edit self, stop: Stop) {
   if @stops.has(stop) { @stops.retain(other => other != stop) } else { @stops.push(stop) }
 }
 
+// Turns the round so that it begins at this stop. That's how canoes on one round are spaced out.
+pub fn Canoe.start_from(edit self, stop: Stop) {
+  at = @stops.find(stop) else return
+  // allow(slow-guard): A round has at most ten stops.
+  @stops = @stops[at..] + @stops[..at]
+}
+
 // Starting cargo that wouldn't fit beside the other goods is left behind.
 // allow(slow-guard): There are only three orders to add up.
 pub fn Canoe.set_order(edit self, good: Good, order: Order) {

@@ -11,7 +11,7 @@ pub table Season | label: Str {
 
 pub table Season.story(self) -> Str {
   :calm      => "Every channel is open, and the town makes a little more than it uses."
-  :hyacinth  => "Water hyacinth has choked the outer creeks, so most ways lead through the market."
+  :hyacinth  => "Water hyacinth has choked the outer creeks, so canoes must go by the middle of the lake."
   :harmattan => "The nights are cold. Everyone burns twice the firewood, and twice as much is cut."
 }
 
