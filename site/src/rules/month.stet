@@ -30,6 +30,8 @@ pub fn Month.trader(self, party: Party, hour: Hour) -> read Trader {
 }
 
 pub fn Month.new(take plan: Plan) -> Month {
+  claim result.markets.size == hours_a_month + 1
+
   lake = plan.season.lake()
   timetables = plan.canoes.map(canoe => timetable(lake, canoe.stops))
   var trading = Trading(Market(plan.opening()))

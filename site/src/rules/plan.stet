@@ -114,6 +114,7 @@ pub fn Canoe.toggle_stop(edit self, stop: Stop) {
 // Turns the round so that it begins at this stop. That's how canoes on one round are spaced out.
 pub fn Canoe.start_from(edit self, stop: Stop) {
   at = @stops.find(stop) else return
+
   // allow(slow-guard): A round has at most ten stops.
   @stops = @stops[at..] + @stops[..at]
 }

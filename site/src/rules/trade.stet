@@ -107,6 +107,12 @@ pub fn sell_one(edit seller: Trader, edit buyer: Trader, terms: Terms, today: Da
   claim old buyer.coins - buyer.coins <= terms.bid.price
   claim seller.coins + buyer.coins == old seller.coins + old buyer.coins
 
+  // Nothing is given away, and only an aging fish that's marked down goes below the asking price.
+  claim if succeeds { seller.coins > old seller.coins }
+  claim if succeeds and seller.coins - old seller.coins < terms.ask.price {
+    terms.good == :fish and terms.ask.marks_down and result.item.made_on < today
+  }
+
   good = terms.good
   if buyer.items.size == buyer.capacity or buyer.count(good) >= terms.bid.up_to {
     fail Refusal.no_room
@@ -150,6 +156,7 @@ pub spec fn is_handed_over(
     and buyer_after.items == buyer.items + [sale.item]
     and seller_after.coins == seller.coins + sale.price
     and buyer_after.coins == buyer.coins - sale.price
+    and (seller_after.capacity, buyer_after.capacity) == (seller.capacity, buyer.capacity)
 }
 
 // Some item could be sold fairly. Claiming this rules out a trader who just refuses everything.
