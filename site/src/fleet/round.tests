@@ -34,6 +34,8 @@ test "the round's line follows the channels, and its hours are counted" {
   tab.click("Yabo calls at Maize Mill")
   tab.click("Yabo calls at School")
   expect tab.attribute(css(".route .line"), "points") == "270,168 388,172 505,204 388,172 270,168"
+  expect tab.attribute(css(".arrow:first-of-type"), "transform")
+    == "translate(350.2 170.7) rotate(2)"
   expect tab.texts(css(".lap")) == ["6 hours"]
 }
 

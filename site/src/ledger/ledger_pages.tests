@@ -58,6 +58,9 @@ test "the money page follows each purse, and each kind of purse" {
   expect rows(tab).last() == "School | 1200 | 0 | 434 | 766 | −434"
   expect tab.texts(css(".key b")) == ["2916", "240", "240", "570", "204"]
 
+  // The school's loss is the largest change, so its bar fills its half of the track.
+  expect (tab.attribute(css(".loss .bar"), "style") else "").contains("width: 50%")
+
   // The chart is 170 high, and the lowest band falls from 3,350 of the 4,170 coins to 2,916.
   lowest = tab.attribute(css(".band.buyers"), "points") else ""
   expect lowest.starts_with("0,170 0,33.4 ") and lowest.ends_with(" 360,51.1 360,170")

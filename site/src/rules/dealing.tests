@@ -73,3 +73,17 @@ test "two canoes don't sell a good straight back" {
   _ = trading.meet(fleet, :afi, :sika, 0)
   expect sold(trading) == ["Afi > Sika: 4 at 6"]
 }
+
+test "a call says whose purse was empty" {
+  // Her flour leaves Afi 30 coins, and her first fish takes 20.
+  spent = canoe_with([:market], [(:flour, buying(1, cargo: 14)), (:fish, buying(20))])
+  fleet = plan_with([spent, afloat(:flour, selling(9, cargo: 16))])
+  var trading = opening(fleet)
+  expect trading.call(fleet, :afi, :reed_end, 0) == :traded
+  expect trading.call(fleet, :afi, :reed_end, 1) == :purse_empty
+
+  var traders = fleet.opening()
+  traders[Party.home(:school).seat()] = trade.Trader(8, 9)
+  var penniless = Trading(Market(traders))
+  expect penniless.call(fleet, :sika, :school, 0) == :house_poor
+}

@@ -52,3 +52,9 @@ test "each purse is what it began with, plus takings, less payments" {
     expect purses.all(purse => purse.gain() == purse.took - purse.paid)
   }
 }
+
+test "a shortage is put down to its commonest cause, and not its first or its last" {
+  causes: List<Cause> = [:no_seller, :too_dear, :too_dear, :sold_out]
+  shortages = causes.map(cause => Shortage { day: 0, home: :mill, good: :fish, count: 1, cause })
+  expect Ledger { ..Ledger(shuttle(), 0), shortages }.wants().map(it => it.cause) == [:too_dear]
+}
