@@ -6,6 +6,7 @@ import ./buildings { Building, MarketStalls }
 import ./canoes { Canoe }
 import ./handovers { Handovers }
 import ./layout { height, site_of, width }
+import ./motion { lane_of }
 import ./route { RouteLine, StopButton }
 import ./scenery { Scenery }
 import ./signs { HouseSign, MarketSign }
@@ -33,7 +34,7 @@ pub view LakeMap(on.open: Home) {
         <StopButton stop={:home(home)}/>
       </g>
     }
-    for paddler in game.plan.crew() { <Canoe paddler={paddler}/> }
+    for paddler in game.plan.crew().sorted_by(lane_of) { <Canoe paddler={paddler}/> }
     <Handovers/>
     if books.is_won { <Victory/> }
   </svg>

@@ -5,15 +5,17 @@ import ./layout { Point, point_of }
 
 pub data Pose { at: Point, faces_west: Bool, is_moving: Bool }
 
+// Each canoe keeps to a lane of its own, so that none hides another at a jetty. A higher lane is
+// nearer to the viewer.
+pub fn lane_of(paddler: Paddler) -> Int { [0, -1, 1, -2, 2][Int(paddler)] }
+
 // `steps` is the canoe's timetable, which mustn't be empty.
 pub fn pose(paddler: Paddler, steps: [Step], time: F64) -> Pose {
   hour = time.floor().to_int_clamped(0, steps.size - 1)
   step = steps[hour]
   center = point_of(step.from).toward(point_of(step.to), time - F64(hour))
   last_move = steps[..hour + 1].last_where(it => not it.is_call()) else step
-
-  // Each canoe keeps to a lane of its own, so that none hides another at a jetty.
-  lane = F64([0, -1, 1, -2, 2][Int(paddler)])
+  lane = F64(lane_of(paddler))
   Pose {
     at: center.moved(lane * -15.0, lane * 9.0),
     faces_west: last_move.to.x < last_move.from.x,
