@@ -1,13 +1,12 @@
 // An auditor, who keeps a separate set of books from the brief's rules and checks a month against
 // them. None of the code that trades is used here, so a slip in it can't hide on both sides.
-import random
-import ./goods { Good, Price }
-import ./helpers { canoe_with, plan_with }
+import ./goods { Good }
 import ./lake
 import ./month { Month }
-import ./plan { Canoe, Load, Order, Paddler, Stop }
+import ./plan { Plan }
 import ./records { Deal, Party, all_parties }
-import ./season
+import ./samples { Kind, sample_plan }
+import ./season { Season }
 import ./town { Home }
 
 // `stock` has the day that each item was made, for each good.
@@ -131,32 +130,10 @@ pub fn audit(month: Month) {
   }
 }
 
-// Most plans drawn at random would never trade, so this one leans toward offers that are on, at
-// prices near the households' limits.
-fn some_canoe(edit dice: random.Rng) -> Canoe {
-  var stops = copy plan.all_stops
-  dice.shuffle(edit stops)
-  stops.truncate(dice.below(7))
-  var canoe = Canoe { stops, marks_down: dice.below(3) > 0 }
-  for good in Good.all {
-    canoe.set_order(good, Order {
-      cargo: dice.below(9),
-      buys: dice.below(4) > 0,
-      buy_price: 2 + dice.below(8),
-      up_to: dice.below(17),
-      sells: dice.below(4) > 0,
-      sell_price: 3 + dice.below(11),
-    })
-  }
-
-  canoe
-}
-
-test "every deal, supper and catch of a busy month agrees with the auditor's books" {
-  var dice = random.new(each(0..25)), canoes = List<Canoe>()
-  for _ in Paddler.all { canoes.push(some_canoe(edit dice)) }
-
-  month = Month(plan.Plan { ..plan_with(canoes), season: each(season.Season.all) })
+test "every deal, supper and catch of a sample month agrees with the auditor's books" {
+  month = Month(sample_plan(each(Kind.all), each(0..samples.seeds), each(Season.all)))
   expect month.deals.size > 0
   audit(month)
 }
+
+test "so does the month of any plan at all" (plan: Plan) { audit(Month(plan)) }
