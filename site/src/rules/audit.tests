@@ -1,99 +1,180 @@
-// An auditor, who keeps a separate set of books from the brief's rules and checks a month against
-// them. None of the code that trades is used here, so a slip in it can't hide on both sides.
+// An auditor, who plays the month again from README.md's rules in a separate set of books, and
+// checks the real one against them. It has its own figures for the town, and uses none of the code
+// that trades, so a slip in that can't hide on both sides.
 import ./goods { Good }
-import ./lake
 import ./month { Month }
-import ./plan { Plan }
+import ./plan { Paddler, Plan }
 import ./records { Deal, Party, all_parties }
 import ./samples { Kind, sample_plan }
 import ./season { Season }
 import ./town { Home }
 
-// `stock` has the day that each item was made, for each good.
+// `makes` and `uses` are for a day of calm water, and list fish, firewood and flour in that order.
+data Habits { makes: [Int; 3], uses: [Int; 3], savings: Int, pays_extra: Int = 0 }
+
+table habits(home: Home) -> Habits {
+  :reed_end    => Habits { makes: [9, 0, 0], uses: [1, 1, 1], savings: 120 }
+  :far_pens    => Habits { makes: [8, 0, 0], uses: [1, 1, 1], savings: 120 }
+  :woodyard    => Habits { makes: [0, 6, 0], uses: [2, 1, 1], savings: 120 }
+  :mangrove    => Habits { makes: [0, 7, 0], uses: [2, 1, 1], savings: 120 }
+  :mill        => Habits { makes: [0, 0, 7], uses: [1, 1, 1], savings: 120 }
+  :gari        => Habits { makes: [0, 0, 7], uses: [1, 1, 1], savings: 120 }
+  :school      => Habits { makes: [0, 0, 0], uses: [2, 1, 2], savings: 1200 }
+  :old_quarter => Habits { makes: [0, 0, 0], uses: [2, 1, 1], savings: 850, pays_extra: -1 }
+  :guesthouse  => Habits { makes: [0, 0, 0], uses: [2, 2, 1], savings: 1300, pays_extra: 3 }
+}
+
+const makers_ask = [4, 3, 5]
+const houses_pay = [9, 7, 10]
+const nights_stored = [2, 4, 4]
+
+// `stock` has the day that each item was made, oldest first, for each good.
 data Account { coins: Int, stock: List<List<Int>> }
 
-fn account(month: Month, party: Party, hour: Int) -> Account {
-  trader = month.trader(party, hour)
-  stock = Good.all.map(good => {
-    trader.items.filter(item => item.good == good).map(item => Int(item.made_on)).sorted()
-  })
+data Books { plan: Plan, accounts: List<Account> = [], deals: List<Deal> = [] }
 
-  Account { coins: trader.coins, stock }
+fn Books.in_season(self, amounts: [Int; 3], good: Good) -> Int {
+  amounts[Int(good)] * if (@plan.season, good) == (Season.harmattan, Good.firewood) { 2 } else { 1 }
 }
 
-fn faded(price: Int, deal: Deal) -> Int {
-  if deal.good != :fish { return price }
-  max(1, (price * (10 - 2 * deal.age) + 5) / 10)
-}
+fn Books.daily(self, home: Home, good: Good) -> Int { @in_season(habits(home).makes, good) }
 
-fn least(month: Month, deal: Deal) -> Int {
-  match deal.seller {
-    :home(home) => {
-      expect home.makes == deal.good
-      faded([4, 3, 5][Int(deal.good)], deal)
-    }
-    :canoe(paddler) => {
-      canoe = month.plan.canoe(paddler)
-      order = canoe.orders[Int(deal.good)]
-      expect order.sells
-      if canoe.marks_down { faded(order.sell_price, deal) } else { order.sell_price }
-    }
-  }
-}
+fn Books.nightly(self, home: Home, good: Good) -> Int { @in_season(habits(home).uses, good) }
 
-// Also checks that the buyer has room for one more.
-fn most(month: Month, deal: Deal, buyer: Account) -> Int {
-  held = buyer.stock[Int(deal.good)].size
-  match deal.buyer {
-    :home(home) => {
-      nightly = home.during(month.plan.season).nightly_use(deal.good)
-      expect home.makes != deal.good and held < nightly * [2, 4, 4][Int(deal.good)]
-      hunger = if held < nightly { 3 } else { 0 }
-      faded([9, 7, 10][Int(deal.good)] + home.premium + hunger, deal)
-    }
-    :canoe(paddler) => {
-      order = month.plan.canoe(paddler).orders[Int(deal.good)]
-      expect order.buys and held < order.up_to and buyer.stock.sum(days => days.size) < 16
-      faded(order.buy_price, deal)
-    }
-  }
-}
-
-// Where a party was at the start of an hour, and at the end of it.
-fn whereabouts(month: Month, party: Party, hour: Int) -> (lake.Spot, lake.Spot) {
+fn Books.opening(self, party: Party) -> Account {
   match party {
-    :home(home) => (home.spot, home.spot)
+    :home(home) => Account {
+      coins: habits(home).savings,
+      stock: Good.all.map(good => {
+        made = @daily(home, good)
+        List.filled(if made > 0 { made } else { 2 * @nightly(home, good) }, 0)
+      }),
+    }
     :canoe(paddler) => {
-      step = month.timetables[Int(paddler)][hour]
-      (step.from, step.to)
+      canoe = @plan.canoes[Int(paddler)]
+      if canoe.stops.is_empty() { return Account { coins: 0, stock: [[], [], []] } }
+      Account {
+        coins: 100 - Good.all.sum(good => canoe.orders[Int(good)].cargo * makers_ask[Int(good)]),
+        stock: canoe.orders.map(order => List.filled(order.cargo, 0)),
+      }
     }
   }
 }
 
-fn enter_deal(edit books: List<Account>, month: Month, deal: Deal) {
-  (seller, buyer, good) = (deal.seller.seat(), deal.buyer.seat(), Int(deal.good))
-  (from, to) = whereabouts(month, deal.seller, deal.hour)
-  other = whereabouts(month, deal.buyer, deal.hour)
-  expect to == other.1 or (to, from) == other
+// A limit for fresh goods, and how many its owner keeps back or will hold at most.
+data Offer { price: Int, count: Int, falls_with_age: Bool = true }
 
-  for _ in 0..deal.count {
-    expect least(month, deal) <= deal.price <= most(month, deal, books[buyer])
-    expect books[buyer].coins >= deal.price
-    oldest = books[seller].stock[good].remove(0)
-    expect deal.age == deal.hour / 12 - oldest
-    books[buyer].stock[good].push(oldest)
-    books[buyer].stock[good].sort()
-    books[buyer].coins -= deal.price
-    books[seller].coins += deal.price
+fn Offer.limit(self, good: Good, age: Int) -> Int {
+  if good != :fish or not @falls_with_age { return @price }
+  max(1, (@price * (10 - 2 * age) + 5) / 10)
+}
+
+fn Books.selling(self, seller: Party, good: Good) -> Offer? {
+  match seller {
+    :home(home) => {
+      if @daily(home, good) == 0 { return none }
+      Offer { price: makers_ask[Int(good)], count: @nightly(home, good) }
+    }
+    :canoe(paddler) => {
+      canoe = @plan.canoes[Int(paddler)]
+      order = canoe.orders[Int(good)]
+      if not order.sells { return none }
+      Offer { price: order.sell_price, count: 0, falls_with_age: canoe.marks_down }
+    }
   }
 }
 
-fn enter_night(edit books: List<Account>, month: Month, day: Int) {
+fn Books.buying(self, buyer: Party, good: Good) -> Offer? {
+  stock = @accounts[buyer.seat()].stock
+  held = stock[Int(good)].size
+  match buyer {
+    :home(home) => {
+      if @daily(home, good) > 0 { return none }
+      hunger = if held < @nightly(home, good) { 3 } else { 0 }
+      Offer {
+        price: houses_pay[Int(good)] + habits(home).pays_extra + hunger,
+        count: @nightly(home, good) * nights_stored[Int(good)],
+      }
+    }
+    :canoe(paddler) => {
+      order = @plan.canoes[Int(paddler)].orders[Int(good)]
+      if not order.buys { return none }
+      free_space = 16 - stock.sum(days => days.size)
+      Offer { price: order.buy_price, count: min(order.up_to, held + free_space) }
+    }
+  }
+}
+
+// Enters every sale that can be made of this good, one item at a time.
+fn Books.sell(edit self, seller: Party, buyer: Party, good: Good, hour: Int) {
+  (from, to, shelf) = (seller.seat(), buyer.seat(), Int(good))
+  loop {
+    ask = @selling(seller, good) else return
+    bid = @buying(buyer, good) else return
+    if @accounts[to].stock[shelf].size >= bid.count { return }
+    if @accounts[from].stock[shelf].size <= ask.count { return }
+    age = hour / 12 - @accounts[from].stock[shelf][0]
+    (least, most) = (ask.limit(good, age), bid.limit(good, age))
+    if least > most { return }
+    price = match (seller, buyer) {
+      (:home(_), _) => most
+      (_, :home(_)) => least
+      else => least + (most - least) / 2
+    }
+
+    if @accounts[to].coins < price { return }
+
+    oldest = @accounts[from].stock[shelf].remove(0)
+    @accounts[to].stock[shelf].push(oldest)
+    @accounts[to].stock[shelf].sort()
+    @accounts[to].coins -= price
+    @accounts[from].coins += price
+    @deals.push(Deal { hour, seller, buyer, good, age, price })
+  }
+}
+
+fn Books.enter_call(edit self, paddler: Paddler, home: Home, hour: Int) {
+  for good in Good.all { @sell(:canoe(paddler), :home(home), good, hour) }
+
+  for good in Good.all { @sell(:home(home), :canoe(paddler), good, hour) }
+}
+
+fn Books.enter_meeting(edit self, first: Paddler, second: Paddler, hour: Int) {
+  for good in Good.all {
+    before = @deals.size
+    @sell(:canoe(first), :canoe(second), good, hour)
+    if @deals.size == before { @sell(:canoe(second), :canoe(first), good, hour) }
+  }
+}
+
+fn Books.enter_hour(edit self, month: Month, hour: Int) {
+  afloat = Paddler.all.filter(it => not month.plan.canoes[Int(it)].stops.is_empty())
+  for paddler in afloat {
+    step = month.timetables[Int(paddler)][hour]
+    for home in Home.all {
+      if step.from == home.spot and step.to == home.spot { @enter_call(paddler, home, hour) }
+    }
+  }
+
+  for first in afloat {
+    for second in afloat.filter(it => Int(it) > Int(first)) {
+      (one, other) = (month.timetables[Int(first)][hour], month.timetables[Int(second)][hour])
+      (were_together, are_together) = (one.from == other.from, one.to == other.to)
+      come_together = are_together and not were_together
+      pass = not were_together and (one.from, one.to) == (other.to, other.from)
+      if come_together or pass or (are_together and hour % 12 == 0) {
+        @enter_meeting(first, second, hour)
+      }
+    }
+  }
+}
+
+fn Books.enter_night(edit self, month: Month, day: Int) {
   var goods_lacked = List.filled(Home.all.size, 0)
   for seat, home in Home.all {
     for good in Good.all {
-      edit stock = books[seat].stock[Int(good)]
-      wanted = home.during(month.plan.season).nightly_use(good)
+      wanted = @nightly(home, good)
+      edit stock = @accounts[seat].stock[Int(good)]
       lacking = max(0, wanted - stock.size)
       stock.remove_range(0, wanted - lacking)
       noted = month.shortages.filter(it => (it.day, it.home, it.good) == (day, home, good))
@@ -103,31 +184,53 @@ fn enter_night(edit books: List<Account>, month: Month, day: Int) {
   }
 
   for seat, party in all_parties {
+    edit fish = @accounts[seat].stock[Int(Good.fish)]
     noted = month.spoilage.filter(it => it.day == day and it.party == party)
-    expect noted.sum(it => it.count) == books[seat].stock[0].count(caught => caught <= day - 3)
-    books[seat].stock[0].retain(caught => caught > day - 3)
+    expect noted.sum(it => it.count) == fish.count(caught => caught <= day - 3)
+    fish.retain(caught => caught > day - 3)
   }
 
   if day == 29 { return }
   for seat, home in Home.all {
-    edit stock = books[seat].stock[Int(home.makes else continue)]
-    output = home.during(month.plan.season).output()
-    for _ in 0..(output * (4 - goods_lacked[seat])).ceil_div(4) {
-      if stock.size < 2 * output { stock.push(day + 1) }
+    for good in Good.all {
+      output = @daily(home, good)
+      edit stock = @accounts[seat].stock[Int(good)]
+      for _ in 0..(output * (4 - goods_lacked[seat])).ceil_div(4) {
+        if stock.size < 2 * output { stock.push(day + 1) }
+      }
     }
   }
 }
 
-pub fn audit(month: Month) {
-  var books = all_parties.map(party => account(month, party, 0))
-  for hour in 0..360 {
-    for deal in month.deals {
-      if deal.hour == hour { enter_deal(edit books, month, deal) }
-    }
+fn accounts_of(month: Month, hour: Int) -> List<Account> {
+  all_parties.map(party => {
+    trader = month.trader(party, hour)
+    stock = Good.all.map(good => {
+      trader.items.filter(item => item.good == good).map(item => Int(item.made_on)).sorted()
+    })
 
-    if hour % 12 == 11 { enter_night(edit books, month, hour / 12) }
-    expect books == all_parties.map(party => account(month, party, hour + 1))
+    Account { coins: trader.coins, stock }
+  })
+}
+
+fn one_by_one(deals: [Deal]) -> List<Deal> {
+  deals.flat_map(deal => List.filled(deal.count, Deal { ..deal, count: 1 }))
+}
+
+pub fn audit(month: Month) {
+  var books = Books { plan: month.plan }
+  books.accounts = all_parties.map(party => books.opening(party))
+  expect accounts_of(month, 0) == books.accounts
+  for hour in 0..360 {
+    before = books.deals.size
+    books.enter_hour(month, hour)
+    expect one_by_one(month.deals.filter(deal => deal.hour == hour)) == books.deals[before..]
+
+    if hour % 12 == 11 { books.enter_night(month, hour / 12) }
+    expect accounts_of(month, hour + 1) == books.accounts
   }
+
+  expect one_by_one(month.deals) == books.deals
 }
 
 test "every deal, supper and catch of a sample month agrees with the auditor's books" {
