@@ -3,8 +3,8 @@
 // that trades, so a slip in that can't hide on both sides.
 import ./goods { Good }
 import ./month { Month }
-import ./plan { Paddler, Plan }
-import ./records { Deal, Party, all_parties }
+import ./plan { Paddler, Plan, all_stops }
+import ./records { Cause, Deal, Journey, Outcome, Party, Shortage, Spoilage, all_parties }
 import ./samples { Kind, sample_plan }
 import ./season { Season }
 import ./town { Home }
@@ -31,7 +31,31 @@ const nights_stored = [2, 4, 4]
 // `stock` has the day that each item was made, oldest first, for each good.
 data Account { coins: Int, stock: List<List<Int>> }
 
-data Books { plan: Plan, accounts: List<Account> = [], deals: List<Deal> = [] }
+data Books {
+  plan: Plan,
+  accounts: List<Account> = [],
+  deals: List<Deal> = [],
+  shortages: List<Shortage> = [],
+  spoilage: List<Spoilage> = [],
+  // What ended the last attempt to sell each good to each household.
+  last_snags: Map<(Home, Good), Snag> = Map(),
+  // All that a canoe might say about an hour in which she made no trade.
+  excuses: Map<(Paddler, Int), List<Outcome>> = Map(),
+}
+
+// What stops a sale, and how the ledger puts it. If several apply, the first is named.
+table Snag | for_house: Cause | for_seller: Outcome | for_buyer: Outcome {
+  full     | :long_wait       | :house_full         | :hold_full
+  empty    | :sold_out        | :hold_empty         | :house_empty
+  dear     | :too_dear        | :prices_apart       | :prices_apart
+  poor     | :no_coins        | :house_poor         | :purse_empty
+}
+
+// A wasted journey is put down to the first of these that applies.
+const excuses_in_order: List<Outcome> = [
+  :purse_empty, :house_poor, :prices_apart, :hold_empty, :house_empty, :hold_full, :house_full,
+  :no_offer, :no_deal,
+]
 
 fn Books.in_season(self, amounts: [Int; 3], good: Good) -> Int {
   amounts[Int(good)] * if (@plan.season, good) == (Season.harmattan, Good.firewood) { 2 } else { 1 }
@@ -105,24 +129,24 @@ fn Books.buying(self, buyer: Party, good: Good) -> Offer? {
   }
 }
 
-// Enters every sale that can be made of this good, one item at a time.
-fn Books.sell(edit self, seller: Party, buyer: Party, good: Good, hour: Int) {
+// Enters every sale that can be made of this good, one item at a time, if both have an offer.
+fn Books.sell(edit self, seller: Party, buyer: Party, good: Good, hour: Int) -> Snag? {
   (from, to, shelf) = (seller.seat(), buyer.seat(), Int(good))
   loop {
-    ask = @selling(seller, good) else return
-    bid = @buying(buyer, good) else return
-    if @accounts[to].stock[shelf].size >= bid.count { return }
-    if @accounts[from].stock[shelf].size <= ask.count { return }
+    ask = try @selling(seller, good)
+    bid = try @buying(buyer, good)
+    if @accounts[to].stock[shelf].size >= bid.count { return :full }
+    if @accounts[from].stock[shelf].size <= ask.count { return :empty }
     age = hour / 12 - @accounts[from].stock[shelf][0]
     (least, most) = (ask.limit(good, age), bid.limit(good, age))
-    if least > most { return }
+    if least > most { return :dear }
     price = match (seller, buyer) {
       (:home(_), _) => most
       (_, :home(_)) => least
       else => least + (most - least) / 2
     }
 
-    if @accounts[to].coins < price { return }
+    if @accounts[to].coins < price { return :poor }
 
     oldest = @accounts[from].stock[shelf].remove(0)
     @accounts[to].stock[shelf].push(oldest)
@@ -133,17 +157,31 @@ fn Books.sell(edit self, seller: Party, buyer: Party, good: Good, hour: Int) {
   }
 }
 
-fn Books.enter_call(edit self, paddler: Paddler, home: Home, hour: Int) {
-  for good in Good.all { @sell(:canoe(paddler), :home(home), good, hour) }
+fn Books.note(edit self, paddler: Paddler, hour: Int, excuse: Outcome) {
+  @excuses.get_or_insert((paddler, hour), []).push(excuse)
+}
 
-  for good in Good.all { @sell(:home(home), :canoe(paddler), good, hour) }
+fn Books.enter_call(edit self, paddler: Paddler, home: Home, hour: Int) {
+  @note(paddler, hour, :no_offer)
+  for good in Good.all {
+    snag = @sell(:canoe(paddler), :home(home), good, hour) else continue
+    @last_snags[(home, good)] = snag
+    @note(paddler, hour, snag.for_seller)
+  }
+
+  for good in Good.all {
+    snag = @sell(:home(home), :canoe(paddler), good, hour) else continue
+    @note(paddler, hour, snag.for_buyer)
+  }
 }
 
 fn Books.enter_meeting(edit self, first: Paddler, second: Paddler, hour: Int) {
+  for paddler in [first, second] { @note(paddler, hour, :no_deal) }
+
   for good in Good.all {
     before = @deals.size
-    @sell(:canoe(first), :canoe(second), good, hour)
-    if @deals.size == before { @sell(:canoe(second), :canoe(first), good, hour) }
+    _ = @sell(:canoe(first), :canoe(second), good, hour)
+    if @deals.size == before { _ = @sell(:canoe(second), :canoe(first), good, hour) }
   }
 }
 
@@ -169,7 +207,7 @@ fn Books.enter_hour(edit self, month: Month, hour: Int) {
   }
 }
 
-fn Books.enter_night(edit self, month: Month, day: Int) {
+fn Books.enter_night(edit self, day: Int) {
   var goods_lacked = List.filled(Home.all.size, 0)
   for seat, home in Home.all {
     for good in Good.all {
@@ -177,17 +215,18 @@ fn Books.enter_night(edit self, month: Month, day: Int) {
       edit stock = @accounts[seat].stock[Int(good)]
       lacking = max(0, wanted - stock.size)
       stock.remove_range(0, wanted - lacking)
-      noted = month.shortages.filter(it => (it.day, it.home, it.good) == (day, home, good))
-      expect noted.sum(it => it.count) == lacking
-      if lacking > 0 { goods_lacked[seat] += 1 }
+      if lacking == 0 { continue }
+      goods_lacked[seat] += 1
+      cause = @last_snags.get((home, good))?.for_house else Cause.no_seller
+      @shortages.push(Shortage { day, home, good, count: lacking, cause })
     }
   }
 
   for seat, party in all_parties {
     edit fish = @accounts[seat].stock[Int(Good.fish)]
-    noted = month.spoilage.filter(it => it.day == day and it.party == party)
-    expect noted.sum(it => it.count) == fish.count(caught => caught <= day - 3)
+    count = fish.count(caught => caught <= day - 3)
     fish.retain(caught => caught > day - 3)
+    if count > 0 { @spoilage.push(Spoilage { day, party, count }) }
   }
 
   if day == 29 { return }
@@ -200,6 +239,36 @@ fn Books.enter_night(edit self, month: Month, day: Int) {
       }
     }
   }
+}
+
+fn Books.outcome(self, paddler: Paddler, began: Int, ended: Int) -> Outcome {
+  canoe = Party.canoe(paddler)
+  if @deals.any(it => began <= it.hour < ended and (it.seller == canoe or it.buyer == canoe)) {
+    return :traded
+  }
+
+  var excuses = List<Outcome>()
+  for hour in began..ended {
+    if @excuses.get((paddler, hour)) is some(noted) { excuses.extend(noted) }
+  }
+
+  excuses_in_order.first_where(it => excuses.has(it)) else :met_nobody
+}
+
+// A journey begins when a canoe casts off, and ends when she's next free to.
+fn Books.journeys(self, month: Month, paddler: Paddler) -> List<Journey> {
+  steps = month.timetables[Int(paddler)]
+  var journeys = List<Journey>()
+  for began, step in steps {
+    if step.from == step.to or steps[began - 1].from != step.from { continue }
+    arrived = began + (steps[began..].find_where(it => it.from == it.to) else break)
+    to = all_stops.first_where(it => it.spot() == steps[arrived].to) else panic("it's no stop")
+    ended = 1 + if to == :market { arrived.ceil_div(12) * 12 } else { arrived }
+    if ended > 360 { break }
+    journeys.push(Journey { paddler, to, began, ended, outcome: @outcome(paddler, began, ended) })
+  }
+
+  journeys
 }
 
 fn accounts_of(month: Month, hour: Int) -> List<Account> {
@@ -226,14 +295,17 @@ pub fn audit(month: Month) {
     books.enter_hour(month, hour)
     expect one_by_one(month.deals.filter(deal => deal.hour == hour)) == books.deals[before..]
 
-    if hour % 12 == 11 { books.enter_night(month, hour / 12) }
+    if hour % 12 == 11 { books.enter_night(hour / 12) }
     expect accounts_of(month, hour + 1) == books.accounts
   }
 
   expect one_by_one(month.deals) == books.deals
+  expect month.shortages == books.shortages
+  expect month.spoilage == books.spoilage
+  expect month.journeys == Paddler.all.flat_map(paddler => books.journeys(month, paddler))
 }
 
-test "every deal, supper and catch of a sample month agrees with the auditor's books" {
+test "every deal, night and journey of a sample month agrees with the auditor's books" {
   month = Month(sample_plan(each(Kind.all), each(0..samples.seeds), each(Season.all)))
   expect month.deals.size > 0
   audit(month)
