@@ -1,4 +1,6 @@
 import ./helpers { canoe_with, carrying, plan_with }
+import ./samples { Kind, sample_plan }
+import ./season { Season }
 
 // Afi takes flour from the mill to the school, twice a day.
 fn shuttle() -> Month {
@@ -57,4 +59,76 @@ test "a shortage is put down to its commonest cause, and not its first or its la
   causes: List<Cause> = [:no_seller, :too_dear, :too_dear, :sold_out]
   shortages = causes.map(cause => Shortage { day: 0, home: :mill, good: :fish, count: 1, cause })
   expect Ledger { ..Ledger(shuttle(), 0), shortages }.wants().map(it => it.cause) == [:too_dear]
+}
+
+// The auditor vouches for these months' records, so what's left to check is how they're added up.
+// The hours fall on either side of a night, and in the middle of a day.
+fn sample_ledger() -> (Month, Hour, Ledger) {
+  month = Month(sample_plan(each(Kind.all), each(0..4), each(Season.all)))
+  hour = each(47, 48, 185, 360)
+  (month, hour, Ledger(month, hour))
+}
+
+fn is_commonest<T: Equal + Copy>(chosen: T, values: [T]) -> Bool {
+  values.all(other => values.count(it => it == other) <= values.count(it => it == chosen))
+}
+
+test "each shortage so far is in one row, which gives its usual reason" {
+  (month, hour, ledger) = sample_ledger()
+  so_far = month.shortages.filter(it => (it.day + 1) * 12 <= hour)
+  wants = ledger.wants()
+  expect wants.size == Set.of(so_far.map(it => (it.home, it.good))).size
+  expect wants.sum(want => want.count) == ledger.lacked()
+  for i, want in wants {
+    own = so_far.filter(it => (it.home, it.good) == (want.home, want.good))
+    expect (want.count, want.nights) == (own.sum(it => it.count), own.size)
+    expect is_commonest(want.cause, own.map(it => it.cause))
+    if i > 0 { expect want.count <= wants[i - 1].count }
+  }
+
+  // The harmattan doubles the 10 bundles that are burned each night.
+  needed = hour / 12 * if month.plan.season == :harmattan { 44 } else { 34 }
+  met = needed - so_far.sum(it => it.count)
+  percent = ledger.percent_met() else panic("a night has passed")
+  expect percent * needed <= 100 * met < (percent + 1) * needed
+}
+
+test "each wasted journey so far is in one row, which gives its usual reason" {
+  (month, hour, ledger) = sample_ledger()
+  so_far = month.journeys.filter(it => it.ended <= hour)
+  wasted = so_far.filter(it => it.outcome != :traded)
+  errands = ledger.errands()
+  expect errands.size == Set.of(wasted.map(it => (it.paddler, it.to))).size
+  expect errands.sum(errand => errand.wasted) == ledger.wasted()
+  for i, errand in errands {
+    own = wasted.filter(it => (it.paddler, it.to) == (errand.paddler, errand.to))
+    expect errand.made == so_far.count(it => (it.paddler, it.to) == (errand.paddler, errand.to))
+    expect (errand.wasted, errand.hours_lost) == (own.size, own.sum(it => it.ended - it.began))
+    expect is_commonest(errand.why, own.map(it => it.outcome))
+    if i > 0 { expect errand.hours_lost <= errands[i - 1].hours_lost }
+  }
+
+  percent = ledger.percent_wasted() else panic("a journey has ended")
+  expect (percent - 1) * so_far.size < 100 * wasted.size <= percent * so_far.size
+}
+
+test "each spoiled fish so far is put down to whoever held it" {
+  (month, hour, ledger) = sample_ledger()
+  var thrown_out = Map<Party, Int>()
+  for it in month.spoilage {
+    if (it.day + 1) * 12 <= hour { thrown_out.get_or_insert(it.party, 0) += it.count }
+  }
+
+  expect ledger.losses().size == thrown_out.size
+  expect Map.of(ledger.losses(), loss => (loss.party, loss.count)) == thrown_out
+  expect ledger.spoiled() == thrown_out.values().sum()
+}
+
+test "the purses hold all of the town's coins, and the deals account for every change" {
+  (month, _, ledger) = sample_ledger()
+  expect ledger.purses.sum(purse => purse.coins) == month.coins
+  expect ledger.purses.all(purse => purse.coins == purse.opening + purse.took - purse.paid)
+  expect ledger.purses.sum(purse => purse.took) == ledger.deals.sum(it => it.price * it.count)
+  expect ledger.house_purses().size == 9
+  expect ledger.trader_purses().size == month.plan.canoes.count(canoe => canoe.stops.size > 0)
 }
