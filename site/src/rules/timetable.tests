@@ -1,5 +1,8 @@
-import ./lake { open_lake }
+import ./lake { all_channels, open_lake }
+import ./month { Month }
 import ./plan { Canoe }
+import ./samples { Kind, sample_plan }
+import ./season { Season }
 
 fn calls(stops: [Stop], hours: Int) -> List<(Int, Stop)> {
   var found = List<(Int, Stop)>()
@@ -38,6 +41,48 @@ test "a canoe never jumps, and repeats itself after a lap" (chosen: List<Stop>) 
     expect step.is_call() or open_lake.channels.any(channel => channel.joins(step.from, step.to))
     if hour > 0 { expect step.from == steps[hour - 1].to }
     if hour >= 2 * hours { expect step == steps[hour - hours] }
+  }
+}
+
+fn is_open(season: Season, from: Spot, to: Spot) -> Bool {
+  creeks = [Spot.west_shallows, :east_shallows, :east_creek, :pens_creek, :reed_creek]
+  if season == :hyacinth and creeks.has(to) { return false }
+  all_channels.any(it => (it.from, it.to) == (from, to) or (it.to, it.from) == (from, to))
+}
+
+// Widens a ring by an hour's paddling at a time, until it takes in the far end.
+fn hours_between(season: Season, from: Spot, to: Spot) -> Int {
+  var reached: List<Spot> = [from], hours = 0
+  while not reached.has(to) {
+    reached = Spot.all.filter(spot => reached.any(it => it == spot or is_open(season, it, spot)))
+    hours += 1
+  }
+
+  hours
+}
+
+// The auditor takes a month's timetables on trust, so this is what checks them.
+test "in every season, each canoe calls at her stops in turn, by the shortest open way" {
+  season = each(Season.all)
+  month = Month(sample_plan(each(Kind.all), each(0..4), season))
+  for i, canoe in month.plan.canoes {
+    (steps, stops) = (month.timetables[i], canoe.stops)
+    expect steps.size == if stops.is_empty() { 0 } else { 360 }
+    var here = (stops.first() else continue).spot(), calls_made = 0, arrives = 0
+    for hour, step in steps {
+      stop = stops[calls_made % stops.size]
+      expect step.from == here and step.bound_for == stop
+      here = step.to
+      if hour < arrives {
+        expect is_open(season, step.from, step.to)
+        continue
+      }
+
+      expect step.from == stop.spot() and step.to == stop.spot()
+      if stop == :market and hour % 12 != 0 { continue }
+      calls_made += 1
+      arrives = hour + 1 + hours_between(season, here, stops[calls_made % stops.size].spot())
+    }
   }
 }
 
