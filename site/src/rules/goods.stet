@@ -32,6 +32,10 @@ pub fn worth(price: Price, good: Good, age: Int) -> Price {
   claim result <= price
   claim if good != :fish or age <= 0 { result == price }
 
+  // A fish loses a fifth a day for three days. Half a coin rounds up, and one coin is the least.
+  spec fifths = price * (5 - age.clamp(0, 3))
+  claim if good == :fish { result == max(1, (2 * fifths + 5) / 10) }
+
   // From 3 coins up, the first day's loss is too large to be rounded away.
   claim if good == :fish and age > 0 and price >= 3 { result < price }
 

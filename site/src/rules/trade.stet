@@ -1,7 +1,7 @@
 // A trader's purse and stock, and the one function that moves coins from one trader to another.
 // Households and canoes are both traders.
 import ./calendar { Day }
-import ./goods { Good, Item, Price, worth }
+import ./goods { Good, Item, Price, fish_life, worth }
 
 pub type Trader {
   pub readonly coins: Int,
@@ -14,6 +14,29 @@ pub type Trader {
 pub fn Trader.new(coins: Size, capacity: Size) -> Trader { Trader { coins, capacity, items: [] } }
 
 pub fn Trader.count(self, good: Good) -> Size { @items.count(item => item.good == good) }
+
+// How many of a good were made on this day or before it. Knowing that for every day is knowing the
+// date of every item, so this is how claims follow a stock.
+pub spec fn Trader.made_by(self, good: Good, day: Int) -> Int {
+  @items.count(item => item.good == good and item.made_on <= day)
+}
+
+// The `gone` oldest items of this good have left the stock, and the rest have kept their dates.
+pub spec fn has_lost_oldest(before: Trader, after: Trader, good: Good, gone: Int) -> Bool {
+  every day: Day {
+    after.made_by(good, day) == max(0, before.made_by(good, day) - gone)
+  }
+}
+
+// `count` items like this one have joined the stock, and nothing else in it has changed.
+pub spec fn has_gained(before: Trader, after: Trader, item: Item, count: Int) -> Bool {
+  every good: Good {
+    every day: Day {
+      added = if good == item.good and item.made_on <= day { count } else { 0 }
+      after.made_by(good, day) == before.made_by(good, day) + added
+    }
+  }
+}
 
 // Where the oldest item of this good is in the stock.
 fn Trader.find_oldest(self, good: Good) -> Size? {
@@ -38,14 +61,20 @@ pub spec fn is_oldest(item: Item, stock: [Item]) -> Bool {
 
 // Adds newly made goods, as many of them as there's room for.
 pub fn Trader.store(edit self, item: Item, count: Size) {
-  claim @coins == old @coins
+  claim @coins == old @coins and @capacity == old @capacity
+  claim @items.size == min(old @items.size + count, @capacity)
+  claim has_gained(old self, self, item, @items.size - old @items.size)
 
   @items.grow_by(min(count, @capacity - @items.size), item)
 }
 
 // Uses up goods, oldest first, and returns how many were lacking.
 pub fn Trader.use_up(edit self, good: Good, count: Size) -> Size {
-  claim @coins == old @coins
+  claim @coins == old @coins and @capacity == old @capacity
+  claim result == max(0, count - old @count(good))
+  claim every it: Good {
+    has_lost_oldest(old self, self, it, if it == good { count } else { 0 })
+  }
 
   for used in 0..count {
     at = @find_oldest(good) else return count - used
@@ -57,8 +86,12 @@ pub fn Trader.use_up(edit self, good: Good, count: Size) -> Size {
 
 // Returns how many fish were thrown out.
 pub fn Trader.throw_out_spoiled(edit self, today: Day) -> Size {
-  claim @coins == old @coins
+  claim @coins == old @coins and @capacity == old @capacity
   claim @items == (old @items).filter(item => not item.is_spoiled(today))
+  claim result == old @made_by(:fish, today - fish_life)
+  claim every it: Good {
+    has_lost_oldest(old self, self, it, if it == :fish { result } else { 0 })
+  }
 
   before = @items.size
   @items.retain(item => not item.is_spoiled(today))
