@@ -2,14 +2,17 @@
 // for each plan, and can then show any hour of it.
 import ./calendar { Day, Hour, day_of, days_a_month, hours_a_day, hours_a_month }
 import ./dealing { Trading }
-import ./goods { Good, Item }
+import ./goods { Good, Item, fish_life }
 import ./market { Market }
 import ./plan { Paddler, Plan }
+import ./promises { eats, is_fair_night, is_seated, makes }
 import ./records { Deal, Journey, Outcome, Party, Shortage, Spoilage, all_parties }
 import ./season { Season }
 import ./timetable { Step, do_meet, timetable }
 import ./town { Home }
-import ./trade { Trader }
+import ./trade { Trader, has_gained, has_lost_oldest }
+
+part proofs/month
 
 pub type Month {
   pub readonly plan: Plan,
@@ -42,14 +45,9 @@ pub fn Month.new(take plan: Plan) -> Month {
   for hour in 0..hours_a_month {
     outcomes.push(pass_hour(edit trading, plan, timetables, hour))
     if (hour + 1) % hours_a_day == 0 {
-      day = day_of(hour)
-      lacked = have_supper(edit trading, plan.season, day)
-      spoilage.append(throw_out_spoiled(edit trading.market, day))
-      if day + 1 < days_a_month {
-        make_goods(edit trading.market, plan.season, day + 1, lacked)
-      }
-
+      (lacked, spoiled) = pass_night(edit trading, plan.season, day_of(hour))
       shortages.append(lacked)
+      spoilage.append(spoiled)
     }
 
     markets.push(trading.market)
@@ -90,17 +88,68 @@ fn pass_hour(
   outcomes
 }
 
-fn have_supper(edit trading: Trading, season: Season, day: Day) -> List<Shortage> {
+fn pass_night(edit trading: Trading, season: Season, day: Day) -> (List<Shortage>, List<Spoilage>) {
+  proved require is_seated(trading.market) and day < days_a_month
   claim trading.market.coins == old trading.market.coins
+  claim is_fair_night(season, day, old trading.market, trading.market)
+
+  spec dusk = trading.market.traders
+  lacked = have_supper(edit trading, season, day)
+  spec fed = trading.market.traders
+  spoiled = throw_out_spoiled(edit trading.market, day)
+  spec swept = trading.market.traders
+  if day + 1 < days_a_month { make_goods(edit trading.market, season, day + 1, lacked) }
+  spec dawn = trading.market.traders
+  prove every party: Party {
+    every good: Good {
+      promises.is_fair_night_for(party, good, season, day, dusk[party.seat()], dawn[party.seat()])
+    }
+  } by {
+    seat = party.seat()
+    night_adds_up(party, good, season, day, dusk[seat], fed[seat], swept[seat], dawn[seat])
+  }
+
+  (lacked, spoiled)
+}
+
+fn have_supper(edit trading: Trading, season: Season, day: Day) -> List<Shortage> {
+  proved require is_seated(trading.market)
+  claim trading.market.coins == old trading.market.coins and is_seated(trading.market)
+  claim every party: Party {
+    has_eaten(
+      party,
+      season,
+      old trading.market.traders[party.seat()],
+      trading.market.traders[party.seat()],
+    )
+  }
 
   var shortages = List<Shortage>()
-  for home in Home.all {
-    for good in Good.all {
-      wanted = home.during(season).nightly_use(good)
-      count = trading.market.use_up(Party.home(home).seat(), good, wanted)
-      if count == 0 { continue }
-      shortages.push(Shortage { day, home, good, count, cause: trading.cause(home, good) })
-    }
+  for home in Home.all { shortages.append(feed(edit trading, home, season, day)) }
+
+  shortages
+}
+
+fn feed(edit trading: Trading, home: Home, season: Season, day: Day) -> List<Shortage> {
+  spec seat = Party.home(home).seat()
+  proved require is_seated(trading.market)
+  claim trading.market.coins == old trading.market.coins and is_seated(trading.market)
+  claim has_eaten(
+    :home(home),
+    season,
+    old trading.market.traders[seat],
+    trading.market.traders[seat],
+  )
+  claim every other, trader in trading.market.traders {
+    other == seat or trader == old trading.market.traders[other]
+  }
+
+  var shortages = List<Shortage>()
+  for good in Good.all {
+    wanted = home.during(season).nightly_use(good)
+    count = trading.market.use_up(Party.home(home).seat(), good, wanted)
+    if count == 0 { continue }
+    shortages.push(Shortage { day, home, good, count, cause: trading.cause(home, good) })
   }
 
   shortages
@@ -108,7 +157,11 @@ fn have_supper(edit trading: Trading, season: Season, day: Day) -> List<Shortage
 
 // Fish that won't last until the morning is counted against the day that's ending.
 fn throw_out_spoiled(edit market: Market, day: Day) -> List<Spoilage> {
-  claim market.coins == old market.coins
+  proved require is_seated(market)
+  claim market.coins == old market.coins and is_seated(market)
+  claim every seat, trader in market.traders {
+    has_thrown_out(day + 1, old market.traders[seat], trader)
+  }
 
   var spoilage = List<Spoilage>()
   for party in all_parties {
@@ -120,7 +173,11 @@ fn throw_out_spoiled(edit market: Market, day: Day) -> List<Spoilage> {
 }
 
 fn make_goods(edit market: Market, season: Season, day: Day, last_night: [Shortage]) {
-  claim market.coins == old market.coins
+  proved require is_seated(market)
+  claim market.coins == old market.coins and is_seated(market)
+  claim every party: Party {
+    has_made(party, season, day, old market.traders[party.seat()], market.traders[party.seat()])
+  }
 
   for home in Home.all {
     good = home.makes else continue

@@ -1,0 +1,49 @@
+// The steps by which month.stet's claims are proved.
+part of month
+
+spec fn has_eaten(party: Party, season: Season, before: Trader, after: Trader) -> Bool {
+  (after.coins, after.capacity) == (before.coins, before.capacity) and every good: Good {
+    has_lost_oldest(before, after, good, eats(party, good, season))
+  }
+}
+
+spec fn has_thrown_out(today: Int, before: Trader, after: Trader) -> Bool {
+  too_old = before.made_by(:fish, today - fish_life)
+  (after.coins, after.capacity) == (before.coins, before.capacity) and every good: Good {
+    has_lost_oldest(before, after, good, if good == :fish { too_old } else { 0 })
+  }
+}
+
+spec fn has_made(party: Party, season: Season, today: Day, before: Trader, after: Trader) -> Bool {
+  made = after.items.size - before.items.size
+  if party is :home(home) and home.makes is some(good) {
+    (after.coins, after.capacity) == (before.coins, before.capacity)
+      and 0 <= made <= makes(party, good, season)
+      and has_gained(before, after, Item { good, made_on: today }, made)
+  } else {
+    after == before
+  }
+}
+
+// Supper, spoiling and the morning's work add up to a fair night.
+proof fn night_adds_up(
+  party: Party,
+  good: Good,
+  season: Season,
+  day: Day,
+  dusk: Trader,
+  fed: Trader,
+  swept: Trader,
+  dawn: Trader,
+) {
+  require day < days_a_month
+  require has_eaten(party, season, dusk, fed), has_thrown_out(day + 1, fed, swept)
+  require dawn == swept or has_made(party, season, day + 1, swept, dawn)
+  claim promises.is_fair_night_for(party, good, season, day, dusk, dawn)
+
+  too_old = if good == :fish { dusk.made_by(:fish, day + 1 - fish_life) } else { 0 }
+  gone = max(eats(party, good, season), too_old)
+  prove every date: Day {
+    swept.made_by(good, date) == max(0, dusk.made_by(good, date) - gone)
+  }
+}
