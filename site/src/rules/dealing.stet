@@ -3,18 +3,38 @@ import ./calendar { Hour, day_of }
 import ./goods { Good }
 import ./market { Market }
 import ./plan { Paddler, Plan }
+import ./promises { Session, is_fair_deal, is_seated }
 import ./records { Cause, Deal, Outcome, Party }
 import ./town { Home }
 import ./trade { Refusal, Terms }
 
-// The market, with a note of everything that has been sold in it.
+part proofs/dealing
+
+// The market, with a note of everything that has been sold in it this hour.
 pub type Trading {
   pub market: Market,
   pub readonly deals: List<Deal> = [],
   causes: Map<(Home, Good), Cause> = Map(),
+  // The market before the first deal, and after each one.
+  pub readonly trail: ProofOnly<List<Market>>,
 }
 
-pub fn Trading.new(take market: Market) -> Trading { Trading { market } }
+pub fn Trading.new(take market: Market) -> Trading {
+  Trading { trail: proof_only([market]), market }
+}
+
+// Turns to a clean page, for the next hour's deals.
+pub fn Trading.begin_hour(edit self) {
+  @deals.clear()
+  @trail = proof_only([@market])
+}
+
+pub spec fn Trading.session(self) -> Session { Session { deals: @deals, markets: @trail } }
+
+// This hour's deals were fair, and nothing else has changed the market since it began.
+pub spec fn Trading.is_in_order(self, plan: Plan, hour: Hour) -> Bool {
+  is_seated(@market) and @trail.size > 0 and @session().is_fair(plan, hour, @trail[0], @market)
+}
 
 // What would be to blame if this household ran short of this good now.
 pub fn Trading.cause(self, home: Home, good: Good) -> Cause {
@@ -23,6 +43,8 @@ pub fn Trading.cause(self, home: Home, good: Good) -> Cause {
 
 // A canoe sells first, which gives her the coins and the room to buy.
 pub fn Trading.call(edit self, plan: Plan, paddler: Paddler, home: Home, hour: Hour) -> Outcome {
+  proved require @is_in_order(plan, hour)
+  claim @is_in_order(plan, hour) and identical(@trail[0], old @trail[0])
   claim @market.coins == old @market.coins
 
   deals_before = @deals.size
@@ -43,6 +65,8 @@ pub fn Trading.call(edit self, plan: Plan, paddler: Paddler, home: Home, hour: H
 
 // Each good goes only one way at a meeting, so two canoes never sell it straight back.
 pub fn Trading.meet(edit self, plan: Plan, one: Paddler, other: Paddler, hour: Hour) -> Outcome {
+  proved require @is_in_order(plan, hour)
+  claim @is_in_order(plan, hour) and identical(@trail[0], old @trail[0])
   claim @market.coins == old @market.coins
 
   deals_before = @deals.size
@@ -64,25 +88,69 @@ fn Trading.sell_all(
   good: Good,
   hour: Hour,
 ) -> Refusal? {
+  proved require @is_in_order(plan, hour)
+  claim @is_in_order(plan, hour) and identical(@trail[0], old @trail[0])
   claim @market.coins == old @market.coins
 
-  today = day_of(hour)
   var latest: Deal? = none
   loop {
-    // The terms are read afresh each time, since a household pays less once tonight is seen to.
-    terms = try terms_between(plan, seller, buyer, good, @market.traders[buyer.seat()].count(good))
-    sale = @market.sell_one(seller.seat(), buyer.seat(), terms, today) catch refusal {
-      return refusal
+    invariant @is_in_order(plan, hour)
+    invariant if latest is some(deal) {
+      @deals.size > 0 and deal == Deal { ..@deals[@deals.size - 1], count: 1 }
     }
 
-    deal = Deal { hour, seller, buyer, good, age: sale.item.age(today), price: sale.price }
-    if latest == deal { @deals[@deals.size - 1].count += 1 } else { @deals.push(deal) }
+    deal =
+      try (sell_one(edit @market, plan, seller, buyer, good, hour) catch refusal { return refusal })
+    if latest == deal {
+      proof deals_merge(
+        plan,
+        @deals[@deals.size - 1],
+        deal,
+        @trail[@deals.size - 1],
+        @trail[@deals.size],
+        @market,
+      )
+      @deals[@deals.size - 1].count += 1
+    } else {
+      @deals.push(deal)
+    }
+
+    @trail = proof_only(@trail[..@deals.size] + [@market])
     latest = deal
   }
 }
 
+// Returns none if either side has no offer, and fails if the sale is refused.
+fn sell_one(
+  edit market: Market,
+  plan: Plan,
+  seller: Party,
+  buyer: Party,
+  good: Good,
+  hour: Hour,
+) -> Deal? {
+  proved require is_seated(market)
+  claim market.coins == old market.coins and is_seated(market)
+  claim if succeeds and result is some(deal) {
+    (deal.hour, deal.seller, deal.buyer, deal.good, deal.count) == (hour, seller, buyer, good, 1)
+      and is_fair_deal(plan, deal, old market, market)
+  } else {
+    identical(market, old market)
+  }
+
+  // The terms are read afresh each time, since a household pays less once tonight is seen to.
+  terms = try terms_between(plan, seller, buyer, good, market.traders[buyer.seat()].count(good))
+  today = day_of(hour)
+  sale = market.sell_one(seller.seat(), buyer.seat(), terms, today)
+  Deal { hour, seller, buyer, good, age: sale.item.age(today), price: sale.price }
+}
+
 // A household takes a canoe's offer as it stands, and two canoes split the difference.
 fn terms_between(plan: Plan, seller: Party, buyer: Party, good: Good, buyer_has: Size) -> Terms? {
+  claim (result is not none)
+    == (promises.sells(plan, seller, good) and promises.buys(plan, buyer, good))
+  claim if result is some(terms) { are_their_terms(terms, plan, seller, buyer, good, buyer_has) }
+
   ask = try match seller {
     :home(home) => home.during(plan.season).ask(good)
     :canoe(paddler) => plan.canoe(paddler).ask(good)

@@ -12,7 +12,7 @@ pub fn Market.new(take traders: List<Trader>) -> Market {
 
 pub fn Market.sell_one(edit self, seller: Size, buyer: Size, terms: Terms, today: Day) -> Sale {
   require seller != buyer
-  claim @coins == old @coins
+  claim @coins == old @coins and @traders.size == old @traders.size
   claim if fails { identical(self, old self) }
   claim if succeeds {
     trade.is_fair(result, terms, today, old @traders[seller], old @traders[buyer])

@@ -5,7 +5,7 @@ import ./dealing { Trading }
 import ./goods { Good, Item, fish_life }
 import ./market { Market }
 import ./plan { Paddler, Plan }
-import ./promises { eats, is_fair_night, is_seated, makes }
+import ./promises { Session, eats, is_fair_hour, is_fair_night, is_seated, makes }
 import ./records { Deal, Journey, Outcome, Party, Shortage, Spoilage, all_parties }
 import ./season { Season }
 import ./timetable { Step, do_meet, timetable }
@@ -24,37 +24,65 @@ pub type Month {
   pub readonly shortages: List<Shortage>,
   pub readonly spoilage: List<Spoilage>,
   pub readonly journeys: List<Journey>,
+  sessions: ProofOnly<List<Session>>,
 }
   // At every hour of every month, the town has exactly the coins that it began with.
   claim every market in @markets { market.traders.sum(trader => trader.coins) == @coins }
+  // From one hour to the next, nobody's coins or goods change but by the deals in the ledger and
+  // the nights, and all of those keep the rules.
+  claim @markets.size == hours_a_month + 1 and @sessions.size == hours_a_month
+  claim @deals == @sessions.flat_map(session => session.deals)
+  claim every hour, session in @sessions {
+    is_fair_hour(@plan, hour, @markets[hour], session, @markets[hour + 1])
+  }
 
 pub fn Month.trader(self, party: Party, hour: Hour) -> read Trader {
   @markets[hour].traders[party.seat()]
 }
 
 pub fn Month.new(take plan: Plan) -> Month {
-  claim result.markets.size == hours_a_month + 1
-
   lake = plan.season.lake()
   timetables = plan.canoes.map(canoe => timetable(lake, canoe.stops))
   var trading = Trading(Market(plan.opening()))
   coins = trading.market.coins
 
   var markets: List<Market> = [trading.market], outcomes = List<List<Outcome>>()
-  var shortages = List<Shortage>(), spoilage = List<Spoilage>()
+  var deals = List<Deal>(), shortages = List<Shortage>(), spoilage = List<Spoilage>()
+  spec var sessions = List<Session>()
   for hour in 0..hours_a_month {
+    invariant markets.size == hour + 1 and sessions.size == hour
+    invariant identical(markets[hour], trading.market) and is_seated(trading.market)
+    invariant deals == sessions.flat_map(session => session.deals)
+    invariant every i, session in sessions {
+      is_fair_hour(plan, i, markets[i], session, markets[i + 1])
+    }
+
     outcomes.push(pass_hour(edit trading, plan, timetables, hour))
+    deals.extend(trading.deals)
+    spec session = trading.session()
+    spec sessions.push(session)
     if (hour + 1) % hours_a_day == 0 {
       (lacked, spoiled) = pass_night(edit trading, plan.season, day_of(hour))
       shortages.append(lacked)
       spoilage.append(spoiled)
     }
 
+    prove is_fair_hour(plan, hour, markets[hour], session, trading.market)
     markets.push(trading.market)
   }
 
   journeys = plan.crew().flat_map(it => journeys_of(it, timetables[Int(it)], outcomes))
-  Month { plan, coins, markets, timetables, deals: trading.deals, shortages, spoilage, journeys }
+  Month {
+    plan,
+    coins,
+    markets,
+    timetables,
+    deals,
+    shortages,
+    spoilage,
+    journeys,
+    sessions: proof_only(sessions),
+  }
 }
 
 // Calls come first, and then meetings. The result says how the hour went for each canoe.
@@ -64,8 +92,11 @@ fn pass_hour(
   timetables: [List<Step>],
   hour: Hour,
 ) -> List<Outcome> {
-  claim trading.market.coins == old trading.market.coins
+  proved require is_seated(trading.market)
+  claim trading.market.coins == old trading.market.coins and is_seated(trading.market)
+  claim trading.session().is_fair(plan, hour, old trading.market, trading.market)
 
+  trading.begin_hour()
   crew = plan.crew()
   var outcomes = List.filled(Paddler.all.size, Outcome.met_nobody)
   for paddler in crew {

@@ -1,11 +1,13 @@
 // The words that a month's claims are written in. None of this runs. It's written from README.md's
 // rules and the player's plan, and shares nothing with the code that deals but the town's figures.
-import ./calendar { Day, days_a_month }
-import ./goods { Good, fish_life }
+import ./calendar { Day, Hour, day_of, days_a_month }
+import ./goods { Good, fish_life, worth }
 import ./market { Market }
-import ./records { Party }
+import ./plan { Plan }
+import ./records { Deal, Party }
 import ./season { Season }
-import ./trade { Trader }
+import ./town { usual_ask, usual_bid }
+import ./trade { Trader, has_gained }
 
 // Everybody has a seat.
 pub spec fn is_seated(market: Market) -> Bool { market.traders.size == 14 }
@@ -16,6 +18,113 @@ pub spec fn eats(party: Party, good: Good, season: Season) -> Int {
 
 pub spec fn makes(party: Party, good: Good, season: Season) -> Int {
   if party is :home(home) and home.makes == good { home.during(season).output() } else { 0 }
+}
+
+pub spec fn sells(plan: Plan, seller: Party, good: Good) -> Bool {
+  match seller {
+    :home(home) => home.makes == good
+    :canoe(paddler) => plan.canoes[Int(paddler)].orders[Int(good)].sells
+  }
+}
+
+pub spec fn buys(plan: Plan, buyer: Party, good: Good) -> Bool {
+  match buyer {
+    :home(home) => home.makes != good
+    :canoe(paddler) => plan.canoes[Int(paddler)].orders[Int(good)].buys
+  }
+}
+
+// The least that a seller takes for an item of this age.
+pub spec fn least(plan: Plan, seller: Party, good: Good, age: Int) -> Int {
+  :canoe(paddler) = seller else return worth(usual_ask(good), good, age)
+  canoe = plan.canoes[Int(paddler)]
+  price = canoe.orders[Int(good)].sell_price
+  if canoe.marks_down { worth(price, good, age) } else { price }
+}
+
+// The most that a buyer who already has `held` pays for one more, of this age.
+pub spec fn most(plan: Plan, buyer: Party, good: Good, age: Int, held: Int) -> Int {
+  match buyer {
+    :home(home) => {
+      hunger = if held < eats(buyer, good, plan.season) { 3 } else { 0 }
+      worth(usual_bid(good) + home.premium + hunger, good, age)
+    }
+    :canoe(paddler) => worth(plan.canoes[Int(paddler)].orders[Int(good)].buy_price, good, age)
+  }
+}
+
+// A buyer stops once they have this many.
+pub spec fn wants(plan: Plan, buyer: Party, good: Good) -> Int {
+  match buyer {
+    :home(home) => home.during(plan.season).room_for(good)
+    :canoe(paddler) => plan.canoes[Int(paddler)].orders[Int(good)].up_to
+  }
+}
+
+// A household takes a canoe's offer. Two canoes split the difference, and the buyer keeps an odd
+// coin.
+pub spec fn agreed(seller: Party, buyer: Party, ask: Int, bid: Int) -> Int {
+  if seller is :home(_) { bid } else if buyer is :home(_) { ask } else { (ask + bid) / 2 }
+}
+
+// Both sides have an offer that allows the deal, down to its last item.
+pub spec fn keeps_limits(plan: Plan, deal: Deal, seller_has: Int, buyer_has: Int) -> Bool {
+  ask = least(plan, deal.seller, deal.good, deal.age)
+  bid = most(plan, deal.buyer, deal.good, deal.age, buyer_has + deal.count - 1)
+  sells(plan, deal.seller, deal.good)
+    and buys(plan, deal.buyer, deal.good)
+    and ask <= deal.price <= bid
+    and deal.price == agreed(deal.seller, deal.buyer, ask, bid)
+    and buyer_has + deal.count <= wants(plan, deal.buyer, deal.good)
+    and seller_has - deal.count >= eats(deal.seller, deal.good, plan.season)
+}
+
+// The seller's oldest go to the buyer with their date, the price goes the other way, and that's
+// all.
+pub spec fn is_carried_out(deal: Deal, before: Market, after: Market) -> Bool {
+  if not is_seated(before) or not is_seated(after) { return false }
+  (from, to) = (deal.seller.seat(), deal.buyer.seat())
+  date = day_of(deal.hour) - deal.age
+  from != to
+    and deal.count >= 1
+    and 0 <= date <= days_a_month
+    and before.traders[from].made_by(deal.good, date - 1) == 0
+    and has_gained(after.traders[from], before.traders[from], deal.good, date, deal.count)
+    and has_gained(before.traders[to], after.traders[to], deal.good, date, deal.count)
+    and after.traders[from].coins == before.traders[from].coins + deal.price * deal.count
+    and after.traders[to].coins == before.traders[to].coins - deal.price * deal.count
+    and every seat, trader in after.traders {
+      trader.capacity == before.traders[seat].capacity
+        and (seat == from or seat == to or trader == before.traders[seat])
+    }
+}
+
+pub spec fn held(market: Market, party: Party, good: Good) -> Int {
+  if is_seated(market) { market.traders[party.seat()].count(good) } else { 0 }
+}
+
+pub spec fn is_fair_deal(plan: Plan, deal: Deal, before: Market, after: Market) -> Bool {
+  opaque
+
+  is_carried_out(deal, before, after)
+    and keeps_limits(
+      plan,
+      deal,
+      held(before, deal.seller, deal.good),
+      held(before, deal.buyer, deal.good),
+    )
+}
+
+// An hour's trading. `markets` has the market as the hour begins, and after each of its deals.
+pub spec data Session { deals: List<Deal>, markets: List<Market> }
+
+pub spec fn Session.is_fair(self, plan: Plan, hour: Int, opening: Market, closing: Market) -> Bool {
+  @markets.size == @deals.size + 1
+    and identical(@markets[0], opening)
+    and identical(@markets[@deals.size], closing)
+    and every i, deal in @deals {
+      deal.hour == hour and is_fair_deal(plan, deal, @markets[i], @markets[i + 1])
+    }
 }
 
 // Overnight, a party's oldest goods go for supper, and so does any fish that's then too old. Only a
@@ -48,4 +157,23 @@ pub spec fn is_fair_night(season: Season, day: Day, dusk: Market, dawn: Market) 
       is_fair_night_for(party, good, season, day, dusk.traders[seat], dawn.traders[seat])
     }
   }
+}
+
+// Nothing changes in an hour but by its fair deals and then, if it's the day's last, a fair night.
+pub spec fn is_fair_hour(
+  plan: Plan,
+  hour: Hour,
+  before: Market,
+  session: Session,
+  after: Market,
+) -> Bool {
+  opaque
+
+  closing = session.markets.last() else return false
+  session.is_fair(plan, hour, before, closing)
+    and if hour % 12 == 11 {
+      is_fair_night(plan.season, day_of(hour), closing, after)
+    } else {
+      identical(after, closing)
+    }
 }

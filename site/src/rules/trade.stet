@@ -28,12 +28,12 @@ pub spec fn has_lost_oldest(before: Trader, after: Trader, good: Good, gone: Int
   }
 }
 
-// `count` items like this one have joined the stock, and nothing else in it has changed.
-pub spec fn has_gained(before: Trader, after: Trader, item: Item, count: Int) -> Bool {
-  every good: Good {
+// `count` items of this good and date have joined the stock, and nothing else in it has changed.
+pub spec fn has_gained(before: Trader, after: Trader, good: Good, date: Int, count: Int) -> Bool {
+  every it: Good {
     every day: Day {
-      added = if good == item.good and item.made_on <= day { count } else { 0 }
-      after.made_by(good, day) == before.made_by(good, day) + added
+      added = if it == good and date <= day { count } else { 0 }
+      after.made_by(it, day) == before.made_by(it, day) + added
     }
   }
 }
@@ -63,7 +63,7 @@ pub spec fn is_oldest(item: Item, stock: [Item]) -> Bool {
 pub fn Trader.store(edit self, item: Item, count: Size) {
   claim @coins == old @coins and @capacity == old @capacity
   claim @items.size == min(old @items.size + count, @capacity)
-  claim has_gained(old self, self, item, @items.size - old @items.size)
+  claim has_gained(old self, self, item.good, item.made_on, @items.size - old @items.size)
 
   @items.grow_by(min(count, @capacity - @items.size), item)
 }
@@ -187,6 +187,8 @@ pub spec fn is_handed_over(
 ) -> Bool {
   is_permutation(seller.items, seller_after.items + [sale.item])
     and buyer_after.items == buyer.items + [sale.item]
+    and has_gained(seller_after, seller, sale.item.good, sale.item.made_on, 1)
+    and has_gained(buyer, buyer_after, sale.item.good, sale.item.made_on, 1)
     and seller_after.coins == seller.coins + sale.price
     and buyer_after.coins == buyer.coins - sale.price
     and (seller_after.capacity, buyer_after.capacity) == (seller.capacity, buyer.capacity)

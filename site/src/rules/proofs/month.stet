@@ -19,7 +19,7 @@ spec fn has_made(party: Party, season: Season, today: Day, before: Trader, after
   if party is :home(home) and home.makes is some(good) {
     (after.coins, after.capacity) == (before.coins, before.capacity)
       and 0 <= made <= makes(party, good, season)
-      and has_gained(before, after, Item { good, made_on: today }, made)
+      and has_gained(before, after, good, today, made)
   } else {
     after == before
   }
