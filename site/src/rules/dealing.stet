@@ -36,6 +36,31 @@ pub spec fn Trading.is_in_order(self, plan: Plan, hour: Hour) -> Bool {
   is_seated(@market) and @trail.size > 0 and @session().is_fair(plan, hour, @trail[0], @market)
 }
 
+// Any deals since then have been between these two, and what was settled then still is.
+pub spec fn Trading.has_added(
+  self,
+  earlier: Trading,
+  plan: Plan,
+  hour: Hour,
+  one: Party,
+  other: Party,
+) -> Bool {
+  (every deal in @deals {
+    earlier.deals.has(deal)
+      or (deal.seller, deal.buyer) == (one, other)
+      or (deal.seller, deal.buyer) == (other, one)
+  })
+    and every seller: Party {
+      every buyer: Party {
+        every good: Good {
+          if earlier.session().has_settled(plan, hour, seller, buyer, good) {
+            @session().has_settled(plan, hour, seller, buyer, good)
+          }
+        }
+      }
+    }
+}
+
 // What would be to blame if this household ran short of this good now.
 pub fn Trading.cause(self, home: Home, good: Good) -> Cause {
   @causes.get((home, good)) else :no_seller
@@ -44,18 +69,25 @@ pub fn Trading.cause(self, home: Home, good: Good) -> Cause {
 // A canoe sells first, which gives her the coins and the room to buy.
 pub fn Trading.call(edit self, plan: Plan, paddler: Paddler, home: Home, hour: Hour) -> Outcome {
   proved require @is_in_order(plan, hour)
+  claim @has_added(old self, plan, hour, :canoe(paddler), :home(home))
+  claim @session().has_settled_all(plan, hour, :canoe(paddler), :home(home))
   claim @is_in_order(plan, hour) and identical(@trail[0], old @trail[0])
   claim @market.coins == old @market.coins
 
   deals_before = @deals.size
   var outcome = Outcome.no_offer
-  for good in Good.all {
+  for done, good in Good.all {
+    invariant @has_settled_first(done, plan, hour, :canoe(paddler), :home(home))
+
     refusal = @sell_all(plan, :canoe(paddler), :home(home), good, hour) else continue
     @causes[(home, good)] = cause_of(refusal)
     outcome = outcome.or_better(outcome_of_selling(refusal))
   }
 
-  for good in Good.all {
+  for done, good in Good.all {
+    invariant @has_settled_first(Good.all.size, plan, hour, :canoe(paddler), :home(home))
+    invariant @has_settled_first(done, plan, hour, :home(home), :canoe(paddler))
+
     refusal = @sell_all(plan, :home(home), :canoe(paddler), good, hour) else continue
     outcome = outcome.or_better(outcome_of_buying(refusal))
   }
@@ -66,11 +98,16 @@ pub fn Trading.call(edit self, plan: Plan, paddler: Paddler, home: Home, hour: H
 // Each good goes only one way at a meeting, so two canoes never sell it straight back.
 pub fn Trading.meet(edit self, plan: Plan, one: Paddler, other: Paddler, hour: Hour) -> Outcome {
   proved require @is_in_order(plan, hour)
+  claim @has_added(old self, plan, hour, :canoe(one), :canoe(other))
+  claim @session().has_settled_all(plan, hour, :canoe(one), :canoe(other))
   claim @is_in_order(plan, hour) and identical(@trail[0], old @trail[0])
   claim @market.coins == old @market.coins
 
   deals_before = @deals.size
-  for good in Good.all {
+  for done, good in Good.all {
+    invariant @has_settled_first(done, plan, hour, :canoe(one), :canoe(other))
+    invariant @has_settled_first(done, plan, hour, :canoe(other), :canoe(one))
+
     deals_so_far = @deals.size
     _ = @sell_all(plan, :canoe(one), :canoe(other), good, hour)
     if @deals.size == deals_so_far { _ = @sell_all(plan, :canoe(other), :canoe(one), good, hour) }
@@ -89,14 +126,29 @@ fn Trading.sell_all(
   hour: Hour,
 ) -> Refusal? {
   proved require @is_in_order(plan, hour)
+  claim @has_added(old self, plan, hour, seller, buyer)
+  claim @session().has_settled(plan, hour, seller, buyer, good)
+  claim if @deals.size != old @deals.size {
+    any deal in @deals {
+      (deal.seller, deal.buyer, deal.good) == (seller, buyer, good)
+    }
+  }
+
   claim @is_in_order(plan, hour) and identical(@trail[0], old @trail[0])
   claim @market.coins == old @market.coins
 
   var latest: Deal? = none
   loop {
     invariant @is_in_order(plan, hour)
+    invariant @deals.size >= old @deals.size
+    invariant every i in 0..old @deals.size { @deals[i] == old @deals[i] }
+    invariant every i in 0..=old @deals.size { identical(@trail[i], old @trail[i]) }
+    invariant every i in old @deals.size..@deals.size {
+      (@deals[i].seller, @deals[i].buyer, @deals[i].good) == (seller, buyer, good)
+    }
+
     invariant if latest is some(deal) {
-      @deals.size > 0 and deal == Deal { ..@deals[@deals.size - 1], count: 1 }
+      @deals.size > old @deals.size and deal == Deal { ..@deals[@deals.size - 1], count: 1 }
     }
 
     deal =
@@ -135,7 +187,7 @@ fn sell_one(
     (deal.hour, deal.seller, deal.buyer, deal.good, deal.count) == (hour, seller, buyer, good, 1)
       and is_fair_deal(plan, deal, old market, market)
   } else {
-    identical(market, old market)
+    identical(market, old market) and not promises.can_sell(plan, hour, market, seller, buyer, good)
   }
 
   // The terms are read afresh each time, since a household pays less once tonight is seen to.

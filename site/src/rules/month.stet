@@ -5,7 +5,7 @@ import ./dealing { Trading }
 import ./goods { Good, Item, fish_life }
 import ./market { Market }
 import ./plan { Paddler, Plan }
-import ./promises { Session, eats, is_fair_hour, is_fair_night, is_seated, makes }
+import ./promises { Session, can_meet, eats, is_fair_hour, is_fair_night, is_seated, makes }
 import ./records { Deal, Journey, Outcome, Party, Shortage, Spoilage, all_parties }
 import ./season { Season }
 import ./timetable { Step, do_meet, timetable }
@@ -35,6 +35,8 @@ pub type Month {
   claim every hour, session in @sessions {
     is_fair_hour(@plan, hour, @markets[hour], session, @markets[hour + 1])
   }
+  // Deals are made only where the timetables bring two parties together, and none is missed there.
+  claim every hour, session in @sessions { session.follows_meetings(@plan, @timetables, hour) }
 
 pub fn Month.trader(self, party: Party, hour: Hour) -> read Trader {
   @markets[hour].traders[party.seat()]
@@ -56,6 +58,8 @@ pub fn Month.new(take plan: Plan) -> Month {
     invariant every i, session in sessions {
       is_fair_hour(plan, i, markets[i], session, markets[i + 1])
     }
+
+    invariant every i, session in sessions { session.follows_meetings(plan, timetables, i) }
 
     outcomes.push(pass_hour(edit trading, plan, timetables, hour))
     deals.extend(trading.deals)
@@ -95,11 +99,19 @@ fn pass_hour(
   proved require is_seated(trading.market)
   claim trading.market.coins == old trading.market.coins and is_seated(trading.market)
   claim trading.session().is_fair(plan, hour, old trading.market, trading.market)
+  claim trading.session().follows_meetings(plan, timetables, hour)
 
   trading.begin_hour()
   crew = plan.crew()
   var outcomes = List.filled(Paddler.all.size, Outcome.met_nobody)
-  for paddler in crew {
+  for i, paddler in crew {
+    invariant are_all_met(trading, plan, timetables, hour)
+    invariant every k in 0..i {
+      every home: Home {
+        is_seen_to(trading, plan, timetables, hour, crew[k], :home(home))
+      }
+    }
+
     step = timetables[Int(paddler)][hour]
     if step.is_call() and step.bound_for is :home(home) {
       outcomes[Int(paddler)] = trading.call(plan, paddler, home, hour)
@@ -107,7 +119,33 @@ fn pass_hour(
   }
 
   for i, one in crew {
-    for other in crew[i + 1..] {
+    invariant are_all_met(trading, plan, timetables, hour)
+    invariant every it in crew {
+      every home: Home { is_seen_to(trading, plan, timetables, hour, it, :home(home)) }
+    }
+
+    invariant every k in 0..i {
+      every m in k + 1..crew.size {
+        is_seen_to(trading, plan, timetables, hour, crew[k], :canoe(crew[m]))
+      }
+    }
+
+    for j, other in crew[i + 1..] {
+      invariant are_all_met(trading, plan, timetables, hour)
+      invariant every it in crew {
+        every home: Home { is_seen_to(trading, plan, timetables, hour, it, :home(home)) }
+      }
+
+      invariant every k in 0..i {
+        every m in k + 1..crew.size {
+          is_seen_to(trading, plan, timetables, hour, crew[k], :canoe(crew[m]))
+        }
+      }
+
+      invariant every m in i + 1..i + 1 + j {
+        is_seen_to(trading, plan, timetables, hour, one, :canoe(crew[m]))
+      }
+
       if not do_meet(timetables[Int(one)][hour], timetables[Int(other)][hour], hour) { continue }
       outcome = trading.meet(plan, one, other, hour)
       for paddler in [one, other] {

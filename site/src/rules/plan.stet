@@ -71,6 +71,14 @@ pub fn Plan.opening(self) -> List<Trader> {
 
 // The traders who go out this month.
 pub fn Plan.crew(self) -> List<Paddler> {
+  claim every paddler: Paddler {
+    result.has(paddler) == (@canoes[Int(paddler)].stops.size > 0)
+  }
+
+  claim every later in 0..result.size {
+    every earlier in 0..later { result[earlier] != result[later] }
+  }
+
   Paddler.all.filter(paddler => not @canoe(paddler).is_ashore())
 }
 

@@ -3,11 +3,12 @@
 import ./calendar { Day, Hour, day_of, days_a_month }
 import ./goods { Good, fish_life, worth }
 import ./market { Market }
-import ./plan { Plan }
+import ./plan { Paddler, Plan }
 import ./records { Deal, Party }
 import ./season { Season }
-import ./town { usual_ask, usual_bid }
-import ./trade { Trader, has_gained }
+import ./timetable { Step }
+import ./town { Home, usual_ask, usual_bid }
+import ./trade { Trader, has_gained, is_oldest }
 
 // Everybody has a seat.
 pub spec fn is_seated(market: Market) -> Bool { market.traders.size == 14 }
@@ -175,5 +176,110 @@ pub spec fn is_fair_hour(
       is_fair_night(plan.season, day_of(hour), closing, after)
     } else {
       identical(after, closing)
+    }
+}
+
+// What a trader is doing in this hour, or none if she's ashore.
+spec fn step_of(plan: Plan, timetables: [List<Step>], paddler: Paddler, hour: Hour) -> Step? {
+  if plan.canoes[Int(paddler)].stops.is_empty() { return none }
+  (try timetables.get(Int(paddler))).get(hour)
+}
+
+// A canoe is calling at the house, or two canoes come together, pass, or are together at dawn.
+pub spec fn can_meet(
+  plan: Plan,
+  timetables: [List<Step>],
+  hour: Hour,
+  one: Party,
+  other: Party,
+) -> Bool {
+  match (one, other) {
+    (:home(_), :home(_)) => false
+    (:canoe(paddler), :home(home)) | (:home(home), :canoe(paddler)) => {
+      step = step_of(plan, timetables, paddler, hour) else return false
+      step.from == step.to and step.bound_for == :home(home)
+    }
+    (:canoe(first), :canoe(second)) => {
+      a = step_of(plan, timetables, first, hour) else return false
+      b = step_of(plan, timetables, second, hour) else return false
+      comes_together = a.to == b.to and (a.from != b.from or hour % 12 == 0)
+      passes = a.to != b.to and (a.from, a.to) == (b.to, b.from)
+      first != second and (comes_together or passes)
+    }
+  }
+}
+
+// Both sides' limits allow a sale of the seller's oldest, and the buyer has the money and the room.
+pub spec fn can_sell(
+  plan: Plan,
+  hour: Hour,
+  market: Market,
+  seller: Party,
+  buyer: Party,
+  good: Good,
+) -> Bool {
+  opaque
+
+  if not is_seated(market) { return false }
+  (from, to) = (market.traders[seller.seat()], market.traders[buyer.seat()])
+  sells(plan, seller, good)
+    and buys(plan, buyer, good)
+    and from.count(good) > eats(seller, good, plan.season)
+    and to.count(good) < wants(plan, buyer, good)
+    and to.items.size < to.capacity
+    and any item in from.items {
+      age = day_of(hour) - item.made_on
+      (ask, bid) = (least(plan, seller, good, age), most(plan, buyer, good, age, to.count(good)))
+      item.good == good
+        and is_oldest(item, from.items)
+        and ask <= bid
+        and agreed(seller, buyer, ask, bid) <= to.coins
+    }
+}
+
+// At some moment of the hour there was no sale left to make, or else these are two canoes and the
+// good went the other way.
+pub spec fn Session.has_settled(
+  self,
+  plan: Plan,
+  hour: Hour,
+  seller: Party,
+  buyer: Party,
+  good: Good,
+) -> Bool {
+  opaque
+
+  (any market in @markets { not can_sell(plan, hour, market, seller, buyer, good) })
+    or (seller is :canoe(_) and buyer is :canoe(_) and any deal in @deals {
+      (deal.seller, deal.buyer, deal.good) == (buyer, seller, good)
+    })
+}
+
+pub spec fn Session.has_settled_all(
+  self,
+  plan: Plan,
+  hour: Hour,
+  one: Party,
+  other: Party,
+) -> Bool {
+  every good: Good {
+    @has_settled(plan, hour, one, other, good) and @has_settled(plan, hour, other, one, good)
+  }
+}
+
+// Only those who meet make deals, and they go on for as long as they can.
+pub spec fn Session.follows_meetings(
+  self,
+  plan: Plan,
+  timetables: [List<Step>],
+  hour: Hour,
+) -> Bool {
+  opaque
+
+  (every deal in @deals { can_meet(plan, timetables, hour, deal.seller, deal.buyer) })
+    and every one: Party {
+      every other: Party {
+        if can_meet(plan, timetables, hour, one, other) { @has_settled_all(plan, hour, one, other) }
+      }
     }
 }

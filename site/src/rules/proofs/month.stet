@@ -47,3 +47,22 @@ proof fn night_adds_up(
     swept.made_by(good, date) == max(0, dusk.made_by(good, date) - gone)
   }
 }
+
+spec fn are_all_met(trading: Trading, plan: Plan, timetables: [List<Step>], hour: Hour) -> Bool {
+  every deal in trading.deals { can_meet(plan, timetables, hour, deal.seller, deal.buyer) }
+}
+
+spec fn is_seen_to(
+  trading: Trading,
+  plan: Plan,
+  timetables: [List<Step>],
+  hour: Hour,
+  one: Paddler,
+  other: Party,
+) -> Bool {
+  if can_meet(plan, timetables, hour, :canoe(one), other) {
+    trading.session().has_settled_all(plan, hour, :canoe(one), other)
+  } else {
+    true
+  }
+}
