@@ -5,7 +5,9 @@ import ./dealing { Trading }
 import ./goods { Good, Item, fish_life }
 import ./market { Market }
 import ./plan { Paddler, Plan }
-import ./promises { Session, can_meet, eats, is_fair_hour, is_fair_night, is_seated, makes }
+import ./promises {
+  Session, can_meet, eats, is_fair_hour, is_fair_night, is_fair_opening, is_seated, makes,
+}
 import ./records { Deal, Journey, Outcome, Party, Shortage, Spoilage, all_parties }
 import ./season { Season }
 import ./timetable { Step, do_meet, timetable }
@@ -28,9 +30,10 @@ pub type Month {
 }
   // At every hour of every month, the town has exactly the coins that it began with.
   claim every market in @markets { market.traders.sum(trader => trader.coins) == @coins }
+  claim @markets.size == hours_a_month + 1 and @sessions.size == hours_a_month
+  claim is_fair_opening(@plan, @markets[0])
   // From one hour to the next, nobody's coins or goods change but by the deals in the ledger and
   // the nights, and all of those keep the rules.
-  claim @markets.size == hours_a_month + 1 and @sessions.size == hours_a_month
   claim @deals == @sessions.flat_map(session => session.deals)
   claim every hour, session in @sessions {
     is_fair_hour(@plan, hour, @markets[hour], session, @markets[hour + 1])
@@ -43,9 +46,11 @@ pub fn Month.trader(self, party: Party, hour: Hour) -> read Trader {
 }
 
 pub fn Month.new(take plan: Plan) -> Month {
+  claim result.plan == plan
+
   lake = plan.season.lake()
   timetables = plan.canoes.map(canoe => timetable(lake, canoe.stops))
-  var trading = Trading(Market(plan.opening()))
+  var trading = Trading(open_market(plan))
   coins = trading.market.coins
 
   var markets: List<Market> = [trading.market], outcomes = List<List<Outcome>>()
@@ -53,6 +58,7 @@ pub fn Month.new(take plan: Plan) -> Month {
   spec var sessions = List<Session>()
   for hour in 0..hours_a_month {
     invariant markets.size == hour + 1 and sessions.size == hour
+    invariant is_fair_opening(plan, markets[0])
     invariant identical(markets[hour], trading.market) and is_seated(trading.market)
     invariant deals == sessions.flat_map(session => session.deals)
     invariant every i, session in sessions {
@@ -87,6 +93,12 @@ pub fn Month.new(take plan: Plan) -> Month {
     journeys,
     sessions: proof_only(sessions),
   }
+}
+
+fn open_market(plan: Plan) -> Market {
+  claim is_fair_opening(plan, result) and is_seated(result)
+
+  Market(plan.opening())
 }
 
 // Calls come first, and then meetings. The result says how the hour went for each canoe.

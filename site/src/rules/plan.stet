@@ -1,5 +1,6 @@
 // What the player decides: each canoe's round, starting cargo and standing offers.
 import json { Json }
+import ./calendar { Day }
 import ./goods { Good, Item, Price }
 import ./lake { Spot }
 import ./season { Season }
@@ -106,9 +107,26 @@ pub fn Canoe.purse(self) -> Size {
 
 // The canoe on the first morning.
 pub fn Canoe.opening(self) -> Trader {
+  claim if @is_ashore() {
+    result.coins == 0 and result.items.is_empty()
+  } else {
+    (result.coins, result.capacity) == (@purse(), hold_size) and every good: Good {
+      every day: Day { result.made_by(good, day) == @order(good).cargo }
+    }
+  }
+
   if @is_ashore() { return Trader(0, 0) }
   var trader = Trader(@purse(), hold_size)
-  for good in Good.all { trader.store(Item { good, made_on: 0 }, @order(good).cargo) }
+  for done, good in Good.all {
+    invariant trader.items.size == @orders[..done].sum(order => order.cargo)
+    invariant every it: Good {
+      every day: Day {
+        trader.made_by(it, day) == if Int(it) < done { @order(it).cargo } else { 0 }
+      }
+    }
+
+    trader.store(Item { good, made_on: 0 }, @order(good).cargo)
+  }
 
   trader
 }

@@ -21,6 +21,38 @@ pub spec fn makes(party: Party, good: Good, season: Season) -> Int {
   if party is :home(home) and home.makes == good { home.during(season).output() } else { 0 }
 }
 
+// A canoe starts with her cargo, and with what's left of 100 coins. A household starts with its
+// savings, a day's output and two nights' supply of the rest. All of it is dated the first day.
+pub spec fn is_fair_opening_for(plan: Plan, party: Party, trader: Trader) -> Bool {
+  match party {
+    :home(home) => trader.coins == home.savings and every good: Good {
+      count = if home.makes == good {
+        makes(party, good, plan.season)
+      } else {
+        2 * eats(party, good, plan.season)
+      }
+
+      every day: Day { trader.made_by(good, day) == count }
+    }
+    :canoe(paddler) => {
+      canoe = plan.canoes[Int(paddler)]
+      if canoe.stops.is_empty() { return trader.coins == 0 and trader.items.is_empty() }
+      cost = Good.all.sum(good => canoe.orders[Int(good)].cargo * usual_ask(good))
+      trader.coins == 100 - cost and trader.capacity == 16 and every good: Good {
+        every day: Day { trader.made_by(good, day) == canoe.orders[Int(good)].cargo }
+      }
+    }
+  }
+}
+
+pub spec fn is_fair_opening(plan: Plan, market: Market) -> Bool {
+  opaque
+
+  is_seated(market) and every party: Party {
+    is_fair_opening_for(plan, party, market.traders[party.seat()])
+  }
+}
+
 pub spec fn sells(plan: Plan, seller: Party, good: Good) -> Bool {
   match seller {
     :home(home) => home.makes == good

@@ -1,4 +1,5 @@
 // The households: where they live, what they make and use, and the prices that they accept.
+import ./calendar { Day }
 import ./goods { Good, Price }
 import ./lake { Spot }
 import ./season { Season }
@@ -89,6 +90,12 @@ pub fn Household.bid(self, good: Good, in_store: Size) -> Bid? {
 
 // A household on the first morning, with a day's output and two nights' supply of the rest.
 pub fn Household.opening(self) -> Trader {
+  claim result.coins == @home.savings
+  claim every good: Good {
+    stocked = if @home.makes == good { @output() } else { @nightly_use(good) * 2 }
+    every day: Day { result.made_by(good, day) == stocked }
+  }
+
   var trader = Trader(@home.savings, Good.all.sum(good => @room_for(good)))
   for good in Good.all {
     count = if @home.makes == good { @output() } else { @nightly_use(good) * 2 }
