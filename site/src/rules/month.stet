@@ -15,6 +15,7 @@ import ./town { Home }
 import ./trade { Trader, has_gained, has_lost_oldest }
 
 part proofs/month
+part proofs/harm
 
 pub type Month {
   pub readonly plan: Plan,
@@ -92,6 +93,63 @@ pub fn Month.new(take plan: Plan) -> Month {
     spoilage,
     journeys,
     sessions: proof_only(sessions),
+  }
+}
+
+// The next three are about what must never happen, and so don't use the words in promises.stet.
+
+// No canoe trades a good that she wasn't told to, or at a worse price than the player set.
+pub proof fn orders_are_obeyed(month: Month, deal: Deal, paddler: Paddler) {
+  require month.deals.has(deal)
+
+  spec canoe = month.plan.canoes[Int(paddler)]
+  spec order = canoe.orders[Int(deal.good)]
+  claim if deal.buyer == :canoe(paddler) { order.buys and deal.price <= order.buy_price }
+  claim if deal.seller == :canoe(paddler) {
+    is_marked_down = canoe.marks_down and deal.good == :fish and deal.age > 0
+    order.sells and (deal.price >= order.sell_price or is_marked_down)
+  }
+
+  deal_is_sound(month, deal)
+}
+
+// No fish is kept or sold once it's four days old, and nothing is dated in the future.
+pub proof fn nothing_is_rotten(month: Month, hour: Hour, party: Party) {
+  claim every item in month.markets[hour].traders[party.seat()].items {
+    age = hour / 12 - item.made_on
+    age >= 0 and (item.good != :fish or age < 4)
+  }
+
+  claim every deal in month.deals { deal.age >= 0 and (deal.good != :fish or deal.age < 4) } by {
+    deal_is_sound(month, deal)
+  }
+
+  hour_is_fresh(month, hour)
+  items_are_fresh(month.markets[hour].traders[party.seat()], day_of(hour))
+}
+
+// By day, the town keeps just as many of each good and date, so no sale makes anything younger.
+// Overnight, it gains nothing with a date that has passed.
+pub proof fn no_date_changes(month: Month, hour: Hour, good: Good, day: Day) {
+  require hour < hours_a_month
+
+  spec before = month.markets[hour].traders.sum(trader => trader.made_by(good, day))
+  spec after = month.markets[hour + 1].traders.sum(trader => trader.made_by(good, day))
+  claim if hour % 12 != 11 { after == before }
+  claim if day <= hour / 12 { after <= before }
+
+  session = month.sessions[hour]
+  prove is_fair_hour(month.plan, hour, month.markets[hour], session, month.markets[hour + 1])
+  session_keeps_dates(month.plan, hour, session, session.deals.size, good, day)
+  if hour % 12 == 11 and day <= hour / 12 {
+    night_adds_nothing_old(
+      month.plan.season,
+      day_of(hour),
+      session.markets[session.deals.size],
+      month.markets[hour + 1],
+      good,
+      day,
+    )
   }
 }
 
