@@ -133,12 +133,18 @@ pub fn Canoe.opening(self) -> Trader {
 
 // Adds the stop to the end of the round, or takes it out if it's there already.
 pub fn Canoe.toggle_stop(edit self, stop: Stop) {
+  claim @stops.has(stop) != (old @stops).has(stop)
+  claim @stops.filter(it => it != stop) == (old @stops).filter(it => it != stop)
+
   // allow(slow-guard): A round has at most ten stops.
   if @stops.has(stop) { @stops.retain(other => other != stop) } else { @stops.push(stop) }
 }
 
 // Turns the round so that it begins at this stop. That's how canoes on one round are spaced out.
 pub fn Canoe.start_from(edit self, stop: Stop) {
+  claim if (old @stops).has(stop) { @stops.first() == stop }
+  claim any turn in 0..=@stops.size { @stops == (old @stops)[turn..] + (old @stops)[..turn] }
+
   at = @stops.find(stop) else return
 
   // allow(slow-guard): A round has at most ten stops.
@@ -148,6 +154,11 @@ pub fn Canoe.start_from(edit self, stop: Stop) {
 // Starting cargo that wouldn't fit beside the other goods is left behind.
 // allow(slow-guard): There are only three orders to add up.
 pub fn Canoe.set_order(edit self, good: Good, order: Order) {
+  claim Order { ..@order(good), cargo: order.cargo } == order
+  claim @order(good).cargo == order.cargo
+    or (@order(good).cargo < order.cargo and @cargo() == hold_size)
+  claim every other: Good { other == good or @order(other) == old @order(other) }
+
   room = hold_size - @cargo() + @order(good).cargo
   @orders[Int(good)] = Order { ..order, cargo: min(order.cargo, room) }
 }
