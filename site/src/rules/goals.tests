@@ -37,6 +37,22 @@ test "a figure that equals its target meets it, and one that's missing doesn't" 
   expect not Score { goal: :busy, figure: none, target: 15 }.is_met()
 }
 
+test "each season has its own targets" {
+  ledger = Ledger(Month(Plan {}), 0)
+  expect Season.all.map(season => scores(ledger, season).map(it => it.target))
+    == [[95, 45, 15, 300, 50], [95, 70, 10, 250, 50], [97, 35, 10, 250, 50]]
+}
+
+test "the poorest trader is one who went out, and the poorest house is a house" {
+  // Cargo leaves Afi 20 coins and Sika 91. The other three are ashore, with none.
+  fleet = plan_with([
+    round([:mill], [(:flour, selling(20, cargo: 16))]),
+    round([:mill], [(:firewood, selling(20, cargo: 3))]),
+  ])
+  ledger = Ledger(Month(fleet), 360)
+  expect (figure(:living, ledger), figure(:solvent, ledger)) == (20, 120)
+}
+
 test "doing nothing, or keeping the starter plan, leaves most goals unmet" {
   season = each(Season.all)
   expect goals_met(Plan { season }) == [:solvent]
