@@ -140,7 +140,6 @@ fn Trading.sell_all(
   var latest: Deal? = none
   loop {
     invariant @is_in_order(plan, hour)
-    invariant @deals.size >= old @deals.size
     invariant every i in 0..old @deals.size { @deals[i] == old @deals[i] }
     invariant every i in 0..=old @deals.size { identical(@trail[i], old @trail[i]) }
     invariant every i in old @deals.size..@deals.size {

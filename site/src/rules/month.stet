@@ -59,14 +59,8 @@ pub fn Month.new(take plan: Plan) -> Month {
   spec var sessions = List<Session>()
   for hour in 0..hours_a_month {
     invariant markets.size == hour + 1 and sessions.size == hour
-    invariant is_fair_opening(plan, markets[0])
     invariant identical(markets[hour], trading.market) and is_seated(trading.market)
     invariant deals == sessions.flat_map(session => session.deals)
-    invariant every i, session in sessions {
-      is_fair_hour(plan, i, markets[i], session, markets[i + 1])
-    }
-
-    invariant every i, session in sessions { session.follows_meetings(plan, timetables, i) }
 
     outcomes.push(pass_hour(edit trading, plan, timetables, hour))
     deals.extend(trading.deals)
@@ -78,7 +72,6 @@ pub fn Month.new(take plan: Plan) -> Month {
       spoilage.append(spoiled)
     }
 
-    prove is_fair_hour(plan, hour, markets[hour], session, trading.market)
     markets.push(trading.market)
   }
 
@@ -139,7 +132,6 @@ pub proof fn no_date_changes(month: Month, hour: Hour, good: Good, day: Day) {
   claim if day <= hour / 12 { after <= before }
 
   session = month.sessions[hour]
-  prove is_fair_hour(month.plan, hour, month.markets[hour], session, month.markets[hour + 1])
   session_keeps_dates(month.plan, hour, session, session.deals.size, good, day)
   if hour % 12 == 11 and day <= hour / 12 {
     night_adds_nothing_old(

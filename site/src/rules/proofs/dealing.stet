@@ -37,14 +37,7 @@ proof fn deals_merge(
     and promises.is_carried_out(next, between, after)
   prove promises.is_carried_out(merged, before, after)
   (seller, buyer) = (deal.seller.seat(), deal.buyer.seat())
-  count_is_made_by_the_end(before.traders[seller], deal.good)
-  count_is_made_by_the_end(between.traders[seller], deal.good)
-  count_is_made_by_the_end(before.traders[buyer], deal.good)
   count_is_made_by_the_end(between.traders[buyer], deal.good)
-  prove promises.held(between, deal.buyer, deal.good)
-    == promises.held(before, deal.buyer, deal.good) + deal.count
-  prove promises.held(between, deal.seller, deal.good)
-    == promises.held(before, deal.seller, deal.good) - deal.count
 }
 
 proof fn count_is_made_by_the_end(trader: trade.Trader, good: Good) {

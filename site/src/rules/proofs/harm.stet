@@ -38,11 +38,8 @@ proof fn deal_stays_fresh(deal: Deal, before: Market, after: Market) {
 
   seller = before.traders[deal.seller.seat()]
   date = today - deal.age
-  prove seller.made_by(deal.good, date) > 0
-  made_by_grows(seller, deal.good, date, today - fish_life)
   made_by_grows(seller, deal.good, today, date - 1)
   made_by_grows(seller, deal.good, date, days_a_month)
-  prove is_fresh_deal(deal)
 }
 
 proof fn session_stays_fresh(plan: Plan, hour: Hour, session: Session, done: Int) {
@@ -68,9 +65,6 @@ proof fn night_stays_fresh(party: Party, season: Season, day: Day, dusk: Trader,
 
   prove every good: Good {
     dusk.made_by(good, day + 1) == dusk.made_by(good, days_a_month)
-  } by {
-    made_by_grows(dusk, good, day, day + 1)
-    made_by_grows(dusk, good, day + 1, days_a_month)
   }
 }
 
@@ -134,10 +128,6 @@ spec fn in_town(market: Market, good: Good, day: Day) -> Int {
 proof fn deal_keeps_dates(deal: Deal, before: Market, after: Market, good: Good, day: Day) {
   require promises.is_carried_out(deal, before, after)
   claim in_town(after, good, day) == in_town(before, good, day)
-
-  (from, to) = (deal.seller.seat(), deal.buyer.seat())
-  prove after.traders
-    == before.traders.with_item_at(from, after.traders[from]).with_item_at(to, after.traders[to])
 }
 
 proof fn session_keeps_dates(
@@ -179,13 +169,5 @@ proof fn night_adds_nothing_old(
     dawn.traders[seat].made_by(good, date) <= dusk.traders[seat].made_by(good, date)
   } by {
     prove all_parties[seat].seat() == seat
-    prove promises.is_fair_night_for(
-      all_parties[seat],
-      good,
-      season,
-      day,
-      dusk.traders[seat],
-      dawn.traders[seat],
-    )
   }
 }
