@@ -27,11 +27,13 @@ pub type Month {
   pub readonly shortages: List<Shortage>,
   pub readonly spoilage: List<Spoilage>,
   pub readonly journeys: List<Journey>,
+  // Each hour's deals, with the market between one and the next.
   sessions: ProofOnly<List<Session>>,
 }
+  claim @markets.size == hours_a_month + 1 and @sessions.size == hours_a_month
   // At every hour of every month, the town has exactly the coins that it began with.
   claim every market in @markets { market.traders.sum(trader => trader.coins) == @coins }
-  claim @markets.size == hours_a_month + 1 and @sessions.size == hours_a_month
+  // It begins with the player's cargo and the households' stores, and nothing else.
   claim is_fair_opening(@plan, @markets[0])
   // From one hour to the next, nobody's coins or goods change but by the deals in the ledger and
   // the nights, and all of those keep the rules.
@@ -89,7 +91,7 @@ pub fn Month.new(take plan: Plan) -> Month {
   }
 }
 
-// The next three are about what must never happen, and so don't use the words in promises.stet.
+// The next three are about what must never happen, and don't rely on promises.stet's words.
 
 // No canoe trades a good that she wasn't told to, or at a worse price than the player set.
 pub proof fn orders_are_obeyed(month: Month, deal: Deal, paddler: Paddler) {
@@ -167,12 +169,7 @@ fn pass_hour(
   crew = plan.crew()
   var outcomes = List.filled(Paddler.all.size, Outcome.met_nobody)
   for i, paddler in crew {
-    invariant are_all_met(trading, plan, timetables, hour)
-    invariant every k in 0..i {
-      every home: Home {
-        is_seen_to(trading, plan, timetables, hour, crew[k], :home(home))
-      }
-    }
+    invariant have_called(trading, plan, timetables, hour, crew[..i])
 
     step = timetables[Int(paddler)][hour]
     if step.is_call() and step.bound_for is :home(home) {
@@ -181,29 +178,12 @@ fn pass_hour(
   }
 
   for i, one in crew {
-    invariant are_all_met(trading, plan, timetables, hour)
-    invariant every it in crew {
-      every home: Home { is_seen_to(trading, plan, timetables, hour, it, :home(home)) }
-    }
-
-    invariant every k in 0..i {
-      every m in k + 1..crew.size {
-        is_seen_to(trading, plan, timetables, hour, crew[k], :canoe(crew[m]))
-      }
-    }
+    invariant have_called(trading, plan, timetables, hour, crew)
+    invariant have_met(trading, plan, timetables, hour, crew, i)
 
     for j, other in crew[i + 1..] {
-      invariant are_all_met(trading, plan, timetables, hour)
-      invariant every it in crew {
-        every home: Home { is_seen_to(trading, plan, timetables, hour, it, :home(home)) }
-      }
-
-      invariant every k in 0..i {
-        every m in k + 1..crew.size {
-          is_seen_to(trading, plan, timetables, hour, crew[k], :canoe(crew[m]))
-        }
-      }
-
+      invariant have_called(trading, plan, timetables, hour, crew)
+      invariant have_met(trading, plan, timetables, hour, crew, i)
       invariant every m in i + 1..i + 1 + j {
         is_seen_to(trading, plan, timetables, hour, one, :canoe(crew[m]))
       }

@@ -1,5 +1,6 @@
 // The words that a month's claims are written in. None of this runs. It's written from README.md's
-// rules and the player's plan, and shares nothing with the code that deals but the town's figures.
+// rules and the player's plan, and not from the code that deals. It does share the town's figures,
+// the calendar and the seating, which are tested, and `worth`, which has claims of its own.
 import ./calendar { Day, Hour, day_of, days_a_month }
 import ./goods { Good, fish_life, worth }
 import ./market { Market }

@@ -48,10 +48,39 @@ proof fn night_adds_up(
   }
 }
 
-spec fn are_all_met(trading: Trading, plan: Plan, timetables: [List<Step>], hour: Hour) -> Bool {
-  every deal in trading.deals { can_meet(plan, timetables, hour, deal.seller, deal.buyer) }
+// These traders have made their calls, and every deal so far was between two who met.
+spec fn have_called(
+  trading: Trading,
+  plan: Plan,
+  timetables: [List<Step>],
+  hour: Hour,
+  paddlers: [Paddler],
+) -> Bool {
+  (every deal in trading.deals { can_meet(plan, timetables, hour, deal.seller, deal.buyer) })
+    and every paddler in paddlers {
+      every home: Home {
+        is_seen_to(trading, plan, timetables, hour, paddler, :home(home))
+      }
+    }
 }
 
+// The first `done` of the crew have dealt with everyone who comes after them.
+spec fn have_met(
+  trading: Trading,
+  plan: Plan,
+  timetables: [List<Step>],
+  hour: Hour,
+  crew: [Paddler],
+  done: Int,
+) -> Bool {
+  every i, one in crew {
+    every j in i + 1..crew.size {
+      i >= done or is_seen_to(trading, plan, timetables, hour, one, :canoe(crew[j]))
+    }
+  }
+}
+
+// If these two meet, they've made every deal that they can.
 spec fn is_seen_to(
   trading: Trading,
   plan: Plan,
