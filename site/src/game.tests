@@ -51,6 +51,21 @@ test "starting over can be undone" {
   expect price(tab) == "5"
 }
 
+test "starting over can still be undone after a look at another season" {
+  tab = open_tab("/")
+  enter(tab, "Buying price of fish", "5")
+  tab.click("Start over")
+  looker = if each(false, true) { open_tab("/") } else { tab }
+  for season in ["Hyacinth", "Calm water"] {
+    looker.click(season)
+    wait(1s)
+  }
+
+  expect not tab.is_disabled("Undo")
+  tab.click("Undo")
+  expect price(tab) == "5"
+}
+
 test "a copied canoe has the same round and offers, and is then changed by itself" {
   tab = open_tab("/")
   tab.click("Yabo")
