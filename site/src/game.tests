@@ -1,5 +1,7 @@
 import test_tabs { BrowserTab, css, open_tab, wait }
 import ./helpers { enter }
+import ./rules/link
+import ./rules/starter { starter_plan }
 
 with test_tabs
 
@@ -106,4 +108,82 @@ test "saved text that can't be read gives the starter plan" {
   tab.store(:local, "market-rounds", `{"plans": [{"canoes": []}]}`)
   tab.reload()
   expect price(tab) == "4"
+}
+
+// Two seasons and two tabs are enough to get in each other's way.
+type Played = calm | hyacinth
+type Deed = choose(Played) | raise_price | start_over | open_link(Played) | undo | redo
+type Turns = List<(Bool, Deed)> where it.size <= 12
+
+// Afi's price for fish stands for the whole plan.
+data Memory { earlier: List<Int> = [], later: List<Int> = [] }
+
+data Model {
+  season: Played = :calm,
+  prices: [Int; 2] = [4, 4],
+  memories: Map<(Bool, Played), Memory> = Map(),
+}
+
+fn Model.memory(self, is_second: Bool) -> Memory {
+  @memories.get((is_second, @season)) else Memory {}
+}
+
+fn Model.follow(edit self, is_second: Bool, deed: Deed) {
+  if deed is :choose(season) | :open_link(season) { @season = season }
+  var memory = @memory(is_second)
+  before = @prices[Int(@season)]
+  after = match deed {
+    :choose(_) => before
+    :raise_price => before + 1
+    :start_over => 4
+    :open_link(_) => 1
+    :undo => memory.earlier.pop() else before
+    :redo => memory.later.pop() else before
+  }
+
+  if after == before { return }
+  if deed == :undo { memory.later.push(before) } else { memory.earlier.push(before) }
+  if deed is not :undo | :redo { memory.later.clear() }
+  @prices[Int(@season)] = after
+  @memories[(is_second, @season)] = memory
+  @memories[(not is_second, @season)] = Memory {}
+}
+
+fn season_of(played: Played) -> Season {
+  if played == :calm { :calm } else { :hyacinth }
+}
+
+fn act(tab: BrowserTab, deed: Deed) {
+  match deed {
+    :choose(played) => tab.click(season_of(played).label)
+    :raise_price => enter(tab, "Buying price of fish", "{(price(tab).to_int() else 0) + 1}")
+    :start_over => if tab.is_enabled("Start over") { tab.click("Start over") }
+    :open_link(played) => {
+      var shared = starter_plan(season_of(played))
+      shared.canoes[0].orders[0].buy_price = 1
+      tab.visit("/#{link.write(shared)}")
+      tab.click("Open it")
+    }
+    :undo => if tab.is_enabled("Undo") { tab.click("Undo") }
+    :redo => if tab.is_enabled("Redo") { tab.click("Redo") }
+  }
+}
+
+test "a tab can undo all that it did to a plan, until another tab changes that plan" (
+  turns: Turns,
+) {
+  set_time_limit(2m)
+  (first, second) = (open_tab("/"), open_tab("/"))
+  var model = Model {}
+  for (is_second, deed) in turns {
+    act(if is_second { second } else { first }, deed)
+    model.follow(is_second, deed)
+    wait(1s)
+    for (which, tab) in [(false, first), (true, second)] {
+      memory = model.memory(which)
+      expect price(tab) == "{model.prices[Int(model.season)]}"
+      expect tab.is_enabled("Undo") == (memory.earlier.size > 0)
+      expect tab.is_enabled("Redo") == (memory.later.size > 0)
+    }
+  }
 }
