@@ -8,14 +8,23 @@ import ./rules/plan { Canoe, Order, Paddler, Plan, Stop }
 import ./rules/saved { Saved }
 import ./rules/season { Season }
 
-// Undoing past another tab's change would erase it, so such a change ends the history.
-live saved = storage.slot("market-rounds", Saved {}, on.outside_change: @history.clear())
-var history = undo.History<Plan>.new()
+live saved = storage.slot("market-rounds", Saved {}, on.outside_change: forget_overtaken())
+
+// This tab's steps in one season, and the plan that they lead to.
+data Trail { history: undo.History<Plan>, plan: Plan }
+
+var trails = Map<Season, Trail>()
 
 pub live plan = @saved.value.plan()
 pub live month = Month(@plan)
-pub live can_undo = @history.can_undo()
-pub live can_redo = @history.can_redo()
+pub live can_undo = @trails.get(@plan.season)?.history.can_undo() else false
+pub live can_redo = @trails.get(@plan.season)?.history.can_redo() else false
+
+// Undoing past another tab's change would erase it, so such a change ends that season's history.
+fn forget_overtaken() {
+  latest = @saved.value
+  @trails.retain((season, trail) => trail.plan == latest.plan_for(season))
+}
 
 // The trader whose canoe is being planned.
 pub var paddler = Paddler.afi
@@ -26,7 +35,6 @@ pub fn choose(chosen: Paddler) { @paddler = chosen }
 pub fn choose_season(season: Season) {
   if season == @plan.season { return }
   @saved.change(it => it.season = season)
-  @history.clear()
   clock.go_to(0)
 }
 
@@ -34,22 +42,28 @@ pub fn choose_season(season: Season) {
 pub fn replace_plan(next: Plan) {
   choose_season(next.season)
   if next == @plan { return }
-  @history.record(@plan)
+  remember(@plan, next)
   @saved.change(it => it.keep(next))
 }
 
-pub fn step_back() {
-  var earlier = copy @plan
-  if @history.undo(edit earlier) { return_to(earlier) }
+fn remember(before: Plan, after: Plan) {
+  edit trail =
+    @trails.get_or_insert(after.season, Trail { history: undo.History.new(), plan: after })
+  trail.history.record(before)
+  trail.plan = after
 }
 
-pub fn step_forward() {
-  var later = copy @plan
-  if @history.redo(edit later) { return_to(later) }
-}
+pub fn step_back() { retrace(trail => trail.history.undo(edit trail.plan)) }
 
-// Turns to a canoe that differs, or an undo in another canoe's orders would seem to do nothing.
-fn return_to(next: Plan) {
+pub fn step_forward() { retrace(trail => trail.history.redo(edit trail.plan)) }
+
+fn retrace(step: fn(edit Trail) -> Bool) {
+  var trail = @trails.get(@plan.season) else return
+  if not step(edit trail) { return }
+  next = copy trail.plan
+  @trails[next.season] = trail
+
+  // Turns to a canoe that differs, or an undo in another canoe's orders would seem to do nothing.
   if next.canoe(@paddler) == @canoe {
     @paddler = Paddler.all.first_where(it => next.canoe(it) != @plan.canoe(it)) else @paddler
   }

@@ -1,3 +1,4 @@
+import random
 import test_tabs { BrowserTab, css, open_tab, wait }
 import ./helpers { enter }
 import ./rules/link
@@ -113,7 +114,11 @@ test "saved text that can't be read gives the starter plan" {
 // Two seasons and two tabs are enough to get in each other's way.
 type Played = calm | hyacinth
 type Deed = choose(Played) | raise_price | start_over | open_link(Played) | undo | redo
-type Turns = List<(Bool, Deed)> where it.size <= 12
+
+const deeds: List<Deed> = [
+  :choose(:calm), :choose(:hyacinth), :raise_price, :raise_price, :start_over, :open_link(:calm),
+  :open_link(:hyacinth), :undo, :undo, :redo,
+]
 
 // Afi's price for fish stands for the whole plan.
 data Memory { earlier: List<Int> = [], later: List<Int> = [] }
@@ -169,13 +174,12 @@ fn act(tab: BrowserTab, deed: Deed) {
   }
 }
 
-test "a tab can undo all that it did to a plan, until another tab changes that plan" (
-  turns: Turns,
-) {
+test "a tab can undo all that it did to a plan, until another tab changes that plan" {
   set_time_limit(2m)
   (first, second) = (open_tab("/"), open_tab("/"))
-  var model = Model {}
-  for (is_second, deed) in turns {
+  var model = Model {}, dice = random.new(u64(each(0..4)))
+  for _ in 0..40 {
+    (is_second, deed) = (dice.below(4) == 0, deeds[dice.below(deeds.size)])
     act(if is_second { second } else { first }, deed)
     model.follow(is_second, deed)
     wait(1s)

@@ -8,8 +8,10 @@ pub data Saved { season: Season = :calm, plans: List<Plan> = [] }
 pub Saved is Json
 
 // The plan for the chosen season.
-pub fn Saved.plan(self) -> Plan {
-  @plans.first_where(plan => plan.season == @season) else starter_plan(@season)
+pub fn Saved.plan(self) -> Plan { @plan_for(@season) }
+
+pub fn Saved.plan_for(self, season: Season) -> Plan {
+  @plans.first_where(plan => plan.season == season) else starter_plan(season)
 }
 
 // Keeps this plan in place of its season's last one, and turns to that season.
