@@ -1,3 +1,4 @@
+import json
 import random
 import test_tabs { BrowserTab, css, open_tab, wait }
 import ./helpers { enter }
@@ -92,6 +93,31 @@ test "two tabs share a plan, and neither can undo the other's work" {
   }
 
   expect first.is_disabled("Undo")
+}
+
+// What another tab would have saved, after changing Afi's round, fish and cargo, and Sika's flour.
+fn work_done_elsewhere() -> Text {
+  var theirs = starter_plan(:calm)
+  theirs.canoes[0].toggle_stop(:home(:mill))
+  theirs.canoes[0].set_order(:fish, Order {
+    cargo: 2,
+    buys: true,
+    buy_price: 7,
+    up_to: 5,
+    sells: true,
+    sell_price: 11,
+  })
+
+  theirs.canoes[1].orders[2].sell_price = 9
+  json.encode(Saved { plans: [theirs] })
+}
+
+test "a tab that slept through another's changes doesn't erase them" {
+  tab = open_tab("/")
+  tab.store(:local, "market-rounds", work_done_elsewhere(), is_heard: false)
+  tab.click("Buy firewood")
+  tab.reload()
+  expect tab.is_checked("Buy firewood") and price(tab) == "7"
 }
 
 test "a plan can be changed while its month plays, even to send a canoe ashore" {
