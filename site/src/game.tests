@@ -120,6 +120,60 @@ test "a tab that slept through another's changes doesn't erase them" {
   expect tab.is_checked("Buy firewood") and price(tab) == "7"
 }
 
+// Every way that there is to change a plan.
+const buttons = [
+  "Buy fish",
+  "Sell fish",
+  "Afi calls at School",
+  "Remove Guesthouse",
+  "Start from Guesthouse",
+]
+
+const number_fields = [
+  "Buying price of fish",
+  "Most fish aboard",
+  "Selling price of fish",
+  "Starting fish",
+]
+
+type Change = click(Text) | number(Text) | markdown | reorder | copy_sika | start_over | link | undo
+
+fn make(tab: BrowserTab, change: Change) {
+  match change {
+    :click(control) => tab.click(control)
+    :number(field) => enter(tab, field, "3")
+    :markdown => tab.click(css(".markdown input"))
+    :reorder => {
+      tab.focus("Move Reed End")
+      for key in ["space", "down", "space"] { tab.press(key) }
+    }
+    :copy_sika => tab.type("Copy a canoe", "Sika’s round and offers")
+    :start_over => tab.click("Start over")
+    :link => act(tab, :open_link(:calm))
+    :undo => tab.press("ctrl+z")
+  }
+}
+
+test "any change, and undoing it, ends the same whether or not the tab had heard of another's" {
+  set_time_limit(2m)
+  others: List<Change> = [:markdown, :reorder, :copy_sika, :start_over, :link, :undo]
+  change =
+    each(buttons.map(it => Change.click(it)) + number_fields.map(it => Change.number(it)) + others)
+  outcomes = [true, false].map(is_heard => {
+    tab = open_tab("/", browser: "{is_heard}")
+    tab.click("Buy firewood")
+    tab.store(:local, "market-rounds", work_done_elsewhere(), is_heard: is_heard)
+    wait(1s)
+    make(tab, change)
+    changed = tab.stored(:local, "market-rounds")
+    if tab.is_enabled("Undo") { tab.click("Undo") }
+    (changed, tab.stored(:local, "market-rounds"))
+  })
+
+  expect outcomes[1] == outcomes[0]
+  expect outcomes[0].1 == work_done_elsewhere()
+}
+
 test "a plan can be changed while its month plays, even to send a canoe ashore" {
   tab = open_tab("/")
   tab.click("Play")
