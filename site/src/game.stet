@@ -38,19 +38,32 @@ pub fn choose_season(season: Season) {
   clock.go_to(0)
 }
 
-// Every change to the plan comes through here, and is one step to undo.
-pub fn replace_plan(next: Plan) {
-  choose_season(next.season)
-  if next == @plan { return }
-  remember(@plan, next)
-  @saved.change(it => it.keep(next))
+// Every change to a plan comes through here, and is one step to undo. It's made to the plan that's
+// saved, which is newer than the one on show if this tab has slept through another's work.
+fn change_plan(change: pure fn(edit Plan)) {
+  season = @plan.season
+  (before, after) = @saved.change(it => {
+    latest = it.plan_for(season)
+    var next = copy latest
+    change(edit next)
+    if next != latest { it.keep(next) }
+    (latest, next)
+  })
+
+  if after == before { return }
+  var history = if @trails.get(season) is some(trail) and trail.plan == before {
+    copy trail.history
+  } else {
+    undo.History<Plan>.new()
+  }
+
+  history.record(before)
+  @trails[season] = Trail { history, plan: after }
 }
 
-fn remember(before: Plan, after: Plan) {
-  edit trail =
-    @trails.get_or_insert(after.season, Trail { history: undo.History.new(), plan: after })
-  trail.history.record(before)
-  trail.plan = after
+pub fn replace_plan(next: Plan) {
+  choose_season(next.season)
+  change_plan(it => it = copy next)
 }
 
 pub fn step_back() { retrace(trail => trail.history.undo(edit trail.plan)) }
@@ -59,36 +72,45 @@ pub fn step_forward() { retrace(trail => trail.history.redo(edit trail.plan)) }
 
 fn retrace(step: fn(edit Trail) -> Bool) {
   var trail = @trails.get(@plan.season) else return
+  before = copy trail.plan
   if not step(edit trail) { return }
-  next = copy trail.plan
-  @trails[next.season] = trail
+  after = copy trail.plan
+  is_overtaken = @saved.change(it => {
+    if it.plan_for(before.season) != before { return true }
+    it.keep(after)
+    false
+  })
+
+  if is_overtaken { return }
+  @trails[after.season] = trail
 
   // Turns to a canoe that differs, or an undo in another canoe's orders would seem to do nothing.
-  if next.canoe(@paddler) == @canoe {
-    @paddler = Paddler.all.first_where(it => next.canoe(it) != @plan.canoe(it)) else @paddler
+  if after.canoe(@paddler) == before.canoe(@paddler) {
+    @paddler = Paddler.all.first_where(it => after.canoe(it) != before.canoe(it)) else @paddler
   }
-
-  @saved.change(it => it.keep(next))
 }
 
-fn change_canoe(change: fn(edit Canoe)) {
-  var next = copy @plan
-  change(edit next.canoes[Int(@paddler)])
-  replace_plan(next)
+pub fn change_canoe(change: pure fn(edit Canoe)) {
+  chosen = @paddler
+  change_plan(it => change(edit it.canoes[Int(chosen)]))
 }
 
 pub fn toggle_stop(stop: Stop) { change_canoe(canoe => canoe.toggle_stop(stop)) }
 
 pub fn start_from(stop: Stop) { change_canoe(canoe => canoe.start_from(stop)) }
 
-pub fn set_stops(stops: List<Stop>) { change_canoe(canoe => canoe.stops = copy stops) }
-
-pub fn set_order(good: Good, order: Order) { change_canoe(canoe => canoe.set_order(good, order)) }
+pub fn change_order(good: Good, change: pure fn(edit Order)) {
+  change_canoe(canoe => {
+    var order = canoe.order(good)
+    change(edit order)
+    canoe.set_order(good, order)
+  })
+}
 
 pub fn set_marks_down(is_on: Bool) { change_canoe(canoe => canoe.marks_down = is_on) }
 
 // Gives the chosen canoe another's round, cargo and offers.
 pub fn copy_canoe(from: Paddler) {
-  model = @plan.canoe(from)
-  change_canoe(canoe => canoe = copy model)
+  chosen = @paddler
+  change_plan(it => it.canoes[Int(chosen)] = copy it.canoe(from))
 }

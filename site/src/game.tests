@@ -184,6 +184,19 @@ test "a plan can be changed while its month plays, even to send a canoe ashore" 
   expect tab.count(css(".canoe")) == 2 and tab.is_visible("Pause")
 }
 
+test "changes add up, and can be undone, even while the browser can't save them" {
+  tab = open_tab("/")
+  enter(tab, "Buying price of fish", "5")
+  tab.set_storage_full(true)
+  enter(tab, "Buying price of fish", "6")
+  tab.click("Buy firewood")
+  for season in ["Hyacinth", "Calm water"] { tab.click(season) }
+
+  expect price(tab) == "6" and tab.is_checked("Buy firewood")
+  tab.click("Undo")
+  expect price(tab) == "6" and not tab.is_checked("Buy firewood")
+}
+
 test "saved text that can't be read gives the starter plan" {
   tab = open_tab("/")
   tab.store(:local, "market-rounds", `{"plans": [{"canoes": []}]}`)

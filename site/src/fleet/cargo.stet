@@ -4,7 +4,7 @@ import ../clock
 import ../game
 import ../rules/calendar { day_of }
 import ../rules/goods { Good, Item }
-import ../rules/plan { Order, hold_size, stake }
+import ../rules/plan { hold_size, stake }
 import ../words
 
 pub view StartingCargo() {
@@ -15,7 +15,6 @@ pub view StartingCargo() {
     </header>
     <div class="loads">
       for good in Good.all {
-        order = game.canoe.order(good)
         <label>
           <GoodIcon good={good}/>
           <input
@@ -23,8 +22,8 @@ pub view StartingCargo() {
             aria-label="Starting {good.name}"
             min="0"
             max={hold_size}
-            value={order.cargo}
-            on.change={game.set_order(good, Order { ..order, cargo: value })}
+            value={game.canoe.order(good).cargo}
+            on.change={game.change_order(good, it => it.cargo = value)}
           />
         </label>
       }

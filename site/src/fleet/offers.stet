@@ -15,8 +15,6 @@ pub view Offers() {
 view Offer(good: Good) {
   live order = game.canoe.order(good)
 
-  fn set(changed: Order) { game.set_order(good, changed) }
-
   <div class="offer" role="group" aria-label={good.label}>
     <div class="heading">
       <strong><GoodIcon good={good}/>" {good.label}"</strong>
@@ -28,7 +26,7 @@ view Offer(good: Good) {
           type="checkbox"
           aria-label="Buy {good.name}"
           checked={@order.buys}
-          on.change={set(Order { ..@order, buys: checked })}
+          on.change={game.change_order(good, it => it.buys = checked)}
         />
         "Buy"
       </label>
@@ -37,7 +35,7 @@ view Offer(good: Good) {
         label="Buying price of {good.name}"
         price={@order.buy_price}
         is_on={@order.buys}
-        on.set={set(Order { ..@order, buy_price: value })}
+        on.set={game.change_order(good, it => it.buy_price = value)}
       />
       "until she has"
       <input
@@ -47,7 +45,7 @@ view Offer(good: Good) {
         max={hold_size}
         disabled={not @order.buys}
         value={@order.up_to}
-        on.change={set(Order { ..@order, up_to: value })}
+        on.change={game.change_order(good, it => it.up_to = value)}
       />
     </div>
     <div class="line" class.off={not @order.sells}>
@@ -56,7 +54,7 @@ view Offer(good: Good) {
           type="checkbox"
           aria-label="Sell {good.name}"
           checked={@order.sells}
-          on.change={set(Order { ..@order, sells: checked })}
+          on.change={game.change_order(good, it => it.sells = checked)}
         />
         "Sell"
       </label>
@@ -65,7 +63,7 @@ view Offer(good: Good) {
         label="Selling price of {good.name}"
         price={@order.sell_price}
         is_on={@order.sells}
-        on.set={set(Order { ..@order, sell_price: value })}
+        on.set={game.change_order(good, it => it.sell_price = value)}
       />
       if good == :fish and @order.sells { <Markdown price={@order.sell_price}/> }
     </div>

@@ -43,9 +43,11 @@ fn lap_text(stops: [Stop]) -> Text {
 }
 
 fn reorder(move: sortable.Move<Stop>) {
-  var stops = copy game.canoe.stops
-  move.apply(edit stops, stop => stop)
-  game.set_stops(stops)
+  game.change_canoe(canoe => {
+    var stops = copy canoe.stops
+    move.apply(edit stops, stop => stop)
+    canoe.stops = stops
+  })
 }
 
 view StopRow(stop: Stop) {
