@@ -79,3 +79,13 @@ test "the hold shows the age of each fish" {
   tab.type("Time", "12")
   expect tab.texts(css(".stowed b")) == ["1", "1", "1", "1"]
 }
+
+test "a click that follows a typed price lands, even if the price brings a caution" {
+  tab = open_tab("/")
+
+  // This moves the test to Chromium, where things have places.
+  _ = tab.bounding_box("Sell flour")
+  tab.type("Buying price of fish", "3")
+  tab.click("Sell flour")
+  expect tab.is_visible("That’s less than its makers ask.") and not tab.is_checked("Sell flour")
+}
