@@ -1,4 +1,5 @@
 import test_tabs { css, open_tab, wait }
+import ./helpers { enter }
 
 with test_tabs
 
@@ -68,4 +69,29 @@ test "no run of clicks and typing makes the page panic" {
   tab = open_tab("/")
   tab.set_frame_rate(4)
   tab.run_random_steps(120)
+}
+
+// A typed number takes effect as the mouse goes down on the next control, so a click on one that
+// then moved would miss. Only the rows of the ledger's open page may move.
+test "no number that's typed moves a control" {
+  set_time_limit(2m)
+  tab = open_tab("/")
+
+  // The window is too tall to scroll.
+  tab.resize(each(320, 360, 600, 700, 800, 1000, 1400), 4000)
+  tab.type("Time", each("1", "100", "360"))
+  controls = css(":is(button, input, select):not(.leaf *)")
+  places = tab.bounding_boxes(controls)
+  for (field, numbers) in [
+    ("Buying price of fish", ["1", "20", "4"]),
+    ("Selling price of fish", ["1", "20"]),
+    ("Most flour aboard", ["0", "16"]),
+    ("Starting firewood", ["12", "0"]),
+    ("Starting flour", ["16", "0"]),
+  ] {
+    for number in numbers {
+      enter(tab, field, number)
+      expect tab.bounding_boxes(controls) == places
+    }
+  }
 }
