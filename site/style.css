@@ -35,7 +35,7 @@ html, body { background: var(--paper) }
 }
 
 .desk { display: grid; grid-template-columns: minmax(0, 1fr); align-items: start; column-gap: 16px }
-.stage { overflow: hidden; border-radius: 14px }
+.stage { container-type: inline-size; overflow: hidden; border-radius: 14px }
 
 /* The zoom buttons go over the palms, where they hide no house, and only while they can be used. */
 .stage .zoomable-buttons { inset: 4px 4px auto auto; flex-direction: column }

@@ -1,5 +1,5 @@
 .caption {
-  min-height: 34px;
+  min-height: calc(var(--lines, 1) * 1lh + 14px);
   margin: 0;
   padding: 7px 14px;
   background: #17393d;
@@ -7,7 +7,15 @@
   font-variant-numeric: tabular-nums;
 }
 
-/* Two lines are kept for it, so that the page below doesn't jump with each deal. */
 @media (max-width: 560px) {
-  .caption { min-height: calc(2lh + 14px); font-size: 0.85rem }
+  .caption { font-size: 0.85rem }
+}
+
+/* Lines are kept for the longest caption, so that the page below doesn't jump as it changes. */
+@container (max-width: 750px) {
+  .caption { --lines: 2 }
+}
+
+@container (max-width: 350px) {
+  .caption { --lines: 3 }
 }

@@ -1,7 +1,7 @@
 section { display: grid; gap: 6px }
 .loads { display: flex; flex-wrap: wrap; align-items: center; gap: 4px 12px }
 .loads label { display: flex; align-items: center; gap: 4px }
-.load { margin-inline-start: auto }
+.load { min-width: 4em; margin-inline-start: auto; text-align: end }
 
 .hold { display: grid; grid-template-columns: repeat(16, minmax(0, 1fr)); gap: 2px; margin: 0; padding: 0; list-style: none }
 

@@ -4,6 +4,9 @@ small { color: var(--muted-foreground) }
 
 .line { display: flex; flex-wrap: wrap; align-items: center; gap: 2px 6px }
 .line label { display: flex; align-items: center; gap: 6px; min-width: 3.6em; font-weight: 600 }
-.line .markdown { font-weight: 400 }
+.line .markdown { min-width: 13em; font-weight: 400 }
 .off { color: var(--muted-foreground) }
-.caution { margin: 0; color: var(--caution); font-size: 0.92em }
+
+/* Room is kept for a caution, and for the longest markdown, so that nothing jumps from under a click. */
+.cautions { min-height: 1lh; margin-bottom: -4px; font-size: 0.92em; line-height: 1.1 }
+.caution { margin: 0; color: var(--caution) }

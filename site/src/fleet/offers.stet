@@ -67,7 +67,9 @@ view Offer(good: Good) {
       />
       if good == :fish and @order.sells { <Markdown price={@order.sell_price}/> }
     </div>
-    if caution(@order, good) is some(text) { <p class="caution">{text}</p> }
+    <div class="cautions">
+      if caution(@order, good) is some(text) { <p class="caution">{text}</p> }
+    </div>
   </div>
 }
 

@@ -21,6 +21,6 @@ dt { color: var(--foreground); font-weight: 600 }
 
 @media (max-width: 700px) {
   .goals { grid-template-columns: minmax(0, 1fr); gap: 4px }
-  .goal { display: grid; grid-template-columns: 1fr auto 9.2rem; align-items: center; gap: 12px; padding-block: 4px }
-  .figure { font-size: 1.25rem }
+  .goal { display: grid; grid-template-columns: 1fr 4.4rem 7.7rem; align-items: center; gap: 8px; padding: 4px 8px }
+  .figure { font-size: 1.25rem; text-align: end; white-space: nowrap }
 }
