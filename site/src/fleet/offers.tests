@@ -1,5 +1,8 @@
 import test_tabs { BrowserTab, css, open_tab }
 import ../helpers { enter }
+import ../rules/month { Month }
+import ../rules/records { Party }
+import ../rules/starter { starter_plan }
 
 with test_tabs
 
@@ -63,6 +66,22 @@ test "an order that looks like a slip gets a caution" {
   expect tab.texts(css(".caution")) == ["She’ll carry it, but never sell it."]
   enter(tab, "Buying price of firewood", "2")
   expect tab.texts(css(".caution")) == ["That’s less than its makers ask."]
+}
+
+// What a trader took in for a good, less what she paid for it.
+fn takings(month: Month, trader: Party, good: Good) -> Int {
+  deals = month.deals.filter(deal => deal.good == good)
+  deals.filter(it => it.seller == trader).sum(it => it.total())
+    - deals.filter(it => it.buyer == trader).sum(it => it.total())
+}
+
+test "a trader who gains by splitting the difference isn't told that she makes nothing" {
+  // Sika buys flour at 5 and asks 5, but Afi offers 8 and so pays her 6.
+  var relay = starter_plan(:calm)
+  order = Order { buys: true, buy_price: 5, up_to: 10, sells: true, sell_price: 5 }
+  relay.canoes[1].set_order(:flour, order)
+  expect takings(Month(relay), :canoe(:sika), :flour) > 0
+  expect not (caution(order, :flour) else "").contains("makes nothing")
 }
 
 test "starting cargo costs coins, and stops at what the hold takes" {
