@@ -2,6 +2,7 @@ import test_tabs { BrowserTab, css, open_tab }
 import ../helpers { enter }
 import ../rules/month { Month }
 import ../rules/records { Party }
+import ../rules/samples { Kind, sample_plan }
 import ../rules/starter { starter_plan }
 
 with test_tabs
@@ -82,6 +83,24 @@ test "a trader who gains by splitting the difference isn't told that she makes n
   relay.canoes[1].set_order(:flour, order)
   expect takings(Month(relay), :canoe(:sika), :flour) > 0
   expect not (caution(order, :flour) else "").contains("makes nothing")
+}
+
+test "whatever a caution says comes true in the month that follows" {
+  month = Month(sample_plan(each(Kind.all), each(0..8), :calm))
+  for paddler in month.plan.crew() {
+    for good in Good.all {
+      (order, trader) = (month.plan.canoe(paddler).order(good), Party.canoe(paddler))
+      has_sold = month.deals.any(deal => deal.seller == trader and deal.good == good)
+      match caution(order, good) else continue {
+        "That’s less than its makers ask." => expect order.buy_price < [4, 3, 5][Int(good)]
+        "She’ll carry it, but never sell it." | "She’ll have none to sell." => expect not has_sold
+        "She makes nothing at these prices." => {
+          expect takings(month, trader, good) <= order.cargo * usual_ask(good)
+        }
+        else => panic("say here what this caution promises")
+      }
+    }
+  }
 }
 
 test "starting cargo costs coins, and stops at what the hold takes" {
