@@ -107,7 +107,7 @@ fn caution(order: Order, good: Good) -> Str? {
 
   if order.sells and not order.buys and order.cargo == 0 { return "She’ll have none to sell." }
   if order.buys and order.sells and order.sell_price <= order.buy_price {
-    return "She makes nothing at these prices."
+    return "She asks no more than she’ll pay."
   }
 
   none

@@ -62,7 +62,7 @@ test "an order that looks like a slip gets a caution" {
   expect tab.texts(css(".caution")) == ["She’ll have none to sell."]
   tab.click("Buy firewood")
   enter(tab, "Buying price of firewood", "6")
-  expect tab.texts(css(".caution")) == ["She makes nothing at these prices."]
+  expect tab.texts(css(".caution")) == ["She asks no more than she’ll pay."]
   tab.click("Sell firewood")
   expect tab.texts(css(".caution")) == ["She’ll carry it, but never sell it."]
   enter(tab, "Buying price of firewood", "2")
@@ -94,9 +94,7 @@ test "whatever a caution says comes true in the month that follows" {
       match caution(order, good) else continue {
         "That’s less than its makers ask." => expect order.buy_price < [4, 3, 5][Int(good)]
         "She’ll carry it, but never sell it." | "She’ll have none to sell." => expect not has_sold
-        "She makes nothing at these prices." => {
-          expect takings(month, trader, good) <= order.cargo * usual_ask(good)
-        }
+        "She asks no more than she’ll pay." => expect order.sell_price <= order.buy_price
         else => panic("say here what this caution promises")
       }
     }
