@@ -1,4 +1,4 @@
-import test_tabs { BrowserTab, css, open_tab }
+import test_tabs { BrowserTab, css, open_tab, role, wait }
 import ../helpers { enter }
 import ../rules/month { Month }
 import ../rules/records { Party }
@@ -124,4 +124,13 @@ test "a click that follows a typed price lands, even if the price brings a cauti
   tab.type("Buying price of fish", "3")
   tab.click("Sell flour")
   expect tab.is_visible("That’s less than its makers ask.") and not tab.is_checked("Sell flour")
+}
+
+test "the keyboard can find out how old the flour aboard is" {
+  tab = open_tab("/")
+  tab.type("Time", "12")
+  tab.focus("Starting flour")
+  tab.press("tab")
+  wait(1s)
+  expect tab.texts(role(:tooltip)).any(tip => tip.contains("flour, 1 day old"))
 }
