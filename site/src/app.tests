@@ -95,3 +95,13 @@ test "no number that's typed moves a control" {
     }
   }
 }
+
+test "whatever has a tooltip can be reached by the keyboard" {
+  tab = open_tab("/")
+  tab.type("Time", "100")
+  for leaf in ["Shortages", "Wasted journeys", "Money", "Spoiled fish", "Deals"] {
+    tab.click(leaf)
+    expect tab.count(css("[data-tip]")) > 0
+    expect tab.count(css(`[data-tip]:not(button, input, select, [tabindex="0"])`)) == 0
+  }
+}
