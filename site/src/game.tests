@@ -120,7 +120,7 @@ test "a tab that slept through another's changes doesn't erase them" {
   expect tab.is_checked("Buy firewood") and price(tab) == "7"
 }
 
-// Every way that there is to change a plan.
+// Between them, these and `Change` cover each kind of change to a plan.
 const buttons = [
   "Buy fish",
   "Sell fish",

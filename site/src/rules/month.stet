@@ -41,7 +41,8 @@ pub type Month {
   claim every hour, session in @sessions {
     is_fair_hour(@plan, hour, @markets[hour], session, @markets[hour + 1])
   }
-  // Deals are made only where the timetables bring two parties together, and none is missed there.
+  // Deals are made only where the timetables bring two parties together, and they don't pass over a
+  // sale that's possible all hour.
   claim every hour, session in @sessions { session.follows_meetings(@plan, @timetables, hour) }
 
 pub fn Month.trader(self, party: Party, hour: Hour) -> read Trader {

@@ -300,7 +300,7 @@ pub spec fn Session.has_settled_all(
   }
 }
 
-// Only those who meet make deals, and they go on for as long as they can.
+// Only those who meet make deals, and each of their offers is settled at some moment of the hour.
 pub spec fn Session.follows_meetings(
   self,
   plan: Plan,
