@@ -1,4 +1,4 @@
-import ./helpers { canoe_with, carrying, plan_with, selling }
+import ./helpers { buying, canoe_with, carrying, plan_with, selling }
 import ./records { Cause }
 
 fn lacked(month: Month, home: Home, good: Good) -> List<Shortage> {
@@ -94,4 +94,37 @@ test "a household that only ever buys runs out of money" {
   route: List<plan.Stop> = [:home(:reed_end), :home(:old_quarter), :home(:woodyard)]
   month = Month(plan_with([canoe_with(route, [(:fish, carrying(4, 9))])]))
   expect lacked(month, :woodyard, :fish).last()?.cause == Cause.no_coins
+}
+
+fn deals_in(month: Month, hours: Int, from: Int = 0) -> List<Text> {
+  month.deals.filter(it => from <= it.hour < from + hours).map(it => {
+    "{it.hour}: {it.seller.label()} > {it.buyer.label()}, {it.count} {it.good.name} of age {it.age} at {it.price}"
+  })
+}
+
+test "a sale that makes room in a hold lets her buy at the same meeting" {
+  afi = canoe_with([:market], [(:flour, selling(6, cargo: 16)), (:fish, buying(6))])
+  sika = canoe_with([:market], [(:fish, selling(4, cargo: 8)), (:flour, buying(8))])
+  month = Month(plan_with([afi, sika]))
+  expect deals_in(month, 12)
+    == ["0: Afi > Sika, 8 flour of age 0 at 7", "0: Sika > Afi, 8 fish of age 0 at 5"]
+  expect [Paddler.afi, Paddler.sika].map(it => month.trader(:canoe(it), 1).coins) == [36, 52]
+}
+
+test "a penniless fisher who's paid during a call spends it in that call" {
+  orders: List<(Good, plan.Order)> = [
+    (:flour, selling(10, cargo: 16)),
+    (:fish, buying(4, up_to: 1)),
+  ]
+  month = Month(plan_with([canoe_with([:home(:reed_end)], orders)]))
+
+  // Hour 192 is Day 17 at 06:00.
+  expect deals_in(month, 2, from: 192)
+    == ["192: Reed End > Afi, 1 fish of age 3 at 2", "192: Afi > Reed End, 1 flour of age 16 at 10"]
+}
+
+test "two canoes who each buy and sell fish make one deal, and don't undo it" {
+  afi = canoe_with([:market], [(:fish, carrying(6, 4, cargo: 8))])
+  sika = canoe_with([:market], [(:fish, carrying(6, 4))])
+  expect deals_in(Month(plan_with([afi, sika])), 12) == ["0: Afi > Sika, 8 fish of age 0 at 5"]
 }
