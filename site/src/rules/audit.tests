@@ -161,27 +161,42 @@ fn Books.note(edit self, paddler: Paddler, hour: Int, excuse: Outcome) {
   @excuses.get_or_insert((paddler, hour), []).push(excuse)
 }
 
+// It goes round until a whole round makes no sale, and only that round's reasons are kept.
 fn Books.enter_call(edit self, paddler: Paddler, home: Home, hour: Int) {
-  @note(paddler, hour, :no_offer)
+  before = @deals.size
+  var excuses: List<Outcome> = [:no_offer]
   for good in Good.all {
     snag = @sell(:canoe(paddler), :home(home), good, hour) else continue
     @last_snags[(home, good)] = snag
-    @note(paddler, hour, snag.for_seller)
+    excuses.push(snag.for_seller)
   }
 
   for good in Good.all {
     snag = @sell(:home(home), :canoe(paddler), good, hour) else continue
-    @note(paddler, hour, snag.for_buyer)
+    excuses.push(snag.for_buyer)
   }
+
+  if @deals.size > before { return @enter_call(paddler, home, hour) }
+  for excuse in excuses { @note(paddler, hour, excuse) }
 }
 
 fn Books.enter_meeting(edit self, first: Paddler, second: Paddler, hour: Int) {
   for paddler in [first, second] { @note(paddler, hour, :no_deal) }
 
-  for good in Good.all {
-    before = @deals.size
-    _ = @sell(:canoe(first), :canoe(second), good, hour)
-    if @deals.size == before { _ = @sell(:canoe(second), :canoe(first), good, hour) }
+  // Whoever first sells a good is its only seller for the rest of the meeting.
+  var sellers = Map<Good, Paddler>()
+  loop {
+    before_round = @deals.size
+    for good in Good.all {
+      for (seller, buyer) in [(first, second), (second, first)] {
+        if sellers.get(good) == buyer { continue }
+        before = @deals.size
+        _ = @sell(:canoe(seller), :canoe(buyer), good, hour)
+        if @deals.size > before { sellers[good] = seller }
+      }
+    }
+
+    if @deals.size == before_round { return }
   }
 }
 

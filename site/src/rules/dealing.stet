@@ -71,6 +71,7 @@ pub fn Trading.call(edit self, plan: Plan, paddler: Paddler, home: Home, hour: H
   proved require @is_in_order(plan, hour)
   claim @has_added(old self, plan, hour, :canoe(paddler), :home(home))
   claim @session().has_settled_all(plan, hour, :canoe(paddler), :home(home))
+  claim @session().leaves_no_sale(plan, hour, @market, :canoe(paddler), :home(home))
   claim @is_in_order(plan, hour) and identical(@trail[0], old @trail[0])
   claim @market.coins == old @market.coins
 
@@ -100,6 +101,7 @@ pub fn Trading.meet(edit self, plan: Plan, one: Paddler, other: Paddler, hour: H
   proved require @is_in_order(plan, hour)
   claim @has_added(old self, plan, hour, :canoe(one), :canoe(other))
   claim @session().has_settled_all(plan, hour, :canoe(one), :canoe(other))
+  claim @session().leaves_no_sale(plan, hour, @market, :canoe(one), :canoe(other))
   claim @is_in_order(plan, hour) and identical(@trail[0], old @trail[0])
   claim @market.coins == old @market.coins
 

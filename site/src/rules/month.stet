@@ -44,6 +44,10 @@ pub type Month {
   // Deals are made only where the timetables bring two parties together, and they don't pass over a
   // sale that's possible all hour.
   claim every hour, session in @sessions { session.follows_meetings(@plan, @timetables, hour) }
+  // A call or a meeting leaves no sale unmade, and nothing is sold straight back.
+  claim every hour, session in @sessions {
+    session.finishes_business(@plan, hour) and session.is_one_way()
+  }
 
 pub fn Month.trader(self, party: Party, hour: Hour) -> read Trader {
   @markets[hour].traders[party.seat()]

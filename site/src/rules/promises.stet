@@ -270,6 +270,49 @@ pub spec fn can_sell(
     }
 }
 
+pub spec fn is_between(deal: Deal, one: Party, other: Party) -> Bool {
+  (deal.seller, deal.buyer) == (one, other) or (deal.seller, deal.buyer) == (other, one)
+}
+
+// These are two canoes, and this hour the buyer has sold that good to the seller.
+pub spec fn Session.would_undo(self, seller: Party, buyer: Party, good: Good) -> Bool {
+  seller is :canoe(_) and buyer is :canoe(_) and any deal in @deals {
+    (deal.seller, deal.buyer, deal.good) == (buyer, seller, good)
+  }
+}
+
+// In this market no sale is possible between these two, but of a good that went the other way.
+pub spec fn Session.leaves_no_sale(
+  self,
+  plan: Plan,
+  hour: Hour,
+  market: Market,
+  one: Party,
+  other: Party,
+) -> Bool {
+  every good: Good {
+    (@would_undo(one, other, good) or not can_sell(plan, hour, market, one, other, good))
+      and (@would_undo(other, one, good) or not can_sell(plan, hour, market, other, one, good))
+  }
+}
+
+// Two parties go on dealing, with nobody else in between, until no sale is left to them.
+pub spec fn Session.finishes_business(self, plan: Plan, hour: Hour) -> Bool {
+  opaque
+
+  @markets.size == @deals.size + 1 and every i, deal in @deals {
+    (i + 1 < @deals.size and is_between(@deals[i + 1], deal.seller, deal.buyer))
+      or @leaves_no_sale(plan, hour, @markets[i + 1], deal.seller, deal.buyer)
+  }
+}
+
+// No good goes both ways between two canoes.
+pub spec fn Session.is_one_way(self) -> Bool {
+  opaque
+
+  every deal in @deals { not @would_undo(deal.seller, deal.buyer, deal.good) }
+}
+
 // At some moment of the hour there was no sale left to make, or else these are two canoes and the
 // good went the other way.
 pub spec fn Session.has_settled(
