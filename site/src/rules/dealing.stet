@@ -66,7 +66,7 @@ pub fn Trading.cause(self, home: Home, good: Good) -> Cause {
   @causes.get((home, good)) else :no_seller
 }
 
-// A canoe sells first, which gives her the coins and the room to buy.
+// One sale can make another possible, so a call goes round until a whole round makes none.
 pub fn Trading.call(edit self, plan: Plan, paddler: Paddler, home: Home, hour: Hour) -> Outcome {
   proved require @is_in_order(plan, hour)
   claim @has_added(old self, plan, hour, :canoe(paddler), :home(home))
@@ -76,27 +76,40 @@ pub fn Trading.call(edit self, plan: Plan, paddler: Paddler, home: Home, hour: H
   claim @market.coins == old @market.coins
 
   deals_before = @deals.size
-  var outcome = Outcome.no_offer
-  for done, good in Good.all {
-    invariant @has_settled_first(done, plan, hour, :canoe(paddler), :home(home))
+  loop {
+    deals_so_far = @deals.size
+    outcome = @round_of_call(plan, paddler, home, hour)
+    if @deals.size == deals_so_far {
+      return if @deals.size > deals_before { :traded } else { outcome }
+    }
+  }
+}
 
+// A canoe sells first, which gives her the coins and the room to buy. The result is the most
+// telling of the things that stopped her.
+fn Trading.round_of_call(
+  edit self,
+  plan: Plan,
+  paddler: Paddler,
+  home: Home,
+  hour: Hour,
+) -> Outcome {
+  var outcome = Outcome.no_offer
+  for good in Good.all {
     refusal = @sell_all(plan, :canoe(paddler), :home(home), good, hour) else continue
     @causes[(home, good)] = cause_of(refusal)
     outcome = outcome.or_better(outcome_of_selling(refusal))
   }
 
-  for done, good in Good.all {
-    invariant @has_settled_first(Good.all.size, plan, hour, :canoe(paddler), :home(home))
-    invariant @has_settled_first(done, plan, hour, :home(home), :canoe(paddler))
-
+  for good in Good.all {
     refusal = @sell_all(plan, :home(home), :canoe(paddler), good, hour) else continue
     outcome = outcome.or_better(outcome_of_buying(refusal))
   }
 
-  if @deals.size > deals_before { :traded } else { outcome }
+  outcome
 }
 
-// Each good goes only one way at a meeting, so two canoes never sell it straight back.
+// A meeting goes round until a whole round makes no sale, as a call does.
 pub fn Trading.meet(edit self, plan: Plan, one: Paddler, other: Paddler, hour: Hour) -> Outcome {
   proved require @is_in_order(plan, hour)
   claim @has_added(old self, plan, hour, :canoe(one), :canoe(other))
@@ -106,16 +119,24 @@ pub fn Trading.meet(edit self, plan: Plan, one: Paddler, other: Paddler, hour: H
   claim @market.coins == old @market.coins
 
   deals_before = @deals.size
-  for done, good in Good.all {
-    invariant @has_settled_first(done, plan, hour, :canoe(one), :canoe(other))
-    invariant @has_settled_first(done, plan, hour, :canoe(other), :canoe(one))
-
+  loop {
     deals_so_far = @deals.size
-    _ = @sell_all(plan, :canoe(one), :canoe(other), good, hour)
-    if @deals.size == deals_so_far { _ = @sell_all(plan, :canoe(other), :canoe(one), good, hour) }
-  }
+    for good in Good.all {
+      @offer(plan, :canoe(one), :canoe(other), good, hour)
+      @offer(plan, :canoe(other), :canoe(one), good, hour)
+    }
 
-  if @deals.size > deals_before { :traded } else { :no_deal }
+    if @deals.size == deals_so_far {
+      return if @deals.size > deals_before { :traded } else { :no_deal }
+    }
+  }
+}
+
+// A good goes only the way that it first went, so that it's never sold straight back. Two canoes
+// meet at most once an hour, so this hour's deals between them are this meeting's.
+fn Trading.offer(edit self, plan: Plan, seller: Party, buyer: Party, good: Good, hour: Hour) {
+  if @deals.any(deal => (deal.seller, deal.buyer, deal.good) == (buyer, seller, good)) { return }
+  _ = @sell_all(plan, seller, buyer, good, hour)
 }
 
 // Sells one item after another, and returns what stopped it, or none if either side has no offer.

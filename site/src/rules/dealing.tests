@@ -87,3 +87,26 @@ test "a call says whose purse was empty" {
   var penniless = Trading(Market(traders))
   expect penniless.call(fleet, :sika, :school, 0) == :house_poor
 }
+
+test "a good that went one way in a meeting's first round doesn't come back in its second" {
+  // Afi has no fish to sell until Sika has sold her some, and by then Sika has room for them.
+  fleet = plan_with([afloat(:fish, carrying(6, 4)), afloat(:fish, carrying(6, 4, cargo: 8))])
+  var trading = opening(fleet)
+  _ = trading.meet(fleet, :afi, :sika, 0)
+  expect sold(trading) == ["Sika > Afi: 8 at 5"]
+}
+
+test "a call goes round as often as it takes, and its last round gives the reason" {
+  canoe = canoe_with([:market], [(:fish, buying(4, up_to: 3)), (:flour, selling(4, cargo: 16))])
+  fleet = plan_with([canoe])
+
+  // Each sale gives one side the coins, or the other the room, for just one more.
+  var traders = fleet.opening(), fisher = trade.Trader(4, 20)
+  fisher.store(goods.Item { good: :fish, made_on: 0 }, 9)
+  traders[Party.home(:reed_end).seat()] = fisher
+  var trading = Trading(Market(traders))
+  expect trading.call(fleet, :afi, :reed_end, 0) == :traded
+  (flour, fish) = ("Afi > Reed End: 1 at 4", "Reed End > Afi: 1 at 4")
+  expect sold(trading) == [flour, fish, flour, fish, flour, fish, flour]
+  expect trading.cause(:reed_end, :flour) == :long_wait
+}

@@ -43,17 +43,3 @@ proof fn deals_merge(
 proof fn count_is_made_by_the_end(trader: trade.Trader, good: Good) {
   claim trader.count(good) == trader.made_by(good, calendar.days_a_month)
 }
-
-// The first `count` goods have been seen to.
-spec fn Trading.has_settled_first(
-  self,
-  count: Int,
-  plan: Plan,
-  hour: Hour,
-  seller: Party,
-  buyer: Party,
-) -> Bool {
-  every good: Good {
-    Int(good) >= count or @session().has_settled(plan, hour, seller, buyer, good)
-  }
-}
