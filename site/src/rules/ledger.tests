@@ -132,3 +132,19 @@ test "the purses hold all of the town's coins, and the deals account for every c
   expect ledger.house_purses().size == 9
   expect ledger.trader_purses().size == month.plan.canoes.count(canoe => canoe.stops.size > 0)
 }
+
+fn wasted_rows(ledger: Ledger) -> List<Text> {
+  ledger.errands().map(it => "{it.to.label()}, {it.wasted} of {it.made}: {it.why.label}")
+}
+
+test "only a full hold is said to have no room" {
+  (firewood, why) = each(
+    (0, "She had all that she was told to buy"),
+    (15, "She had all that she was told to buy"),
+    (16, "She had no room for more"),
+  )
+  var afi = canoe_with([:home(:mill), :home(:gari)], [(:flour, helpers.buying(5, up_to: 0))])
+  afi.orders[Int(Good.firewood)].cargo = firewood
+  expect wasted_rows(Ledger(Month(plan_with([afi])), 360))
+    == ["Gari Landing, 36 of 36: {why}", "Maize Mill, 35 of 35: {why}"]
+}
