@@ -46,6 +46,7 @@ data Books {
 // What stops a sale, and how the ledger puts it. If several apply, the first is named.
 table Snag | for_house: Cause | for_seller: Outcome | for_buyer: Outcome {
   full     | :long_wait       | :house_full         | :hold_full
+  enough   | :long_wait       | :house_full         | :has_enough
   empty    | :sold_out        | :hold_empty         | :house_empty
   dear     | :too_dear        | :prices_apart       | :prices_apart
   poor     | :no_coins        | :house_poor         | :purse_empty
@@ -53,8 +54,8 @@ table Snag | for_house: Cause | for_seller: Outcome | for_buyer: Outcome {
 
 // A wasted journey is put down to the first of these that applies.
 const excuses_in_order: List<Outcome> = [
-  :purse_empty, :house_poor, :prices_apart, :hold_empty, :house_empty, :hold_full, :house_full,
-  :no_offer, :no_deal,
+  :purse_empty, :house_poor, :prices_apart, :hold_empty, :house_empty, :hold_full, :has_enough,
+  :house_full, :no_offer, :no_deal,
 ]
 
 fn Books.in_season(self, amounts: [Int; 3], good: Good) -> Int {
@@ -109,8 +110,7 @@ fn Books.selling(self, seller: Party, good: Good) -> Offer? {
 }
 
 fn Books.buying(self, buyer: Party, good: Good) -> Offer? {
-  stock = @accounts[buyer.seat()].stock
-  held = stock[Int(good)].size
+  held = @accounts[buyer.seat()].stock[Int(good)].size
   match buyer {
     :home(home) => {
       if @daily(home, good) > 0 { return none }
@@ -123,8 +123,7 @@ fn Books.buying(self, buyer: Party, good: Good) -> Offer? {
     :canoe(paddler) => {
       order = @plan.canoes[Int(paddler)].orders[Int(good)]
       if not order.buys { return none }
-      free_space = 16 - stock.sum(days => days.size)
-      Offer { price: order.buy_price, count: min(order.up_to, held + free_space) }
+      Offer { price: order.buy_price, count: order.up_to }
     }
   }
 }
@@ -135,7 +134,8 @@ fn Books.sell(edit self, seller: Party, buyer: Party, good: Good, hour: Int) -> 
   loop {
     ask = try @selling(seller, good)
     bid = try @buying(buyer, good)
-    if @accounts[to].stock[shelf].size >= bid.count { return :full }
+    if buyer is :canoe(_) and @accounts[to].stock.sum(days => days.size) == 16 { return :full }
+    if @accounts[to].stock[shelf].size >= bid.count { return :enough }
     if @accounts[from].stock[shelf].size <= ask.count { return :empty }
     age = hour / 12 - @accounts[from].stock[shelf][0]
     (least, most) = (ask.limit(good, age), bid.limit(good, age))

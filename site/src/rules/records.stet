@@ -58,6 +58,7 @@ pub table Outcome | label: Str {
   hold_empty      | "She had run out of what they wanted"
   house_empty     | "The household had none to spare"
   hold_full       | "She had no room for more"
+  has_enough      | "She had all that she was told to buy"
   house_full      | "The household had enough"
   no_offer        | "She has no offer that suits them"
   no_deal         | "The canoes she met had no deal for her"

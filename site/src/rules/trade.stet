@@ -136,6 +136,9 @@ pub fn sell_one(edit seller: Trader, edit buyer: Trader, terms: Terms, today: Da
   claim if succeeds { is_handed_over(result, old seller, old buyer, seller, buyer) }
   claim succeeds == can_trade(terms, today, old seller, old buyer)
 
+  // A buyer is said to have no room only when there's none, for any good.
+  claim (fails Refusal.no_room) == (old buyer.items.size == old buyer.capacity)
+
   // Whatever the terms, nobody is charged above their limit, and no coin is made or lost.
   claim old buyer.coins - buyer.coins <= terms.bid.price
   claim seller.coins + buyer.coins == old seller.coins + old buyer.coins
