@@ -35,11 +35,11 @@ test "wasted journeys are counted, explained, and drawn at their hours" {
   tab.click("Wasted journeys")
   tab.type("Time", "25")
 
-  // The school's shelf is full at each day's second call, so on day 3 she reaches the mill full.
+  // The school's shelf is full at each day's second call, so on day 3 she reaches the mill with 4.
   expect tab.has_text(css(".summary"), "3 of 8 journeys brought no trade")
   expect rows(tab) == [
     "Afi | School | 2 | 4 | 6 | The household had enough",
-    "Afi | Maize Mill | 1 | 4 | 3 | She had no room for more",
+    "Afi | Maize Mill | 1 | 4 | 3 | She had all that she was told to buy",
   ]
   expect tab.count(css(".journey")) == 8 and tab.count(css(".wasted")) == 3
   expect tab.count(css(`.wasted[x="7"][width="2.5"]`)) == 1

@@ -246,6 +246,7 @@ table pricing(seller: Party, buyer: Party) -> trade.Pricing {
 
 table cause_of(refusal: Refusal) -> Cause {
   :no_room      => :long_wait
+  :has_enough   => :long_wait
   :sold_out     => :sold_out
   :prices_apart => :too_dear
   :no_coins     => :no_coins
@@ -253,6 +254,7 @@ table cause_of(refusal: Refusal) -> Cause {
 
 table outcome_of_selling(refusal: Refusal) -> Outcome {
   :no_room      => :house_full
+  :has_enough   => :house_full
   :sold_out     => :hold_empty
   :prices_apart => :prices_apart
   :no_coins     => :house_poor
@@ -260,6 +262,7 @@ table outcome_of_selling(refusal: Refusal) -> Outcome {
 
 table outcome_of_buying(refusal: Refusal) -> Outcome {
   :no_room      => :hold_full
+  :has_enough   => :has_enough
   :sold_out     => :house_empty
   :prices_apart => :prices_apart
   :no_coins     => :purse_empty

@@ -49,7 +49,8 @@ test "a call that comes to nothing says why" {
   for (order, home, outcome) in [
     (buying(4), Home.mill, Outcome.prices_apart),
     (buying(5), Home.school, Outcome.no_offer),
-    (buying(5, up_to: 3, cargo: 3), Home.mill, Outcome.hold_full),
+    (buying(5, up_to: 3, cargo: 3), Home.mill, Outcome.has_enough),
+    (buying(5, up_to: 3, cargo: 16), Home.mill, Outcome.hold_full),
     (selling(5), Home.school, Outcome.hold_empty),
   ] {
     fleet = plan_with([afloat(:flour, order)])

@@ -123,7 +123,7 @@ fn Terms.price(self, age: Int) -> Price {
   }
 }
 
-pub type Refusal = no_room | sold_out | prices_apart | no_coins
+pub type Refusal = no_room | has_enough | sold_out | prices_apart | no_coins
 pub data Sale { item: Item, price: Price }
 
 // Sells one item, or fails with the reason and changes nothing.
@@ -150,10 +150,8 @@ pub fn sell_one(edit seller: Trader, edit buyer: Trader, terms: Terms, today: Da
   }
 
   good = terms.good
-  if buyer.items.size == buyer.capacity or buyer.count(good) >= terms.bid.up_to {
-    fail Refusal.no_room
-  }
-
+  if buyer.items.size == buyer.capacity { fail Refusal.no_room }
+  if buyer.count(good) >= terms.bid.up_to { fail Refusal.has_enough }
   if seller.count(good) <= terms.ask.keeps { fail Refusal.sold_out }
   at = seller.find_oldest(good) else panic("a seller with stock has an oldest item")
   age = seller.items[at].age(today)
