@@ -148,3 +148,13 @@ test "only a full hold is said to have no room" {
   expect wasted_rows(Ledger(Month(plan_with([afi])), 360))
     == ["Gari Landing, 36 of 36: {why}", "Maize Mill, 35 of 35: {why}"]
 }
+
+test "an old fish that holds up fresher ones is blamed, and not the price" {
+  route: List<Stop> = [:home(:reed_end), :home(:woodyard)]
+  afi = plan.Canoe { ..canoe_with(route, [(:fish, carrying(4, 7, up_to: 12))]), marks_down: false }
+  ledger = Ledger(Month(plan_with([afi])), 48)
+  why = "An old fish held up the fresher ones"
+  wants = ledger.wants().filter(it => it.home == :woodyard and it.good == :fish)
+  expect wants.map(it => (it.count, it.nights, it.cause.label)) == [(2, 1, why)]
+  expect wasted_rows(ledger).has("Woodyard, 4 of 5: {why}")
+}
