@@ -48,14 +48,15 @@ table Snag | for_house: Cause | for_seller: Outcome | for_buyer: Outcome {
   full     | :long_wait       | :house_full         | :hold_full
   enough   | :long_wait       | :house_full         | :has_enough
   empty    | :sold_out        | :hold_empty         | :house_empty
+  stale    | :held_up         | :held_up            | :held_up
   dear     | :too_dear        | :prices_apart       | :prices_apart
   poor     | :no_coins        | :house_poor         | :purse_empty
 }
 
 // A wasted journey is put down to the first of these that applies.
 const excuses_in_order: List<Outcome> = [
-  :purse_empty, :house_poor, :prices_apart, :hold_empty, :house_empty, :hold_full, :has_enough,
-  :house_full, :no_offer, :no_deal,
+  :purse_empty, :house_poor, :held_up, :prices_apart, :hold_empty, :house_empty, :hold_full,
+  :has_enough, :house_full, :no_offer, :no_deal,
 ]
 
 fn Books.in_season(self, amounts: [Int; 3], good: Good) -> Int {
@@ -139,7 +140,15 @@ fn Books.sell(edit self, seller: Party, buyer: Party, good: Good, hour: Int) -> 
     if @accounts[from].stock[shelf].size <= ask.count { return :empty }
     age = hour / 12 - @accounts[from].stock[shelf][0]
     (least, most) = (ask.limit(good, age), bid.limit(good, age))
-    if least > most { return :dear }
+    if least > most {
+      freshest = hour / 12 - (@accounts[from].stock[shelf].last() else panic("there's an oldest"))
+      return if not ask.falls_with_age and ask.price <= bid.limit(good, freshest) {
+        :stale
+      } else {
+        :dear
+      }
+    }
+
     price = match (seller, buyer) {
       (:home(_), _) => most
       (_, :home(_)) => least

@@ -41,6 +41,7 @@ pub fn Deal.total(self) -> Int { @price * @count }
 pub table Cause | label: Str {
   no_seller     | "No canoe has called to sell it"
   sold_out      | "The canoe had run out"
+  held_up       | "An old fish held up the fresher ones"
   too_dear      | "The price was too high"
   no_coins      | "The household had no money"
   long_wait     | "Calls are too far apart"
@@ -54,6 +55,7 @@ pub table Outcome | label: Str {
   traded          | "She traded"
   purse_empty     | "She had no money to buy"
   house_poor      | "The household had no money"
+  held_up         | "An old fish held up the fresher ones"
   prices_apart    | "The prices didn't meet"
   hold_empty      | "She had run out of what they wanted"
   house_empty     | "The household had none to spare"

@@ -139,6 +139,13 @@ pub fn sell_one(edit seller: Trader, edit buyer: Trader, terms: Terms, today: Da
   // A buyer is said to have no room only when there's none, for any good.
   claim (fails Refusal.no_room) == (old buyer.items.size == old buyer.capacity)
 
+  // A price that's held is blamed only when the buyer wouldn't pay it for anything in the stock.
+  claim if fails Refusal.prices_apart and not terms.ask.marks_down {
+    every item in old seller.items {
+      item.good != terms.good or terms.most(item.age(today)) < terms.ask.price
+    }
+  }
+
   // Whatever the terms, nobody is charged above their limit, and no coin is made or lost.
   claim old buyer.coins - buyer.coins <= terms.bid.price
   claim seller.coins + buyer.coins == old seller.coins + old buyer.coins
