@@ -248,6 +248,7 @@ table cause_of(refusal: Refusal) -> Cause {
   :no_room      => :long_wait
   :has_enough   => :long_wait
   :sold_out     => :sold_out
+  :held_up      => :held_up
   :prices_apart => :too_dear
   :no_coins     => :no_coins
 }
@@ -256,6 +257,7 @@ table outcome_of_selling(refusal: Refusal) -> Outcome {
   :no_room      => :house_full
   :has_enough   => :house_full
   :sold_out     => :hold_empty
+  :held_up      => :held_up
   :prices_apart => :prices_apart
   :no_coins     => :house_poor
 }
@@ -264,6 +266,7 @@ table outcome_of_buying(refusal: Refusal) -> Outcome {
   :no_room      => :hold_full
   :has_enough   => :has_enough
   :sold_out     => :house_empty
+  :held_up      => :held_up
   :prices_apart => :prices_apart
   :no_coins     => :purse_empty
 }

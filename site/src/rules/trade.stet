@@ -115,6 +115,8 @@ pub fn Terms.least(self, age: Int) -> Price {
 
 pub fn Terms.most(self, age: Int) -> Price { worth(@bid.price, @good, age) }
 
+fn Terms.allows(self, age: Int) -> Bool { @least(age) <= @most(age) }
+
 fn Terms.price(self, age: Int) -> Price {
   match @pricing {
     :at_ask => @least(age)
@@ -123,7 +125,7 @@ fn Terms.price(self, age: Int) -> Price {
   }
 }
 
-pub type Refusal = no_room | has_enough | sold_out | prices_apart | no_coins
+pub type Refusal = no_room | has_enough | sold_out | held_up | prices_apart | no_coins
 pub data Sale { item: Item, price: Price }
 
 // Sells one item, or fails with the reason and changes nothing.
@@ -146,6 +148,16 @@ pub fn sell_one(edit seller: Trader, edit buyer: Trader, terms: Terms, today: Da
     }
   }
 
+  // An old fish is blamed only when the price is held, and the buyer would pay it for a fresher
+  // one.
+  claim if fails Refusal.held_up {
+    terms.good == :fish and not terms.ask.marks_down and any item in old seller.items {
+      item.good == :fish
+        and terms.ask.price <= terms.most(item.age(today))
+        and not is_oldest(item, old seller.items)
+    }
+  }
+
   // Whatever the terms, nobody is charged above their limit, and no coin is made or lost.
   claim old buyer.coins - buyer.coins <= terms.bid.price
   claim seller.coins + buyer.coins == old seller.coins + old buyer.coins
@@ -162,7 +174,15 @@ pub fn sell_one(edit seller: Trader, edit buyer: Trader, terms: Terms, today: Da
   if seller.count(good) <= terms.ask.keeps { fail Refusal.sold_out }
   at = seller.find_oldest(good) else panic("a seller with stock has an oldest item")
   age = seller.items[at].age(today)
-  if terms.least(age) > terms.most(age) { fail Refusal.prices_apart }
+  if not terms.allows(age) {
+    could_sell_another = seller.items.any(it => it.good == good and terms.allows(it.age(today)))
+    fail if could_sell_another and not terms.ask.marks_down {
+      Refusal.held_up
+    } else {
+      Refusal.prices_apart
+    }
+  }
+
   price = terms.price(age)
   if buyer.coins < price { fail Refusal.no_coins }
 

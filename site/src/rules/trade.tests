@@ -14,6 +14,10 @@ fn fish_terms(ask: Price, bid: Price, pricing: Pricing = :at_ask) -> Terms {
   Terms { good: :fish, ask: Ask { price: ask }, bid: Bid { price: bid, up_to: 9 }, pricing }
 }
 
+fn firm_terms(ask: Price, bid: Price) -> Terms {
+  Terms { ..fish_terms(ask, bid), ask: Ask { price: ask, marks_down: false } }
+}
+
 test "the oldest fish goes first, keeps its age, and fetches less" {
   var seller = fishmonger(), buyer = Trader(30, 10)
   terms = fish_terms(10, 12)
@@ -34,8 +38,22 @@ test "the price is the ask, the bid, or halfway with the odd coin left to the bu
 
 test "an old fish that isn't marked down holds up the fresh ones behind it" {
   var seller = fishmonger(), buyer = Trader(30, 10)
-  firm = Terms { ..fish_terms(10, 12), ask: Ask { price: 10, marks_down: false } }
-  expect sell_one(edit seller, edit buyer, firm, 5) fails Refusal.prices_apart
+  expect sell_one(edit seller, edit buyer, firm_terms(10, 12), 5) fails Refusal.held_up
+}
+
+test "a held price is to blame if even the freshest fish wouldn't fetch it" {
+  var seller = fishmonger(), buyer = Trader(30, 10)
+
+  // On day 6 the freshest is a day old, and the buyer's 12 comes to 10.
+  expect sell_one(edit seller, edit buyer, firm_terms(10, 12), 6) fails Refusal.held_up
+  expect sell_one(edit seller, edit buyer, firm_terms(11, 12), 6) fails Refusal.prices_apart
+}
+
+test "a price that's marked down is to blame, even if rounding would let a fresher fish go" {
+  var seller = fishmonger(), buyer = Trader(30, 10)
+
+  // At three days old, 9 and 8 come to 4 and 3. At two days, both come to 5.
+  expect sell_one(edit seller, edit buyer, fish_terms(9, 8), 6) fails Refusal.prices_apart
 }
 
 test "equal limits and the exact money are enough, and a coin less is not" {
