@@ -3,7 +3,7 @@ import ./calendar { Hour, day_of }
 import ./goods { Good }
 import ./market { Market }
 import ./plan { Paddler, Plan }
-import ./promises { Session, is_fair_deal, is_seated }
+import ./promises { Session, can_sell, is_between, is_fair_deal, is_seated }
 import ./records { Cause, Deal, Outcome, Party }
 import ./town { Home }
 import ./trade { Refusal, Terms }
@@ -33,7 +33,10 @@ pub spec fn Trading.session(self) -> Session { Session { deals: @deals, markets:
 
 // This hour's deals were fair, and nothing else has changed the market since it began.
 pub spec fn Trading.is_in_order(self, plan: Plan, hour: Hour) -> Bool {
-  is_seated(@market) and @trail.size > 0 and @session().is_fair(plan, hour, @trail[0], @market)
+  is_seated(@market)
+    and @trail.size > 0
+    and @session().is_fair(plan, hour, @trail[0], @market)
+    and @session().is_one_way()
 }
 
 // Any deals since then have been between these two, and what was settled then still is.
@@ -45,17 +48,11 @@ pub spec fn Trading.has_added(
   one: Party,
   other: Party,
 ) -> Bool {
-  (every deal in @deals {
-    earlier.deals.has(deal)
-      or (deal.seller, deal.buyer) == (one, other)
-      or (deal.seller, deal.buyer) == (other, one)
-  })
-    and every seller: Party {
-      every buyer: Party {
-        every good: Good {
-          if earlier.session().has_settled(plan, hour, seller, buyer, good) {
-            @session().has_settled(plan, hour, seller, buyer, good)
-          }
+  (every deal in @deals { earlier.deals.has(deal) or is_between(deal, one, other) })
+    and every first: Party {
+      every second: Party {
+        if earlier.session().has_settled(plan, hour, first, second) {
+          @session().has_settled(plan, hour, first, second)
         }
       }
     }
@@ -68,18 +65,22 @@ pub fn Trading.cause(self, home: Home, good: Good) -> Cause {
 
 // One sale can make another possible, so a call goes round until a whole round makes none.
 pub fn Trading.call(edit self, plan: Plan, paddler: Paddler, home: Home, hour: Hour) -> Outcome {
-  proved require @is_in_order(plan, hour)
+  proved require @is_in_order(plan, hour) and @session().finishes_business(plan, hour)
   claim @has_added(old self, plan, hour, :canoe(paddler), :home(home))
-  claim @session().has_settled_all(plan, hour, :canoe(paddler), :home(home))
+  claim @session().finishes_business(plan, hour)
+  claim @session().has_settled(plan, hour, :canoe(paddler), :home(home))
   claim @session().leaves_no_sale(plan, hour, @market, :canoe(paddler), :home(home))
   claim @is_in_order(plan, hour) and identical(@trail[0], old @trail[0])
   claim @market.coins == old @market.coins
 
   deals_before = @deals.size
   loop {
+    invariant @goes_on_from(old self, plan, hour, :canoe(paddler), :home(home))
+
     deals_so_far = @deals.size
     outcome = @round_of_call(plan, paddler, home, hour)
     if @deals.size == deals_so_far {
+      proof business_is_finished(old self, self, plan, hour, :canoe(paddler), :home(home))
       return if @deals.size > deals_before { :traded } else { outcome }
     }
   }
@@ -94,14 +95,29 @@ fn Trading.round_of_call(
   home: Home,
   hour: Hour,
 ) -> Outcome {
+  proved require @is_in_order(plan, hour)
+  claim @goes_on_from(old self, plan, hour, :canoe(paddler), :home(home))
+  claim if @deals.size == old @deals.size {
+    @session().leaves_no_sale(plan, hour, @market, :canoe(paddler), :home(home))
+  }
+
   var outcome = Outcome.no_offer
-  for good in Good.all {
+  for done, good in Good.all {
+    invariant @goes_on_from(old self, plan, hour, :canoe(paddler), :home(home))
+    invariant @deals.size > old @deals.size
+      or @cannot_sell_first(done, plan, hour, :canoe(paddler), :home(home))
+
     refusal = @sell_all(plan, :canoe(paddler), :home(home), good, hour) else continue
     @causes[(home, good)] = cause_of(refusal)
     outcome = outcome.or_better(outcome_of_selling(refusal))
   }
 
-  for good in Good.all {
+  for done, good in Good.all {
+    invariant @goes_on_from(old self, plan, hour, :canoe(paddler), :home(home))
+    invariant @deals.size > old @deals.size
+      or (@cannot_sell_first(Good.all.size, plan, hour, :canoe(paddler), :home(home))
+        and @cannot_sell_first(done, plan, hour, :home(home), :canoe(paddler)))
+
     refusal = @sell_all(plan, :home(home), :canoe(paddler), good, hour) else continue
     outcome = outcome.or_better(outcome_of_buying(refusal))
   }
@@ -111,30 +127,53 @@ fn Trading.round_of_call(
 
 // A meeting goes round until a whole round makes no sale, as a call does.
 pub fn Trading.meet(edit self, plan: Plan, one: Paddler, other: Paddler, hour: Hour) -> Outcome {
-  proved require @is_in_order(plan, hour)
+  proved require @is_in_order(plan, hour) and @session().finishes_business(plan, hour)
   claim @has_added(old self, plan, hour, :canoe(one), :canoe(other))
-  claim @session().has_settled_all(plan, hour, :canoe(one), :canoe(other))
+  claim @session().finishes_business(plan, hour)
+  claim @session().has_settled(plan, hour, :canoe(one), :canoe(other))
   claim @session().leaves_no_sale(plan, hour, @market, :canoe(one), :canoe(other))
   claim @is_in_order(plan, hour) and identical(@trail[0], old @trail[0])
   claim @market.coins == old @market.coins
 
   deals_before = @deals.size
   loop {
-    deals_so_far = @deals.size
-    for good in Good.all {
-      @offer(plan, :canoe(one), :canoe(other), good, hour)
-      @offer(plan, :canoe(other), :canoe(one), good, hour)
-    }
+    invariant @goes_on_from(old self, plan, hour, :canoe(one), :canoe(other))
 
+    deals_so_far = @deals.size
+    @round_of_meeting(plan, one, other, hour)
     if @deals.size == deals_so_far {
+      proof business_is_finished(old self, self, plan, hour, :canoe(one), :canoe(other))
       return if @deals.size > deals_before { :traded } else { :no_deal }
     }
+  }
+}
+
+fn Trading.round_of_meeting(edit self, plan: Plan, one: Paddler, other: Paddler, hour: Hour) {
+  proved require @is_in_order(plan, hour)
+  claim @goes_on_from(old self, plan, hour, :canoe(one), :canoe(other))
+  claim if @deals.size == old @deals.size {
+    @session().leaves_no_sale(plan, hour, @market, :canoe(one), :canoe(other))
+  }
+
+  for done, good in Good.all {
+    invariant @goes_on_from(old self, plan, hour, :canoe(one), :canoe(other))
+    invariant @deals.size > old @deals.size
+      or (@cannot_sell_first(done, plan, hour, :canoe(one), :canoe(other))
+        and @cannot_sell_first(done, plan, hour, :canoe(other), :canoe(one)))
+
+    @offer(plan, :canoe(one), :canoe(other), good, hour)
+    @offer(plan, :canoe(other), :canoe(one), good, hour)
   }
 }
 
 // A good goes only the way that it first went, so that it's never sold straight back. Two canoes
 // meet at most once an hour, so this hour's deals between them are this meeting's.
 fn Trading.offer(edit self, plan: Plan, seller: Party, buyer: Party, good: Good, hour: Hour) {
+  proved require @is_in_order(plan, hour) and seller is :canoe(_) and buyer is :canoe(_)
+  claim @goes_on_from(old self, plan, hour, seller, buyer)
+  claim @session().would_undo(seller, buyer, good)
+    or not can_sell(plan, hour, @market, seller, buyer, good)
+
   if @deals.any(deal => (deal.seller, deal.buyer, deal.good) == (buyer, seller, good)) { return }
   _ = @sell_all(plan, seller, buyer, good, hour)
 }
@@ -148,17 +187,9 @@ fn Trading.sell_all(
   good: Good,
   hour: Hour,
 ) -> Refusal? {
-  proved require @is_in_order(plan, hour)
-  claim @has_added(old self, plan, hour, seller, buyer)
-  claim @session().has_settled(plan, hour, seller, buyer, good)
-  claim if @deals.size != old @deals.size {
-    any deal in @deals {
-      (deal.seller, deal.buyer, deal.good) == (seller, buyer, good)
-    }
-  }
-
-  claim @is_in_order(plan, hour) and identical(@trail[0], old @trail[0])
-  claim @market.coins == old @market.coins
+  proved require @is_in_order(plan, hour) and not @session().would_undo(seller, buyer, good)
+  claim @goes_on_from(old self, plan, hour, seller, buyer)
+  claim not can_sell(plan, hour, @market, seller, buyer, good)
 
   var latest: Deal? = none
   loop {
@@ -209,7 +240,7 @@ fn sell_one(
     (deal.hour, deal.seller, deal.buyer, deal.good, deal.count) == (hour, seller, buyer, good, 1)
       and is_fair_deal(plan, deal, old market, market)
   } else {
-    identical(market, old market) and not promises.can_sell(plan, hour, market, seller, buyer, good)
+    identical(market, old market) and not can_sell(plan, hour, market, seller, buyer, good)
   }
 
   // The terms are read afresh each time, since a household pays less once tonight is seen to.

@@ -96,7 +96,7 @@ pub fn Month.new(take plan: Plan) -> Month {
   }
 }
 
-// The next three are about what must never happen, and don't rely on promises.stet's words.
+// The next four are about what must never happen, and don't rely on promises.stet's words.
 
 // No canoe trades a good that she wasn't told to, or at a worse price than the player set.
 pub proof fn orders_are_obeyed(month: Month, deal: Deal, paddler: Paddler) {
@@ -111,6 +111,18 @@ pub proof fn orders_are_obeyed(month: Month, deal: Deal, paddler: Paddler) {
   }
 
   deal_is_sound(month, deal)
+}
+
+// No canoe sells a good back to another in the hour that she bought it from her.
+pub proof fn nothing_is_sold_straight_back(month: Month, sale: Deal, other: Deal) {
+  require month.deals.has(sale), month.deals.has(other)
+  require sale.seller is :canoe(_), sale.buyer is :canoe(_)
+  claim (other.hour, other.good, other.seller, other.buyer)
+    != (sale.hour, sale.good, sale.buyer, sale.seller)
+
+  deal_is_in_its_hour(month, sale)
+  deal_is_in_its_hour(month, other)
+  prove month.sessions[sale.hour].is_one_way()
 }
 
 // No fish is kept or sold once it's four days old, and nothing is dated in the future.
@@ -169,6 +181,7 @@ fn pass_hour(
   claim trading.market.coins == old trading.market.coins and is_seated(trading.market)
   claim trading.session().is_fair(plan, hour, old trading.market, trading.market)
   claim trading.session().follows_meetings(plan, timetables, hour)
+  claim trading.session().finishes_business(plan, hour) and trading.session().is_one_way()
 
   trading.begin_hour()
   crew = plan.crew()
@@ -201,6 +214,7 @@ fn pass_hour(
     }
   }
 
+  proof settling_is_mutual(trading.session(), plan, hour)
   outcomes
 }
 

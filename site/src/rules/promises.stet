@@ -313,37 +313,14 @@ pub spec fn Session.is_one_way(self) -> Bool {
   every deal in @deals { not @would_undo(deal.seller, deal.buyer, deal.good) }
 }
 
-// At some moment of the hour there was no sale left to make, or else these are two canoes and the
-// good went the other way.
-pub spec fn Session.has_settled(
-  self,
-  plan: Plan,
-  hour: Hour,
-  seller: Party,
-  buyer: Party,
-  good: Good,
-) -> Bool {
+// At some moment of the hour, these two had no sale left to make.
+pub spec fn Session.has_settled(self, plan: Plan, hour: Hour, one: Party, other: Party) -> Bool {
   opaque
 
-  (any market in @markets { not can_sell(plan, hour, market, seller, buyer, good) })
-    or (seller is :canoe(_) and buyer is :canoe(_) and any deal in @deals {
-      (deal.seller, deal.buyer, deal.good) == (buyer, seller, good)
-    })
+  any market in @markets { @leaves_no_sale(plan, hour, market, one, other) }
 }
 
-pub spec fn Session.has_settled_all(
-  self,
-  plan: Plan,
-  hour: Hour,
-  one: Party,
-  other: Party,
-) -> Bool {
-  every good: Good {
-    @has_settled(plan, hour, one, other, good) and @has_settled(plan, hour, other, one, good)
-  }
-}
-
-// Only those who meet make deals, and each of their offers is settled at some moment of the hour.
+// Only those who meet make deals, and all who meet get to a point where they can make no more.
 pub spec fn Session.follows_meetings(
   self,
   plan: Plan,
@@ -355,7 +332,7 @@ pub spec fn Session.follows_meetings(
   (every deal in @deals { can_meet(plan, timetables, hour, deal.seller, deal.buyer) })
     and every one: Party {
       every other: Party {
-        if can_meet(plan, timetables, hour, one, other) { @has_settled_all(plan, hour, one, other) }
+        if can_meet(plan, timetables, hour, one, other) { @has_settled(plan, hour, one, other) }
       }
     }
 }

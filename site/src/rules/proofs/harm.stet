@@ -121,6 +121,17 @@ proof fn deal_is_sound(month: Month, deal: Deal) {
   }
 }
 
+proof fn deal_is_in_its_hour(month: Month, deal: Deal) {
+  require month.deals.has(deal)
+  claim deal.hour < hours_a_month and month.sessions[deal.hour].deals.has(deal)
+
+  prove every hour, session in month.sessions {
+    every it in session.deals { it.hour == hour }
+  } by {
+    prove is_fair_hour(month.plan, hour, month.markets[hour], session, month.markets[hour + 1])
+  }
+}
+
 spec fn in_town(market: Market, good: Good, day: Day) -> Int {
   market.traders.sum(trader => trader.made_by(good, day))
 }

@@ -90,8 +90,16 @@ spec fn is_seen_to(
   other: Party,
 ) -> Bool {
   if can_meet(plan, timetables, hour, :canoe(one), other) {
-    trading.session().has_settled_all(plan, hour, :canoe(one), other)
+    trading.session().has_settled(plan, hour, :canoe(one), other)
   } else {
     true
+  }
+}
+
+proof fn settling_is_mutual(session: Session, plan: Plan, hour: Hour) {
+  claim every one: Party {
+    every other: Party {
+      session.has_settled(plan, hour, one, other) == session.has_settled(plan, hour, other, one)
+    }
   }
 }
