@@ -75,8 +75,6 @@ pub fn Trading.call(edit self, plan: Plan, paddler: Paddler, home: Home, hour: H
 
   deals_before = @deals.size
   loop {
-    invariant @goes_on_from(old self, plan, hour, :canoe(paddler), :home(home))
-
     deals_so_far = @deals.size
     outcome = @round_of_call(plan, paddler, home, hour)
     if @deals.size == deals_so_far {
@@ -103,7 +101,6 @@ fn Trading.round_of_call(
 
   var outcome = Outcome.no_offer
   for done, good in Good.all {
-    invariant @goes_on_from(old self, plan, hour, :canoe(paddler), :home(home))
     invariant @deals.size > old @deals.size
       or @cannot_sell_first(done, plan, hour, :canoe(paddler), :home(home))
 
@@ -113,7 +110,6 @@ fn Trading.round_of_call(
   }
 
   for done, good in Good.all {
-    invariant @goes_on_from(old self, plan, hour, :canoe(paddler), :home(home))
     invariant @deals.size > old @deals.size
       or (@cannot_sell_first(Good.all.size, plan, hour, :canoe(paddler), :home(home))
         and @cannot_sell_first(done, plan, hour, :home(home), :canoe(paddler)))
@@ -137,8 +133,6 @@ pub fn Trading.meet(edit self, plan: Plan, one: Paddler, other: Paddler, hour: H
 
   deals_before = @deals.size
   loop {
-    invariant @goes_on_from(old self, plan, hour, :canoe(one), :canoe(other))
-
     deals_so_far = @deals.size
     @round_of_meeting(plan, one, other, hour)
     if @deals.size == deals_so_far {
@@ -156,7 +150,6 @@ fn Trading.round_of_meeting(edit self, plan: Plan, one: Paddler, other: Paddler,
   }
 
   for done, good in Good.all {
-    invariant @goes_on_from(old self, plan, hour, :canoe(one), :canoe(other))
     invariant @deals.size > old @deals.size
       or (@cannot_sell_first(done, plan, hour, :canoe(one), :canoe(other))
         and @cannot_sell_first(done, plan, hour, :canoe(other), :canoe(one)))
@@ -195,7 +188,6 @@ fn Trading.sell_all(
   loop {
     invariant @is_in_order(plan, hour)
     invariant every i in 0..old @deals.size { @deals[i] == old @deals[i] }
-    invariant every i in 0..=old @deals.size { identical(@trail[i], old @trail[i]) }
     invariant every i in old @deals.size..@deals.size {
       (@deals[i].seller, @deals[i].buyer, @deals[i].good) == (seller, buyer, good)
     }

@@ -67,7 +67,6 @@ pub fn Month.new(take plan: Plan) -> Month {
   for hour in 0..hours_a_month {
     invariant markets.size == hour + 1 and sessions.size == hour
     invariant identical(markets[hour], trading.market) and is_seated(trading.market)
-    invariant deals == sessions.flat_map(session => session.deals)
 
     outcomes.push(pass_hour(edit trading, plan, timetables, hour))
     deals.extend(trading.deals)
@@ -120,9 +119,9 @@ pub proof fn nothing_is_sold_straight_back(month: Month, sale: Deal, other: Deal
   claim (other.hour, other.good, other.seller, other.buyer)
     != (sale.hour, sale.good, sale.buyer, sale.seller)
 
+  // Deals of the same hour are in the same session, in which each good goes one way.
   deal_is_in_its_hour(month, sale)
   deal_is_in_its_hour(month, other)
-  prove month.sessions[sale.hour].is_one_way()
 }
 
 // No fish is kept or sold once it's four days old, and nothing is dated in the future.

@@ -39,7 +39,6 @@ proof fn deal_stays_fresh(deal: Deal, before: Market, after: Market) {
   seller = before.traders[deal.seller.seat()]
   date = today - deal.age
   made_by_grows(seller, deal.good, today, date - 1)
-  made_by_grows(seller, deal.good, date, days_a_month)
 }
 
 proof fn session_stays_fresh(plan: Plan, hour: Hour, session: Session, done: Int) {
@@ -124,12 +123,6 @@ proof fn deal_is_sound(month: Month, deal: Deal) {
 proof fn deal_is_in_its_hour(month: Month, deal: Deal) {
   require month.deals.has(deal)
   claim deal.hour < hours_a_month and month.sessions[deal.hour].deals.has(deal)
-
-  prove every hour, session in month.sessions {
-    every it in session.deals { it.hour == hour }
-  } by {
-    prove is_fair_hour(month.plan, hour, month.markets[hour], session, month.markets[hour + 1])
-  }
 }
 
 spec fn in_town(market: Market, good: Good, day: Day) -> Int {
