@@ -55,3 +55,13 @@ test "starting from another stop keeps the round's order" {
   tab.click("Start from Floating Market")
   expect stops(tab) == ["Floating Market", "Reed End", "Guesthouse"]
 }
+
+test "pressing Down on the lists of canoes and stops changes nothing" {
+  tab = open_tab("/")
+  for list in ["Copy a canoe", "Add a stop"] {
+    tab.focus(list)
+    tab.press("down")
+  }
+
+  expect stops(tab) == ["Reed End", "Guesthouse", "Floating Market"] and tab.is_disabled("Undo")
+}
