@@ -105,3 +105,22 @@ test "whatever has a tooltip can be reached by the keyboard" {
     expect tab.count(css(`[data-tip]:not(button, input, select, [tabindex="0"])`)) == 0
   }
 }
+
+// The number fields and the slider are left out, since their arrows are a way of setting them.
+test "no key that's only for looking around changes the plan, whichever control has the focus" {
+  set_time_limit(2m)
+  tab = open_tab("/")
+  tab.focus("Calm water")
+  var visited = List<Text>()
+  while not tab.is_focused("Shortages") {
+    visited.push(tab.name_of(css(":focus")))
+    if tab.count(css(`:is([type="number"], [type="range"]):focus`)) == 0 {
+      for key in ["down", "end", "s", "home", "escape"] { tab.press(key) }
+    }
+
+    expect (visited.last(), tab.stored(:local, "market-rounds")) == (visited.last(), none)
+    tab.press("tab")
+  }
+
+  expect ["Add a stop", "Copy a canoe", "Move Reed End", "Sell flour"].all(it => visited.has(it))
+}
