@@ -1,7 +1,7 @@
 import json
 import random
 import test_tabs { BrowserTab, css, open_tab, wait }
-import ./helpers { enter }
+import ./helpers { enter, pick }
 import ./rules/link
 import ./rules/starter { starter_plan }
 
@@ -73,7 +73,7 @@ test "starting over can still be undone after a look at another season" {
 test "a copied canoe has the same round and offers, and is then changed by itself" {
   tab = open_tab("/")
   tab.click("Yabo")
-  tab.type("Copy a canoe", "Sika’s round and offers")
+  pick(tab, "Copy a canoe", "Sika’s round and offers")
   expect tab.texts(css(".stops .place")) == ["Floating Market", "School", "Maize Mill"]
   expect price(tab) == "6"
   enter(tab, "Buying price of fish", "9")
@@ -147,7 +147,7 @@ fn make(tab: BrowserTab, change: Change) {
       tab.focus("Move Reed End")
       for key in ["space", "down", "space"] { tab.press(key) }
     }
-    :copy_sika => tab.type("Copy a canoe", "Sika’s round and offers")
+    :copy_sika => pick(tab, "Copy a canoe", "Sika’s round and offers")
     :start_over => tab.click("Start over")
     :link => act(tab, :open_link(:calm))
     :undo => tab.press("ctrl+z")

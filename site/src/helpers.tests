@@ -1,4 +1,4 @@
-import test_tabs { BrowserTab, css, open_tab }
+import test_tabs { BrowserTab, css, open_tab, role }
 
 // Types in a field and presses Enter, which is when a number takes effect.
 pub fn enter(tab: BrowserTab, field: Str, text: Str) {
@@ -29,4 +29,9 @@ pub fn open_shuttle() -> BrowserTab {
 pub fn rows(tab: BrowserTab) -> List<Text> {
   width = tab.count(css("thead th"))
   tab.texts(css("tbody :is(td, th)")).chunks(width).map(cells => cells.join(" | "))
+}
+
+pub fn pick(tab: BrowserTab, menu: Str, item: Str) {
+  tab.click(menu)
+  tab.click(role(:menuitem, item))
 }

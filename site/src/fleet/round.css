@@ -20,4 +20,4 @@ section { display: grid; grid-template-columns: minmax(0, 1fr); gap: 6px }
 .place { flex: 1; font-weight: 600 }
 .about, .lap { color: var(--muted-foreground) }
 .pickers { display: flex; gap: 6px }
-.pickers select { flex: 1; width: 0; min-width: 0; text-overflow: ellipsis }
+.picker { flex: 1; justify-content: space-between; min-width: 0 }

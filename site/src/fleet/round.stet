@@ -1,9 +1,10 @@
 // The stops of the chosen canoe's round, to add, take out and put in order.
 import icons { Icon }
 import extra/sortable { Sortable }
+import widgets/menus { MenuItem }
 import ../art { GoodIcon }
 import ../game
-import ../rules/plan { Paddler, Stop, all_stops }
+import ../rules/plan { Stop, all_stops }
 import ../rules/timetable { lap }
 
 pub view Round() {
@@ -86,29 +87,34 @@ view StopRow(stop: Stop) {
 view AddStop() {
   live others = all_stops.filter(stop => not game.canoe.stops.has(stop))
 
-  fn add(label: Str) {
-    game.toggle_stop(@others.first_where(stop => stop.label() == label) else return)
-  }
-
   if not @others.is_empty() {
-    <select aria-label="Add a stop" value={""} on.change={add(value)}>
-      <option value="">"Add a stop…"</option>
-      for stop in @others key stop { <option value={stop.label()}>{stop.label()}</option> }
-    </select>
+    <Picker title="Add a stop">
+      for stop in @others key stop {
+        <MenuItem on.click={game.toggle_stop(stop)}>{stop.label()}</MenuItem>
+      }
+    </Picker>
   }
 }
 
 view CopyCanoe() {
   live others = game.plan.crew().filter(other => other != game.paddler)
 
-  fn copy_from(name: Str) { game.copy_canoe(Paddler.from_name(name) else return) }
-
   if not @others.is_empty() {
-    <select aria-label="Copy a canoe" value={""} on.change={copy_from(value)}>
-      <option value="">"Copy a canoe…"</option>
+    <Picker title="Copy a canoe">
       for other in @others {
-        <option value={other.name}>"{other.label}’s round and offers"</option>
+        <MenuItem on.click={game.copy_canoe(other)}>"{other.label}’s round and offers"</MenuItem>
       }
-    </select>
+    </Picker>
   }
+}
+
+// A <select> won't do for a list of things to do, since an arrow key picks from it at once.
+view Picker(title: Str, children: view()) {
+  <menus.Menu class="picker">
+    view label() {
+      {title}
+      <Icon name={icons.chevron_down}/>
+    }
+    children()
+  </menus.Menu>
 }

@@ -1,4 +1,5 @@
 import test_tabs { BrowserTab, css, open_tab }
+import ../helpers { pick }
 
 with test_tabs
 
@@ -20,9 +21,9 @@ test "a canoe goes out once she has a stop, and goes ashore when her last is rem
   tab = open_tab("/")
   tab.click("Dansi")
   expect tab.has_text(css(".fleet"), "Dansi is staying ashore")
-  tab.type("Add a stop", "School")
+  pick(tab, "Add a stop", "School")
   expect tab.texts(css(".lap")) == ["She stays moored"] and tab.count(css(".canoe")) == 4
-  expect tab.value("Add a stop") == ""
+  expect tab.attribute("Add a stop", "aria-expanded") == "false"
   tab.click("Remove School")
   expect tab.count(css(".canoe")) == 3 and tab.count(css(".route")) == 0
 }
@@ -64,4 +65,29 @@ test "pressing Down on the lists of canoes and stops changes nothing" {
   }
 
   expect stops(tab) == ["Reed End", "Guesthouse", "Floating Market"] and tab.is_disabled("Undo")
+}
+
+test "the keys alone copy a canoe, in one step of Undo" {
+  tab = open_tab("/")
+  tab.type("Time", "12")
+  tab.focus("Copy a canoe")
+
+  // In the open list, B finds Bayi, and isn't the shortcut for going back to the first dawn.
+  for key in ["down", each("down", "b"), "enter"] { tab.press(key) }
+
+  expect stops(tab) == ["Woodyard", "Old Quarter", "Guesthouse", "Far Pens"]
+  expect tab.is_focused("Copy a canoe") and tab.texts(css(".now")) == ["Day 2, 06:00"]
+  tab.press("ctrl+z")
+  expect stops(tab) == ["Reed End", "Guesthouse", "Floating Market"] and tab.is_disabled("Undo")
+}
+
+test "the keys alone add a stop, and a space in its name doesn't pick it early" {
+  tab = open_tab("/")
+  tab.focus("Add a stop")
+  for key in ["down", "o", "l", "d", "space", "q"] { tab.press(key) }
+
+  expect tab.is_disabled("Undo")
+  tab.press("enter")
+  expect stops(tab) == ["Reed End", "Guesthouse", "Floating Market", "Old Quarter"]
+  expect tab.is_focused("Add a stop")
 }
