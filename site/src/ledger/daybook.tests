@@ -1,4 +1,7 @@
 import test_tabs { BrowserTab, css, open_tab }
+import ../helpers { rows }
+import ../rules/month { Month }
+import ../rules/starter { starter_plan }
 
 with test_tabs
 
@@ -20,5 +23,20 @@ test "Day 30 finds that day's deals, and Day 3 finds none of them" {
   for day in ["Day 30", "Day 3"] {
     times = times_found(tab, day)
     expect times.size > 0 and times.all(time => time.starts_with("{day}, "))
+  }
+}
+
+test "each day's search finds all of that day's deals, and no others" {
+  set_time_limit(2m)
+  tab = open_deals()
+  newest_first = Month(starter_plan(:calm)).deals.reversed()
+  for day in 0..=31 {
+    expected = newest_first.filter(deal => deal.hour / 12 + 1 == day).map(deal => {
+      time = "Day {day}, {(6 + deal.hour % 12).zero_pad(2)}:00"
+      "{time} | {deal.seller.label()} | {deal.buyer.label()} | {deal.good.label} | {deal.count} | {deal.age} | {deal.price}"
+    })
+
+    tab.type("Search", "Day {day}")
+    expect rows(tab) == expected
   }
 }
