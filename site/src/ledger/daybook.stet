@@ -1,8 +1,8 @@
 // Every deal of the month, to search and sort.
 import fields
-import extra/data_table { DataTable, column }
+import extra/data_table { DataTable, Query, column }
 import ../art { GoodIcon }
-import ../rules/calendar { Hour }
+import ../rules/calendar { Hour, day_of }
 import ../rules/goods { Good }
 import ../words
 import ./books
@@ -11,6 +11,7 @@ import ./books
 data Row {
   number: Int,
   hour: Hour,
+  found_by: Text,
   seller: Text,
   buyer: Text,
   good: Good,
@@ -21,12 +22,33 @@ data Row {
 
 Row is fields.Fields
 
+// A day that a search asks for, counting from 1, and the words that it's asked for in.
+data NamedDay { number: Int, words: Text }
+
+fn day_named_in(search: Str) -> NamedDay? {
+  lower = search.lower_ascii()
+  (_, some(rest)) = lower.cut_text("day") else return none
+  start = rest.bytes.skip(0, ascii_set(" "))
+  end = rest.bytes.skip(start, ascii_set("0123456789"))
+  NamedDay { number: try rest[start..end].to_int(), words: "day{rest[..end]}" }
+}
+
+// The table's search matches parts of words, so it would find "Day 3" in "Day 30", and the "Da" of
+// Dansi in every row. It's shown only the times that are on the day that it asks for.
+fn searchable_time(hour: Hour, named: NamedDay?) -> Text {
+  day = named else return ""
+  if day.number == day_of(hour) + 1 { "{day.words}, {words.time_of_day(hour)}" } else { "" }
+}
+
 pub view Daybook() {
+  var query = Query {}
+  live named_day = day_named_in(@query.search)
   live rows = List.filled_by(books.ledger.deals.size, number => {
     deal = books.ledger.deals[number]
     Row {
       number,
       hour: deal.hour,
+      found_by: searchable_time(deal.hour, @named_day),
       seller: deal.seller.label(),
       buyer: deal.buyer.label(),
       good: deal.good,
@@ -37,7 +59,7 @@ pub view Daybook() {
   })
 
   live columns = [
-    column("number", "When", searchable: false),
+    column("number", "When", searchable: false, also_shows: ["found_by"]),
     column("seller", "Seller", filter: true),
     column("buyer", "Buyer", filter: true),
     column("good", "Good", filter: true),
@@ -45,7 +67,14 @@ pub view Daybook() {
     column("age", "Days old", searchable: false),
     column("price", "Price each", searchable: false),
   ]
-  live table = data_table.table(@rows, row => "{row.number}", @columns, default_sort: "-number")
+  live table = data_table.table(
+    @rows,
+    row => "{row.number}",
+    @columns,
+    @query,
+    default_sort: "-number",
+    on.query: @query = value,
+  )
 
   <DataTable table={@table} label="Deals" empty="Nothing has been traded yet.">
     view cell(row, field) {

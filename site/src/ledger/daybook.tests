@@ -40,3 +40,28 @@ test "each day's search finds all of that day's deals, and no others" {
     expect rows(tab) == expected
   }
 }
+
+test "a day is found however it's typed, and other words narrow it down" {
+  tab = open_deals()
+  whole_day = times_found(tab, "Day 3")
+  for search in ["day 3", " DAY  3 ", "day3", "Day 03", "Day 3,"] {
+    expect times_found(tab, search) == whole_day
+  }
+
+  for search in ["Day 1, 15:00 fish", "fish Day 1 Sika"] {
+    tab.type("Search", search)
+    expect rows(tab) == ["Day 1, 15:00 | Afi | Sika | Fish | 4 | 0 | 6"]
+  }
+}
+
+test "a search that names no day looks only at the names and goods" {
+  tab = open_deals()
+
+  // Dansi is ashore, so there's no "Da" but in "Day".
+  for search in ["Da", "30", "Day 99999999999999999999"] {
+    expect times_found(tab, search).is_empty()
+  }
+
+  tab.type("Search", "Woodyard")
+  expect rows(tab).size > 0 and rows(tab).all(row => row.contains("Woodyard"))
+}
