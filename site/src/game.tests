@@ -197,6 +197,20 @@ test "changes add up, and can be undone, even while the browser can't save them"
   expect price(tab) == "6" and not tab.is_checked("Buy firewood")
 }
 
+const unread_notice = "Your saved plans couldn’t be read, so these are the starter plans."
+
+test "saved plans that can't be read are said to be, but not on a first visit" {
+  tab = open_tab("/")
+  expect not tab.is_visible(unread_notice)
+  enter(tab, "Buying price of fish", "5")
+  tab.reload()
+  expect not tab.is_visible(unread_notice)
+  text = tab.stored(:local, "market-rounds") else panic("the change was saved")
+  tab.store(:local, "market-rounds", text[..text.size / 2], is_heard: false)
+  tab.reload()
+  expect price(tab) == "4" and tab.is_visible(unread_notice)
+}
+
 test "saved text that can't be read gives the starter plan" {
   tab = open_tab("/")
   tab.store(:local, "market-rounds", `{"plans": [{"canoes": []}]}`)
