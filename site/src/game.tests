@@ -211,6 +211,30 @@ test "saved plans that can't be read are said to be, but not on a first visit" {
   expect price(tab) == "4" and tab.is_visible(unread_notice)
 }
 
+test "whatever damage brings back the starter plan, and whenever it's done, the page says so" {
+  set_time_limit(2m)
+  text = work_done_elsewhere()
+  damaged = each(
+    "",
+    "null",
+    "[]",
+    "\{}",
+    text[..text.size - 1],
+    text.replace(`"plans"`, `"plants"`),
+    text.replace(`"mill"`, `"moon"`),
+    text.replace(`"buy_price":7`, `"buy_price":0`),
+  )
+  tab = open_tab("/")
+  tab.store(:local, "market-rounds", text)
+  wait(1s)
+  expect price(tab) == "7" and not tab.is_visible(unread_notice)
+  is_heard = each(false, true)
+  tab.store(:local, "market-rounds", damaged, is_heard: is_heard)
+  if not is_heard { tab.reload() }
+  wait(1s)
+  expect price(tab) == "4" and tab.is_visible(unread_notice)
+}
+
 test "saved text that can't be read gives the starter plan" {
   tab = open_tab("/")
   tab.store(:local, "market-rounds", `{"plans": [{"canoes": []}]}`)
