@@ -1,14 +1,32 @@
 // The player's plans, and the month that the chosen one leads to.
 import storage
 import extra/undo
+import widgets/toasts
 import ./clock
 import ./rules/goods { Good }
 import ./rules/month { Month }
 import ./rules/plan { Canoe, Order, Paddler, Plan, Stop }
-import ./rules/saved { Saved }
+import ./rules/saved { Saved, read_saved }
 import ./rules/season { Season }
 
-live saved = storage.slot("market-rounds", Saved {}, on.outside_change: forget_overtaken())
+live saved = storage.slot(
+  "market-rounds",
+  Saved {},
+  from_text: read_saved,
+  on.outside_change: forget_overtaken(),
+)
+
+// A tab that has already read the plans keeps them, and has nothing to report. The notice is a
+// toast so that no control moves when it comes or goes.
+task report_unreadable {
+  run while @saved.is_unreadable and @saved.found is none
+
+  toasts.show(
+    "Your saved plans couldn’t be read, so these are the starter plans.",
+    kind: :warning,
+    duration: 0s,
+  )
+}
 
 // This tab's steps in one season, and the plan that they lead to.
 data Trail { history: undo.History<Plan>, plan: Plan }

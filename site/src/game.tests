@@ -211,7 +211,7 @@ test "saved plans that can't be read are said to be, but not on a first visit" {
   expect price(tab) == "4" and tab.is_visible(unread_notice)
 }
 
-test "whatever damage brings back the starter plan, and whenever it's done, the page says so" {
+test "whatever damage brings back the starter plan, the page says so, and only then" {
   set_time_limit(2m)
   text = work_done_elsewhere()
   damaged = each(
@@ -227,12 +227,27 @@ test "whatever damage brings back the starter plan, and whenever it's done, the 
   tab = open_tab("/")
   tab.store(:local, "market-rounds", text)
   wait(1s)
-  expect price(tab) == "7" and not tab.is_visible(unread_notice)
-  is_heard = each(false, true)
-  tab.store(:local, "market-rounds", damaged, is_heard: is_heard)
-  if not is_heard { tab.reload() }
+  tab.store(:local, "market-rounds", damaged)
   wait(1s)
+
+  // A tab that's open keeps the plans that it has read.
+  expect price(tab) == "7" and not tab.is_visible(unread_notice)
+  tab.reload()
   expect price(tab) == "4" and tab.is_visible(unread_notice)
+}
+
+test "the notice stays until it's dismissed, and isn't given again once a plan has been saved" {
+  tab = open_tab("/")
+  tab.store(:local, "market-rounds", "damaged")
+  tab.reload()
+  enter(tab, "Buying price of fish", "5")
+  wait(1m)
+  expect tab.is_visible(unread_notice)
+  tab.click("Dismiss")
+  wait(1s)
+  expect not tab.is_visible(unread_notice)
+  tab.reload()
+  expect price(tab) == "5" and not tab.is_visible(unread_notice)
 }
 
 test "saved text that can't be read gives the starter plan" {

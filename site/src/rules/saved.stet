@@ -7,6 +7,15 @@ import ./starter { starter_plan }
 pub data Saved { season: Season = :calm, plans: List<Plan> = [] }
 pub Saved is Json
 
+// The page always writes its list of plans, so text without one is damaged, and not just empty.
+pub fn read_saved(text: Str) -> Saved? {
+  _ = try json.try_decode<Listed>(text)
+  json.try_decode<Saved>(text)
+}
+
+data Listed { plans: List<Plan> }
+Listed is Json
+
 // The plan for the chosen season.
 pub fn Saved.plan(self) -> Plan { @plan_for(@season) }
 
@@ -26,12 +35,16 @@ pub fn Saved.keep(edit self, plan: Plan) {
 
 test "a plan that breaks the rules isn't read" {
   text = json.encode(Saved { plans: [starter_plan(:calm)] })
-  expect json.try_decode<Saved>(text)?.plan() == starter_plan(:calm)
+  expect read_saved(text)?.plan() == starter_plan(:calm)
   for (sound, broken) in [
     (`"buy_price":4`, `"buy_price":0`),
     (`"cargo":0`, `"cargo":16`),
     (`"guesthouse"`, `"reed_end"`),
   ] {
-    expect json.try_decode<Saved>(text.replace(sound, broken)) is none
+    expect read_saved(text.replace(sound, broken)) is none
   }
+}
+
+test "whatever is saved reads back" (saved: Saved) {
+  expect read_saved(json.encode(saved)) == saved
 }
