@@ -95,7 +95,7 @@ fn Offer.limit(self, good: Good, age: Int) -> Int {
   max(1, (@price * (10 - 2 * age) + 5) / 10)
 }
 
-fn Books.selling(self, seller: Party, good: Good) -> Offer? {
+fn Books.selling(self, seller: Party, buyer: Party, good: Good) -> Offer? {
   match seller {
     :home(home) => {
       if @daily(home, good) == 0 { return none }
@@ -104,13 +104,22 @@ fn Books.selling(self, seller: Party, good: Good) -> Offer? {
     :canoe(paddler) => {
       canoe = @plan.canoes[Int(paddler)]
       order = canoe.orders[Int(good)]
+      if buyer is :canoe(_) and order.to_canoes is some(other) and other.is_on {
+        if not other.sells { return none }
+        return Offer {
+          price: other.sell_price,
+          count: other.keeps,
+          falls_with_age: canoe.marks_down,
+        }
+      }
+
       if not order.sells { return none }
       Offer { price: order.sell_price, count: 0, falls_with_age: canoe.marks_down }
     }
   }
 }
 
-fn Books.buying(self, buyer: Party, good: Good) -> Offer? {
+fn Books.buying(self, seller: Party, buyer: Party, good: Good) -> Offer? {
   held = @accounts[buyer.seat()].stock[Int(good)].size
   match buyer {
     :home(home) => {
@@ -123,6 +132,10 @@ fn Books.buying(self, buyer: Party, good: Good) -> Offer? {
     }
     :canoe(paddler) => {
       order = @plan.canoes[Int(paddler)].orders[Int(good)]
+      if seller is :canoe(_) and order.to_canoes is some(other) and other.is_on {
+        return if other.buys { Offer { price: other.buy_price, count: other.up_to } } else { none }
+      }
+
       if not order.buys { return none }
       Offer { price: order.buy_price, count: order.up_to }
     }
@@ -133,8 +146,8 @@ fn Books.buying(self, buyer: Party, good: Good) -> Offer? {
 fn Books.sell(edit self, seller: Party, buyer: Party, good: Good, hour: Int) -> Snag? {
   (from, to, shelf) = (seller.seat(), buyer.seat(), Int(good))
   loop {
-    ask = try @selling(seller, good)
-    bid = try @buying(buyer, good)
+    ask = try @selling(seller, buyer, good)
+    bid = try @buying(seller, buyer, good)
     if buyer is :canoe(_) and @accounts[to].stock.sum(days => days.size) == 16 { return :full }
     if @accounts[to].stock[shelf].size >= bid.count { return :enough }
     if @accounts[from].stock[shelf].size <= ask.count { return :empty }

@@ -245,17 +245,19 @@ fn sell_one(
 // A household takes a canoe's offer as it stands, and two canoes split the difference.
 fn terms_between(plan: Plan, seller: Party, buyer: Party, good: Good, buyer_has: Size) -> Terms? {
   claim (result is not none)
-    == (promises.sells(plan, seller, good) and promises.buys(plan, buyer, good))
+    == (promises.sells(plan, seller, buyer, good) and promises.buys(plan, seller, buyer, good))
   claim if result is some(terms) { are_their_terms(terms, plan, seller, buyer, good, buyer_has) }
 
   ask = try match seller {
     :home(home) => home.during(plan.season).ask(good)
-    :canoe(paddler) => plan.canoe(paddler).ask(good)
+    :canoe(paddler) if buyer is :home(_) => plan.canoe(paddler).ask_of_houses(good)
+    :canoe(paddler) => plan.canoe(paddler).ask_of_canoes(good)
   }
 
   bid = try match buyer {
     :home(home) => home.during(plan.season).bid(good, buyer_has)
-    :canoe(paddler) => plan.canoe(paddler).bid(good)
+    :canoe(paddler) if seller is :home(_) => plan.canoe(paddler).bid_to_houses(good)
+    :canoe(paddler) => plan.canoe(paddler).bid_to_canoes(good)
   }
 
   Terms { good, ask, bid, pricing: pricing(seller, buyer) }

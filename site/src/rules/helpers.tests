@@ -1,5 +1,5 @@
 import ./goods { Good, Price }
-import ./plan { Canoe, Load, Order, Plan, Stop }
+import ./plan { Canoe, CanoeOffers, Load, Order, Plan, Stop }
 
 pub fn buying(price: Price, up_to: Load = 8, cargo: Load = 0) -> Order {
   Order { cargo, buys: true, buy_price: price, up_to, sell_price: 20 }
@@ -11,6 +11,14 @@ pub fn selling(price: Price, cargo: Load = 0) -> Order {
 
 pub fn carrying(buy_price: Price, sell_price: Price, up_to: Load = 8, cargo: Load = 0) -> Order {
   Order { cargo, buys: true, buy_price, up_to, sells: true, sell_price }
+}
+
+pub fn also_selling(order: Order, price: Price, keeps: Load) -> Order {
+  Order { ..order, to_canoes: CanoeOffers { buy_price: 1, sells: true, sell_price: price, keeps } }
+}
+
+pub fn also_buying(order: Order, price: Price, up_to: Load) -> Order {
+  Order { ..order, to_canoes: CanoeOffers { buys: true, buy_price: price, up_to, sell_price: 20 } }
 }
 
 pub fn canoe_with(stops: List<Stop>, orders: List<(Good, Order)>) -> Canoe {
@@ -26,4 +34,41 @@ pub fn plan_with(canoes: List<Canoe>) -> Plan {
   for i, canoe in canoes { made.canoes[i] = canoe }
 
   made
+}
+
+// Afi has 8 flour, which she sells to houses at 9, and to canoes at 5 keeping 3. Sika waits at the
+// market, and would buy all 8 at 6.
+pub fn flour_kept_back(stops: List<Stop>) -> Plan {
+  plan_with([
+    canoe_with(stops, [(:flour, also_selling(selling(9, cargo: 8), 5, 3))]),
+    canoe_with([:market], [(:flour, buying(6))]),
+  ])
+}
+
+// Afi buys flour from the mill at 5 until she has 4, and from canoes at 9 until she has 10.
+pub fn flour_topped_up() -> Plan {
+  plan_with([
+    canoe_with([:home(:mill), :market], [(:flour, also_buying(buying(5, up_to: 4), 9, 10))]),
+    canoe_with([:market], [(:flour, selling(7, cargo: 16))]),
+  ])
+}
+
+// Afi fetches fish from Reed End, and sells it only to canoes, at 5 keeping 4.
+pub fn fish_for_canoes() -> Plan {
+  fetching = also_selling(buying(4, up_to: 10, cargo: 6), 5, 4)
+  plan_with([
+    canoe_with([:market, :home(:reed_end)], [(:fish, fetching)]),
+    canoe_with([:market], [(:fish, buying(5, up_to: 16))]),
+  ])
+}
+
+pub fn with_every_switch_on(plan: Plan) -> Plan {
+  var switched = copy plan
+  for seat in 0..5 {
+    for good in Good.all {
+      switched.canoes[seat].orders[Int(good)].switch_other_offers(true)
+    }
+  }
+
+  switched
 }

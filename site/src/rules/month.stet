@@ -4,7 +4,7 @@ import ./calendar { Day, Hour, day_of, days_a_month, hours_a_day, hours_a_month 
 import ./dealing { Trading }
 import ./goods { Good, Item, fish_life }
 import ./market { Market }
-import ./plan { Paddler, Plan }
+import ./plan { CanoeOffers, Order, Paddler, Plan }
 import ./promises {
   Session, can_meet, eats, is_fair_hour, is_fair_night, is_fair_opening, is_seated, makes,
 }
@@ -102,7 +102,7 @@ pub proof fn orders_are_obeyed(month: Month, deal: Deal, paddler: Paddler) {
   require month.deals.has(deal)
 
   spec canoe = month.plan.canoes[Int(paddler)]
-  spec order = canoe.orders[Int(deal.good)]
+  spec order = as_told(canoe.orders[Int(deal.good)], deal)
   claim if deal.buyer == :canoe(paddler) { order.buys and deal.price <= order.buy_price }
   claim if deal.seller == :canoe(paddler) {
     is_marked_down = canoe.marks_down and deal.good == :fish and deal.age > 0
@@ -110,6 +110,13 @@ pub proof fn orders_are_obeyed(month: Month, deal: Deal, paddler: Paddler) {
   }
 
   deal_is_sound(month, deal)
+}
+
+// Between canoes, offers to canoes that are switched on take the place of the others.
+spec fn as_told(order: Order, deal: Deal) -> Order {
+  if deal.seller is :home(_) or deal.buyer is :home(_) { return order }
+  CanoeOffers { is_on, buys, buy_price, sells, sell_price, .. } = order.to_canoes else return order
+  if is_on { Order { buys, buy_price, sells, sell_price } } else { order }
 }
 
 // No canoe sells a good back to another in the hour that she bought it from her.

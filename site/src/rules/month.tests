@@ -1,5 +1,6 @@
 import ./helpers { buying, canoe_with, carrying, plan_with, selling }
 import ./records { Cause }
+import ./samples { Kind, sample_plan }
 
 fn lacked(month: Month, home: Home, good: Good) -> List<Shortage> {
   month.shortages.filter(it => it.home == home and it.good == good)
@@ -127,4 +128,41 @@ test "two canoes who each buy and sell fish make one deal, and don't undo it" {
   afi = canoe_with([:market], [(:fish, carrying(6, 4, cargo: 8))])
   sika = canoe_with([:market], [(:fish, carrying(6, 4))])
   expect deals_in(Month(plan_with([afi, sika])), 12) == ["0: Afi > Sika, 8 fish of age 0 at 5"]
+}
+
+test "a canoe sells to another at her price for canoes, down to what she keeps" {
+  var fleet = helpers.flour_kept_back([:market])
+  expect deals_in(Month(fleet), 360) == ["0: Afi > Sika, 5 flour of age 0 at 5"]
+  fleet.canoes[0].orders[Int(Good.flour)].switch_other_offers(false)
+  expect Month(fleet).deals.is_empty()
+}
+
+test "households can buy what she keeps from canoes" {
+  month = Month(helpers.flour_kept_back([:market, :home(:school)]))
+  expect deals_in(month, 360)
+    == ["0: Afi > Sika, 5 flour of age 0 at 5", "3: Afi > School, 3 flour of age 0 at 9"]
+  expect month.trader(:canoe(:afi), 360).coins == 112
+}
+
+test "she pays canoes more than makers, and counts all that's aboard toward her limit" {
+  month = Month(helpers.flour_topped_up())
+  expect deals_in(month, 360)
+    == ["0: Maize Mill > Afi, 4 flour of age 0 at 5", "3: Sika > Afi, 6 flour of age 0 at 8"]
+  expect [Paddler.afi, Paddler.sika].map(it => month.trader(:canoe(it), 360).coins) == [32, 68]
+}
+
+test "her price for canoes is marked down too, and it's the freshest fish that she keeps" {
+  month = Month(helpers.fish_for_canoes())
+  expect deals_in(month, 24).filter(deal => deal.contains("Sika")) == [
+    "0: Afi > Sika, 2 fish of age 0 at 5",
+    "7: Afi > Sika, 6 fish of age 0 at 5",
+    "19: Afi > Sika, 6 fish of age 1 at 4",
+  ]
+  expect month.trader(:canoe(:afi), 20).items == List.filled(4, Item { good: :fish, made_on: 1 })
+}
+
+test "turning on every switch for the first time changes nothing in the month" {
+  fleet = sample_plan(each(Kind.busy, Kind.extreme, Kind.relay), each(0..8), :calm)
+  (before, after) = (Month(fleet), Month(helpers.with_every_switch_on(fleet)))
+  expect after.deals == before.deals and after.journeys == before.journeys
 }

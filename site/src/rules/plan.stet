@@ -34,6 +34,17 @@ pub const stake = 100
 
 pub type Load = Int where 0 <= it <= hold_size, "A canoe holds 0 to 16."
 
+// What a canoe offers other canoes for one good. She sells only while she has more than `keeps`.
+pub data CanoeOffers {
+  is_on: Bool = true,
+  buys: Bool = false,
+  buy_price: Price,
+  up_to: Load = 8,
+  sells: Bool = false,
+  sell_price: Price,
+  keeps: Load = 0,
+}
+
 // A canoe's instructions for one good. A price is remembered while its offer is switched off.
 pub data Order {
   cargo: Load = 0,
@@ -42,6 +53,35 @@ pub data Order {
   up_to: Load = 8,
   sells: Bool = false,
   sell_price: Price,
+  // This is none until it's first switched on. While it's on, the offers above are for households.
+  to_canoes: CanoeOffers? = none,
+}
+
+pub fn Order.has_other_offers(self) -> Bool { @to_canoes?.is_on else false }
+
+// The offers that are in force when she meets another canoe.
+pub fn Order.at_meetings(self) -> CanoeOffers {
+  if @to_canoes is some(offers) and offers.is_on { return offers }
+  Order { buys, buy_price, up_to, sells, sell_price, .. } = self
+  CanoeOffers { buys, buy_price, up_to, sells, sell_price }
+}
+
+pub fn Order.switch_other_offers(edit self, is_on: Bool) {
+  claim @has_other_offers() == is_on
+  claim self == Order { ..old self, to_canoes: @to_canoes }
+
+  // The first time, switching them on changes no offer. After that, they're remembered.
+  claim if old @to_canoes is some(earlier) {
+    @to_canoes == CanoeOffers { ..earlier, is_on }
+  } else {
+    @at_meetings() == old @at_meetings() and (@to_canoes is none) == not is_on
+  }
+
+  if edit @to_canoes is some(offers) {
+    offers.is_on = is_on
+  } else if is_on {
+    @to_canoes = @at_meetings()
+  }
 }
 
 fn idle_order(good: Good) -> Order {
@@ -88,14 +128,25 @@ pub fn Canoe.is_ashore(self) -> Bool { @stops.is_empty() }
 
 pub fn Canoe.order(self, good: Good) -> Order { @orders[Int(good)] }
 
-pub fn Canoe.ask(self, good: Good) -> Ask? {
+pub fn Canoe.ask_of_houses(self, good: Good) -> Ask? {
   order = @order(good)
   if order.sells { Ask { price: order.sell_price, marks_down: @marks_down } } else { none }
 }
 
-pub fn Canoe.bid(self, good: Good) -> Bid? {
+pub fn Canoe.bid_to_houses(self, good: Good) -> Bid? {
   order = @order(good)
   if order.buys { Bid { price: order.buy_price, up_to: order.up_to } } else { none }
+}
+
+pub fn Canoe.ask_of_canoes(self, good: Good) -> Ask? {
+  offers = @order(good).at_meetings()
+  if not offers.sells { return none }
+  Ask { price: offers.sell_price, marks_down: @marks_down, keeps: offers.keeps }
+}
+
+pub fn Canoe.bid_to_canoes(self, good: Good) -> Bid? {
+  offers = @order(good).at_meetings()
+  if offers.buys { Bid { price: offers.buy_price, up_to: offers.up_to } } else { none }
 }
 
 pub fn Canoe.cargo(self) -> Int { @orders.sum(order => order.cargo) }

@@ -4,7 +4,7 @@
 import ./calendar { Day, Hour, day_of, days_a_month }
 import ./goods { Good, fish_life, worth }
 import ./market { Market }
-import ./plan { Paddler, Plan }
+import ./plan { CanoeOffers, Paddler, Plan }
 import ./records { Deal, Party }
 import ./season { Season }
 import ./timetable { Step }
@@ -54,45 +54,63 @@ pub spec fn is_fair_opening(plan: Plan, market: Market) -> Bool {
   }
 }
 
-pub spec fn sells(plan: Plan, seller: Party, good: Good) -> Bool {
+// A canoe's other offers for this good, if they're switched on and it's a canoe that she's facing.
+spec fn other_offers(plan: Plan, paddler: Paddler, facing: Party, good: Good) -> CanoeOffers? {
+  offers = try plan.canoes[Int(paddler)].orders[Int(good)].to_canoes
+  if offers.is_on and facing is :canoe(_) { offers } else { none }
+}
+
+pub spec fn sells(plan: Plan, seller: Party, buyer: Party, good: Good) -> Bool {
   match seller {
     :home(home) => home.makes == good
-    :canoe(paddler) => plan.canoes[Int(paddler)].orders[Int(good)].sells
+    :canoe(paddler) => other_offers(plan, paddler, buyer, good)?.sells
+      else plan.canoes[Int(paddler)].orders[Int(good)].sells
   }
 }
 
-pub spec fn buys(plan: Plan, buyer: Party, good: Good) -> Bool {
+pub spec fn buys(plan: Plan, seller: Party, buyer: Party, good: Good) -> Bool {
   match buyer {
     :home(home) => home.makes != good
-    :canoe(paddler) => plan.canoes[Int(paddler)].orders[Int(good)].buys
+    :canoe(paddler) => other_offers(plan, paddler, seller, good)?.buys
+      else plan.canoes[Int(paddler)].orders[Int(good)].buys
   }
 }
 
 // The least that a seller takes for an item of this age.
-pub spec fn least(plan: Plan, seller: Party, good: Good, age: Int) -> Int {
+pub spec fn least(plan: Plan, seller: Party, buyer: Party, good: Good, age: Int) -> Int {
   :canoe(paddler) = seller else return worth(usual_ask(good), good, age)
   canoe = plan.canoes[Int(paddler)]
-  price = canoe.orders[Int(good)].sell_price
+  price = other_offers(plan, paddler, buyer, good)?.sell_price else canoe.orders[Int(good)].sell_price
   if canoe.marks_down { worth(price, good, age) } else { price }
 }
 
 // The most that a buyer who already has `held` pays for one more, of this age.
-pub spec fn most(plan: Plan, buyer: Party, good: Good, age: Int, held: Int) -> Int {
+pub spec fn most(plan: Plan, seller: Party, buyer: Party, good: Good, age: Int, held: Int) -> Int {
   match buyer {
     :home(home) => {
       hunger = if held < eats(buyer, good, plan.season) { 3 } else { 0 }
       worth(usual_bid(good) + home.premium + hunger, good, age)
     }
-    :canoe(paddler) => worth(plan.canoes[Int(paddler)].orders[Int(good)].buy_price, good, age)
+    :canoe(paddler) => {
+      usual = plan.canoes[Int(paddler)].orders[Int(good)].buy_price
+      worth(other_offers(plan, paddler, seller, good)?.buy_price else usual, good, age)
+    }
   }
 }
 
 // A buyer stops once they have this many.
-pub spec fn wants(plan: Plan, buyer: Party, good: Good) -> Int {
+pub spec fn wants(plan: Plan, seller: Party, buyer: Party, good: Good) -> Int {
   match buyer {
     :home(home) => home.during(plan.season).room_for(good)
-    :canoe(paddler) => plan.canoes[Int(paddler)].orders[Int(good)].up_to
+    :canoe(paddler) => other_offers(plan, paddler, seller, good)?.up_to
+      else plan.canoes[Int(paddler)].orders[Int(good)].up_to
   }
+}
+
+// A seller stops once they're down to this many.
+pub spec fn keeps(plan: Plan, seller: Party, buyer: Party, good: Good) -> Int {
+  :canoe(paddler) = seller else return eats(seller, good, plan.season)
+  other_offers(plan, paddler, buyer, good)?.keeps else 0
 }
 
 // A household takes a canoe's offer. Two canoes split the difference, and the buyer keeps an odd
@@ -103,14 +121,14 @@ pub spec fn agreed(seller: Party, buyer: Party, ask: Int, bid: Int) -> Int {
 
 // Both sides have an offer that allows the deal, down to its last item.
 pub spec fn keeps_limits(plan: Plan, deal: Deal, seller_has: Int, buyer_has: Int) -> Bool {
-  ask = least(plan, deal.seller, deal.good, deal.age)
-  bid = most(plan, deal.buyer, deal.good, deal.age, buyer_has + deal.count - 1)
-  sells(plan, deal.seller, deal.good)
-    and buys(plan, deal.buyer, deal.good)
+  ask = least(plan, deal.seller, deal.buyer, deal.good, deal.age)
+  bid = most(plan, deal.seller, deal.buyer, deal.good, deal.age, buyer_has + deal.count - 1)
+  sells(plan, deal.seller, deal.buyer, deal.good)
+    and buys(plan, deal.seller, deal.buyer, deal.good)
     and ask <= deal.price <= bid
     and deal.price == agreed(deal.seller, deal.buyer, ask, bid)
-    and buyer_has + deal.count <= wants(plan, deal.buyer, deal.good)
-    and seller_has - deal.count >= eats(deal.seller, deal.good, plan.season)
+    and buyer_has + deal.count <= wants(plan, deal.seller, deal.buyer, deal.good)
+    and seller_has - deal.count >= keeps(plan, deal.seller, deal.buyer, deal.good)
 }
 
 // The seller's oldest go to the buyer with their date, the price goes the other way, and that's
@@ -255,14 +273,15 @@ pub spec fn can_sell(
 
   if not is_seated(market) { return false }
   (from, to) = (market.traders[seller.seat()], market.traders[buyer.seat()])
-  sells(plan, seller, good)
-    and buys(plan, buyer, good)
-    and from.count(good) > eats(seller, good, plan.season)
-    and to.count(good) < wants(plan, buyer, good)
+  sells(plan, seller, buyer, good)
+    and buys(plan, seller, buyer, good)
+    and from.count(good) > keeps(plan, seller, buyer, good)
+    and to.count(good) < wants(plan, seller, buyer, good)
     and to.items.size < to.capacity
     and any item in from.items {
       age = day_of(hour) - item.made_on
-      (ask, bid) = (least(plan, seller, good, age), most(plan, buyer, good, age, to.count(good)))
+      ask = least(plan, seller, buyer, good, age)
+      bid = most(plan, seller, buyer, good, age, to.count(good))
       item.good == good
         and is_oldest(item, from.items)
         and ask <= bid

@@ -3,7 +3,7 @@ import random
 import ./goods { Good }
 import ./helpers { plan_with }
 import ./month { Month }
-import ./plan { Canoe, Order, Paddler, Plan }
+import ./plan { Canoe, CanoeOffers, Order, Paddler, Plan }
 import ./records { Cause, Outcome, Party }
 import ./season { Season }
 
@@ -72,7 +72,28 @@ fn relay_canoe(edit dice: random.Rng) -> Canoe {
   canoe
 }
 
-pub type Kind = busy | extreme | relay
+// She's a relay with other offers to canoes for most goods, a few of which are switched off again.
+fn dealer_canoe(edit dice: random.Rng) -> Canoe {
+  var canoe = relay_canoe(edit dice)
+  for good in Good.all {
+    if dice.below(5) == 0 { continue }
+    to_canoes = CanoeOffers {
+      is_on: dice.below(5) > 0,
+      buys: dice.below(4) > 0,
+      buy_price: leaning_to_ends(edit dice, 1, 20),
+      up_to: leaning_to_ends(edit dice, 0, 16),
+      sells: dice.below(4) > 0,
+      sell_price: leaning_to_ends(edit dice, 1, 20),
+      keeps: if dice.below(8) == 0 { 16 } else { dice.below(6) },
+    }
+
+    canoe.set_order(good, Order { ..canoe.order(good), to_canoes })
+  }
+
+  canoe
+}
+
+pub type Kind = busy | extreme | relay | dealer
 
 pub fn sample_plan(kind: Kind, seed: Int, season: Season) -> Plan {
   var dice = random.new(u64(seed))
@@ -80,6 +101,7 @@ pub fn sample_plan(kind: Kind, seed: Int, season: Season) -> Plan {
     :busy => busy_canoe(edit dice)
     :extreme => extreme_canoe(edit dice)
     :relay => relay_canoe(edit dice)
+    :dealer => dealer_canoe(edit dice)
   })
 
   Plan { ..plan_with(canoes), season }

@@ -11,11 +11,11 @@ spec fn are_their_terms(
 ) -> Bool {
   terms.good == good
     and terms.pricing == pricing(seller, buyer)
-    and terms.ask.keeps == promises.eats(seller, good, plan.season)
-    and terms.bid.up_to == promises.wants(plan, buyer, good)
+    and terms.ask.keeps == promises.keeps(plan, seller, buyer, good)
+    and terms.bid.up_to == promises.wants(plan, seller, buyer, good)
     and every age: Int {
-      terms.least(age) == promises.least(plan, seller, good, age)
-        and terms.most(age) == promises.most(plan, buyer, good, age, buyer_has)
+      terms.least(age) == promises.least(plan, seller, buyer, good, age)
+        and terms.most(age) == promises.most(plan, seller, buyer, good, age, buyer_has)
     }
 }
 

@@ -93,10 +93,10 @@ proof fn hour_is_fresh(month: Month, hour: Hour) {
 
 spec fn is_sound(plan: Plan, deal: Deal) -> Bool {
   is_fresh_deal(deal)
-    and promises.sells(plan, deal.seller, deal.good)
-    and promises.buys(plan, deal.buyer, deal.good)
-    and promises.least(plan, deal.seller, deal.good, deal.age) <= deal.price
-    and deal.price <= promises.most(plan, deal.buyer, deal.good, deal.age, 0)
+    and promises.sells(plan, deal.seller, deal.buyer, deal.good)
+    and promises.buys(plan, deal.seller, deal.buyer, deal.good)
+    and promises.least(plan, deal.seller, deal.buyer, deal.good, deal.age) <= deal.price
+    and deal.price <= promises.most(plan, deal.seller, deal.buyer, deal.good, deal.age, 0)
 }
 
 proof fn hour_is_sound(month: Month, hour: Hour) {
