@@ -5,7 +5,7 @@ import widgets/toasts
 import ./clock
 import ./rules/goods { Good }
 import ./rules/month { Month }
-import ./rules/plan { Canoe, Order, Paddler, Plan, Stop }
+import ./rules/plan { Canoe, CanoeOffers, Order, Paddler, Plan, Stop }
 import ./rules/saved { Saved, read_saved }
 import ./rules/season { Season }
 
@@ -123,6 +123,10 @@ pub fn change_order(good: Good, change: pure fn(edit Order)) {
     change(edit order)
     canoe.set_order(good, order)
   })
+}
+
+pub fn change_canoe_offers(good: Good, change: pure fn(edit CanoeOffers)) {
+  change_order(good, order => if edit order.to_canoes is some(offers) { change(edit offers) })
 }
 
 pub fn set_marks_down(is_on: Bool) { change_canoe(canoe => canoe.marks_down = is_on) }

@@ -95,7 +95,8 @@ test "two tabs share a plan, and neither can undo the other's work" {
   expect first.is_disabled("Undo")
 }
 
-// What another tab would have saved, after changing Afi's round, fish and cargo, and Sika's flour.
+// What another tab would have saved, after changing Afi's round, offers and cargo, and Sika's
+// flour.
 fn work_done_elsewhere() -> Text {
   var theirs = starter_plan(:calm)
   theirs.canoes[0].toggle_stop(:home(:mill))
@@ -108,6 +109,7 @@ fn work_done_elsewhere() -> Text {
     sell_price: 11,
   })
 
+  theirs.canoes[0].orders[2].switch_other_offers(true)
   theirs.canoes[1].orders[2].sell_price = 9
   json.encode(Saved { plans: [theirs] })
 }
@@ -124,6 +126,8 @@ test "a tab that slept through another's changes doesn't erase them" {
 const buttons = [
   "Buy fish",
   "Sell fish",
+  "Other offers to canoes for fish",
+  "Sell flour to canoes",
   "Afi calls at School",
   "Remove Guesthouse",
   "Start from Guesthouse",
@@ -134,6 +138,7 @@ const number_fields = [
   "Most fish aboard",
   "Selling price of fish",
   "Starting fish",
+  "Keeping flour from canoes",
 ]
 
 type Change = click(Text) | number(Text) | markdown | reorder | copy_sika | start_over | link | undo
@@ -161,6 +166,7 @@ test "any change, and undoing it, ends the same whether or not the tab had heard
     each(buttons.map(it => Change.click(it)) + number_fields.map(it => Change.number(it)) + others)
   outcomes = [true, false].map(is_heard => {
     tab = open_tab("/", browser: "{is_heard}")
+    tab.click("Other offers to canoes for flour")
     tab.click("Buy firewood")
     tab.store(:local, "market-rounds", work_done_elsewhere(), is_heard: is_heard)
     wait(1s)

@@ -1,4 +1,6 @@
 import test_tabs { BrowserTab, css, open_tab, role }
+import ./rules/link
+import ./rules/plan { Plan }
 
 // Types in a field and presses Enter, which is when a number takes effect.
 pub fn enter(tab: BrowserTab, field: Str, text: Str) {
@@ -22,6 +24,12 @@ pub fn open_shuttle() -> BrowserTab {
   enter(tab, "Starting flour", "0")
   enter(tab, "Buying price of flour", "5")
   enter(tab, "Selling price of flour", "7")
+  tab
+}
+
+pub fn open_plan(plan: Plan) -> BrowserTab {
+  tab = open_tab("/#{link.write(plan)}")
+  tab.click("Open it")
   tab
 }
 

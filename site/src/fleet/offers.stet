@@ -2,7 +2,7 @@
 import ../art { GoodIcon }
 import ../game
 import ../rules/goods { Good, Price, fish_life, worth }
-import ../rules/plan { Order, hold_size }
+import ../rules/plan { CanoeOffers, Load, Order, hold_size }
 import ../rules/town { usual_ask, usual_bid }
 
 pub view Offers() {
@@ -20,17 +20,12 @@ view Offer(good: Good) {
       <strong><GoodIcon good={good}/>" {good.label}"</strong>
       <small>"makers ask {usual_ask(good)}, most houses pay up to {usual_bid(good)}"</small>
     </div>
-    <div class="line" class.off={not @order.buys}>
-      <label>
-        <input
-          type="checkbox"
-          aria-label="Buy {good.name}"
-          checked={@order.buys}
-          on.change={game.change_order(good, it => it.buys = checked)}
-        />
-        "Buy"
-      </label>
-      "at"
+    <Line
+      verb="Buy"
+      label="Buy {good.name}"
+      is_on={@order.buys}
+      on.tick={game.change_order(good, it => it.buys = value)}
+    >
       <PriceField
         label="Buying price of {good.name}"
         price={@order.buy_price}
@@ -38,27 +33,19 @@ view Offer(good: Good) {
         on.set={game.change_order(good, it => it.buy_price = value)}
       />
       "until she has"
-      <input
-        type="number"
-        aria-label="Most {good.name} aboard"
-        min="0"
-        max={hold_size}
-        disabled={not @order.buys}
-        value={@order.up_to}
-        on.change={game.change_order(good, it => it.up_to = value)}
+      <LoadField
+        label="Most {good.name} aboard"
+        count={@order.up_to}
+        is_on={@order.buys}
+        on.set={game.change_order(good, it => it.up_to = value)}
       />
-    </div>
-    <div class="line" class.off={not @order.sells}>
-      <label>
-        <input
-          type="checkbox"
-          aria-label="Sell {good.name}"
-          checked={@order.sells}
-          on.change={game.change_order(good, it => it.sells = checked)}
-        />
-        "Sell"
-      </label>
-      "at"
+    </Line>
+    <Line
+      verb="Sell"
+      label="Sell {good.name}"
+      is_on={@order.sells}
+      on.tick={game.change_order(good, it => it.sells = value)}
+    >
       <PriceField
         label="Selling price of {good.name}"
         price={@order.sell_price}
@@ -66,10 +53,81 @@ view Offer(good: Good) {
         on.set={game.change_order(good, it => it.sell_price = value)}
       />
       if good == :fish and @order.sells { <Markdown price={@order.sell_price}/> }
-    </div>
+    </Line>
     <div class="cautions">
       if caution(@order, good) is some(text) { <p class="caution">{text}</p> }
     </div>
+    <label class="other-offers">
+      <input
+        type="checkbox"
+        role="switch"
+        aria-label="Other offers to canoes for {good.name}"
+        checked={@order.has_other_offers()}
+        on.change={game.change_order(good, it => it.switch_other_offers(checked))}
+      />
+      "Other offers to canoes"
+    </label>
+    if @order.has_other_offers() { <ToCanoes good={good} offers={@order.at_meetings()}/> }
+  </div>
+}
+
+view ToCanoes(good: Good, offers: CanoeOffers) {
+  <div class="to-canoes">
+    <small>"The offers above are for houses, and these for canoes."</small>
+    <Line
+      verb="Buy"
+      label="Buy {good.name} from canoes"
+      is_on={offers.buys}
+      on.tick={game.change_canoe_offers(good, it => it.buys = value)}
+    >
+      <PriceField
+        label="Buying price of {good.name} from canoes"
+        price={offers.buy_price}
+        is_on={offers.buys}
+        on.set={game.change_canoe_offers(good, it => it.buy_price = value)}
+      />
+      "until she has"
+      <LoadField
+        label="Most {good.name} aboard when buying from canoes"
+        count={offers.up_to}
+        is_on={offers.buys}
+        on.set={game.change_canoe_offers(good, it => it.up_to = value)}
+      />
+    </Line>
+    <Line
+      verb="Sell"
+      label="Sell {good.name} to canoes"
+      is_on={offers.sells}
+      on.tick={game.change_canoe_offers(good, it => it.sells = value)}
+    >
+      <PriceField
+        label="Selling price of {good.name} to canoes"
+        price={offers.sell_price}
+        is_on={offers.sells}
+        on.set={game.change_canoe_offers(good, it => it.sell_price = value)}
+      />
+      "keeping"
+      <LoadField
+        label="Keeping {good.name} from canoes"
+        count={offers.keeps}
+        is_on={offers.sells}
+        on.set={game.change_canoe_offers(good, it => it.keeps = value)}
+      />
+      if good == :fish and offers.sells {
+        <Markdown price={offers.sell_price} is_to_canoes={true}/>
+      }
+    </Line>
+  </div>
+}
+
+view Line(verb: Str, label: Str, is_on: Bool, on.tick: Bool, children: view()) {
+  <div class="line" class.off={not is_on}>
+    <label>
+      <input type="checkbox" aria-label={label} checked={is_on} on.change={on.tick(checked)}/>
+      {verb}
+    </label>
+    "at"
+    children()
   </div>
 }
 
@@ -85,7 +143,20 @@ view PriceField(label: Str, price: Price, is_on: Bool, on.set: Price) {
   />
 }
 
-view Markdown(price: Price) {
+view LoadField(label: Str, count: Load, is_on: Bool, on.set: Load) {
+  <input
+    type="number"
+    aria-label={label}
+    min="0"
+    max={hold_size}
+    disabled={not is_on}
+    value={count}
+    on.change={on.set(value)}
+  />
+}
+
+// It's one choice, which is shown beside each of her selling prices.
+view Markdown(price: Price, is_to_canoes: Bool = false) {
   live later = List.filled_by(fish_life - 1, day => "{worth(price, :fish, day + 1)}")
 
   <label class="markdown">
@@ -95,20 +166,24 @@ view Markdown(price: Price) {
       on.change={game.set_marks_down(checked)}
     />
     "then {@later.join(", ")} as it ages"
+    if is_to_canoes { <span class="sr-only">" (to canoes)"</span> }
   </label>
 }
 
 // Such an order is allowed, since a canoe may have her reasons, but it's more often a slip.
 fn caution(order: Order, good: Good) -> Str? {
   if order.buys and order.buy_price < usual_ask(good) { return "That’s less than its makers ask." }
-  if (order.buys or order.cargo > 0) and not order.sells {
-    return "She’ll carry it, but never sell it."
-  }
-
-  if order.sells and not order.buys and order.cargo == 0 { return "She’ll have none to sell." }
-  if order.buys and order.sells and order.sell_price <= order.buy_price {
-    return "She asks no more than she’ll pay."
-  }
-
+  afloat = order.at_meetings()
+  pays = highest([(order.buys, order.buy_price), (afloat.buys, afloat.buy_price)])
+  asks = highest([(order.sells, order.sell_price), (afloat.sells, afloat.sell_price)])
+  has_any = pays is not none or order.cargo > 0
+  ask = asks else return if has_any { "She’ll carry it, but never sell it." } else { none }
+  if not has_any { return "She’ll have none to sell." }
+  if pays is some(bid) and ask <= bid { return "She asks no more than she’ll pay." }
   none
+}
+
+// The highest price among the offers that are ticked.
+fn highest(offers: [(Bool, Price)]) -> Price? {
+  offers.filter(offer => offer.0).map(offer => offer.1).max()
 }

@@ -1,5 +1,8 @@
 import test_tabs { BrowserTab, css, open_tab, role, wait }
-import ../helpers { enter }
+import ../helpers { enter, open_plan }
+import ../rules/helpers as plans {
+  also_buying, also_selling, buying, carrying, fish_for_canoes, flour_kept_back, selling,
+}
 import ../rules/month { Month }
 import ../rules/records { Party }
 import ../rules/samples { Kind, sample_plan }
@@ -94,7 +97,12 @@ test "whatever a caution says comes true in the month that follows" {
       match caution(order, good) else continue {
         "That’s less than its makers ask." => expect order.buy_price < [4, 3, 5][Int(good)]
         "She’ll carry it, but never sell it." | "She’ll have none to sell." => expect not has_sold
-        "She asks no more than she’ll pay." => expect order.sell_price <= order.buy_price
+        "She asks no more than she’ll pay." => {
+          canoe = month.plan.canoe(paddler)
+          asks = [canoe.ask_of_houses(good), canoe.ask_of_canoes(good)].filter_map(it => it?.price)
+          bids = [canoe.bid_to_houses(good), canoe.bid_to_canoes(good)].filter_map(it => it?.price)
+          expect asks.size > 0 and asks.all(ask => bids.any(bid => ask <= bid))
+        }
         else => panic("say here what this caution promises")
       }
     }
@@ -133,4 +141,108 @@ test "the keyboard can find out how old the flour aboard is" {
   tab.press("tab")
   wait(1s)
   expect tab.texts(role(:tooltip)).any(tip => tip.contains("flour, 1 day old"))
+}
+
+const flour_switch = "Other offers to canoes for flour"
+
+// Her ticks and numbers for canoes, in the order that they're shown.
+fn flour_for_canoes(tab: BrowserTab) -> (Bool, Text, Text, Bool, Text, Text) {
+  (
+    tab.is_checked("Buy flour from canoes"),
+    tab.value("Buying price of flour from canoes"),
+    tab.value("Most flour aboard when buying from canoes"),
+    tab.is_checked("Sell flour to canoes"),
+    tab.value("Selling price of flour to canoes"),
+    tab.value("Keeping flour from canoes"),
+  )
+}
+
+test "offers to canoes match her others until they're first switched on, and are then remembered" {
+  tab = open_tab("/")
+  expect tab.count(css(".to-canoes")) == 0
+  enter(tab, "Selling price of flour", "11")
+  tab.click(flour_switch)
+  expect flour_for_canoes(tab) == (true, "8", "4", true, "11", "0")
+  enter(tab, "Selling price of flour to canoes", "5")
+  enter(tab, "Keeping flour from canoes", "3")
+  expect tab.value("Selling price of flour") == "11"
+
+  tab.click(flour_switch)
+  expect tab.count(css(".to-canoes")) == 0
+  enter(tab, "Buying price of flour", "6")
+  tab.reload()
+  tab.click(flour_switch)
+  expect flour_for_canoes(tab) == (true, "8", "4", true, "5", "3")
+}
+
+test "each price, limit and tick for canoes changes the month at once" {
+  // Afi's cargo leaves her 60 coins, and she sells Sika 5 flour at 5.
+  tab = open_plan(flour_kept_back([:market]))
+  tab.type("Time", "1")
+  expect coins(tab) == "85 coins"
+  enter(tab, "Keeping flour from canoes", "4")
+  expect coins(tab) == "80 coins"
+  enter(tab, "Selling price of flour to canoes", "6")
+  expect coins(tab) == "84 coins"
+  tab.click("Sell flour to canoes")
+  expect coins(tab) == "60 coins" and tab.is_disabled("Keeping flour from canoes")
+  tab.click("Undo")
+
+  tab.click("Sika")
+  tab.click(flour_switch)
+  expect coins(tab) == "76 coins"
+  enter(tab, "Buying price of flour from canoes", "10")
+  expect coins(tab) == "68 coins"
+  enter(tab, "Most flour aboard when buying from canoes", "1")
+  expect coins(tab) == "92 coins"
+  tab.click("Buy flour from canoes")
+  expect coins(tab) == "100 coins"
+}
+
+test "a number for canoes that's out of range changes nothing" {
+  (field, text) = each(
+    ("Keeping flour from canoes", "17"),
+    ("Keeping flour from canoes", "-1"),
+    ("Keeping flour from canoes", ""),
+    ("Selling price of flour to canoes", "0"),
+    ("Selling price of flour to canoes", "21"),
+  )
+  tab = open_plan(flour_kept_back([:market]))
+  before = tab.stored(:local, "market-rounds")
+  enter(tab, field, text)
+  expect tab.stored(:local, "market-rounds") == before
+}
+
+test "one who sells fish only to canoes isn't cautioned, and still chooses whether to mark it down" {
+  tab = open_plan(fish_for_canoes())
+  expect tab.count(css(".caution")) == 0
+
+  // On Day 2, Sika takes 6 day-old fish at 4, but none at 5.
+  tab.type("Time", "20")
+  marked_down = coins(tab)
+  tab.click("then 4, 3, 2 as it ages (to canoes)")
+  expect (marked_down, coins(tab)) == ("94 coins", "70 coins")
+  tab.click("Sell fish")
+  expect not tab.is_checked("then 16, 12, 8 as it ages")
+}
+
+test "the cautions count the offers to canoes while they're on, and only then" {
+  idle = Order { buy_price: 5, sell_price: 8 }
+  (never_sells, has_none) = ("She’ll carry it, but never sell it.", "She’ll have none to sell.")
+  no_margin = "She asks no more than she’ll pay."
+  cases: List<(Order, Str, Str)> = [
+    (also_selling(buying(5), 6, 0), "", never_sells),
+    (also_buying(selling(9), 3, 4), "", has_none),
+    (also_buying(idle, 5, 4), never_sells, ""),
+    (also_selling(idle, 5, 4), has_none, ""),
+    (also_selling(carrying(6, 6), 7, 0), "", no_margin),
+    (also_selling(buying(6), 6, 0), no_margin, never_sells),
+    (also_buying(carrying(5, 8), 8, 4), no_margin, ""),
+  ]
+
+  for (order, while_on, while_off) in cases {
+    var off = copy order
+    off.switch_other_offers(false)
+    expect (caution(order, :flour) else "", caution(off, :flour) else "") == (while_on, while_off)
+  }
 }
