@@ -4,7 +4,9 @@
 import ./goods { Good }
 import ./month { Month }
 import ./plan { Paddler, Plan, all_stops }
-import ./records { Cause, Deal, Journey, Outcome, Party, Shortage, Spoilage, all_parties }
+import ./records {
+  Cause, Deal, Hitch, Journey, Meeting, Miss, Outcome, Party, Shortage, Spoilage, all_parties,
+}
 import ./samples { Kind, sample_plan }
 import ./season { Season }
 import ./town { Home }
@@ -37,6 +39,7 @@ data Books {
   deals: List<Deal> = [],
   shortages: List<Shortage> = [],
   spoilage: List<Spoilage> = [],
+  meetings: List<Meeting> = [],
   // What ended the last attempt to sell each good to each household.
   last_snags: Map<(Home, Good), Snag> = Map(),
   // All that a canoe might say about an hour in which she made no trade.
@@ -44,13 +47,14 @@ data Books {
 }
 
 // What stops a sale, and how the ledger puts it. If several apply, the first is named.
-table Snag | for_house: Cause | for_seller: Outcome | for_buyer: Outcome {
-  full     | :long_wait       | :house_full         | :hold_full
-  enough   | :long_wait       | :house_full         | :has_enough
-  empty    | :sold_out        | :hold_empty         | :house_empty
-  stale    | :held_up         | :held_up            | :held_up
-  dear     | :too_dear        | :prices_apart       | :prices_apart
-  poor     | :no_coins        | :house_poor         | :purse_empty
+table Snag | for_house: Cause | for_seller: Outcome | for_buyer: Outcome | for_meeting: Hitch {
+  full     | :long_wait       | :house_full         | :hold_full         | :hold_full
+  enough   | :long_wait       | :house_full         | :has_enough        | :has_enough
+  empty    | :sold_out        | :hold_empty         | :house_empty       | :had_none
+  kept     | :sold_out        | :hold_empty         | :house_empty       | :kept_back
+  stale    | :held_up         | :held_up            | :held_up           | :held_up
+  dear     | :too_dear        | :prices_apart       | :prices_apart      | :prices_apart
+  poor     | :no_coins        | :house_poor         | :purse_empty       | :no_coins
 }
 
 // A wasted journey is put down to the first of these that applies.
@@ -150,7 +154,8 @@ fn Books.sell(edit self, seller: Party, buyer: Party, good: Good, hour: Int) -> 
     bid = try @buying(seller, buyer, good)
     if buyer is :canoe(_) and @accounts[to].stock.sum(days => days.size) == 16 { return :full }
     if @accounts[to].stock[shelf].size >= bid.count { return :enough }
-    if @accounts[from].stock[shelf].size <= ask.count { return :empty }
+    if @accounts[from].stock[shelf].is_empty() { return :empty }
+    if @accounts[from].stock[shelf].size <= ask.count { return :kept }
     age = hour / 12 - @accounts[from].stock[shelf][0]
     (least, most) = (ask.limit(good, age), bid.limit(good, age))
     if least > most {
@@ -209,16 +214,26 @@ fn Books.enter_meeting(edit self, first: Paddler, second: Paddler, hour: Int) {
   var sellers = Map<Good, Paddler>()
   loop {
     before_round = @deals.size
+    var misses = List<Miss>()
     for good in Good.all {
       for (seller, buyer) in [(first, second), (second, first)] {
-        if sellers.get(good) == buyer { continue }
+        (from, to) = (Party.canoe(seller), Party.canoe(buyer))
+        if @selling(from, to, good) is none or @buying(from, to, good) is none { continue }
+        if sellers.get(good) == buyer {
+          misses.push(Miss { seller, good, why: :other_way })
+          continue
+        }
+
         before = @deals.size
-        _ = @sell(:canoe(seller), :canoe(buyer), good, hour)
+        snag = @sell(from, to, good, hour) else panic("both have an offer")
         if @deals.size > before { sellers[good] = seller }
+        if not sellers.has(good) { misses.push(Miss { seller, good, why: snag.for_meeting }) }
       }
     }
 
-    if @deals.size == before_round { return }
+    if @deals.size > before_round { continue }
+    @meetings.push(Meeting { hour, one: first, other: second, has_deal: sellers.size > 0, misses })
+    return
   }
 }
 
@@ -339,10 +354,11 @@ pub fn audit(month: Month) {
   expect one_by_one(month.deals) == books.deals
   expect month.shortages == books.shortages
   expect month.spoilage == books.spoilage
+  expect month.meetings == books.meetings
   expect month.journeys == Paddler.all.flat_map(paddler => books.journeys(month, paddler))
 }
 
-test "every deal, night and journey of a sample month agrees with the auditor's books" {
+test "every deal, night, meeting and journey of a sample month agrees with the auditor's books" {
   month = Month(sample_plan(each(Kind.all), each(0..samples.seeds), each(Season.all)))
   expect month.deals.size > 0
   audit(month)

@@ -4,7 +4,7 @@ import ./goods { Good }
 import ./market { Market }
 import ./plan { Paddler, Plan }
 import ./promises { Session, can_sell, is_between, is_fair_deal, is_seated }
-import ./records { Cause, Deal, Outcome, Party }
+import ./records { Cause, Deal, Hitch, Meeting, Miss, Outcome, Party }
 import ./town { Home }
 import ./trade { Refusal, Terms }
 
@@ -122,7 +122,7 @@ fn Trading.round_of_call(
 }
 
 // A meeting goes round until a whole round makes no sale, as a call does.
-pub fn Trading.meet(edit self, plan: Plan, one: Paddler, other: Paddler, hour: Hour) -> Outcome {
+pub fn Trading.meet(edit self, plan: Plan, one: Paddler, other: Paddler, hour: Hour) -> Meeting {
   proved require @is_in_order(plan, hour) and @session().finishes_business(plan, hour)
   claim @has_added(old self, plan, hour, :canoe(one), :canoe(other))
   claim @session().finishes_business(plan, hour)
@@ -134,41 +134,67 @@ pub fn Trading.meet(edit self, plan: Plan, one: Paddler, other: Paddler, hour: H
   deals_before = @deals.size
   loop {
     deals_so_far = @deals.size
-    @round_of_meeting(plan, one, other, hour)
+    misses = @round_of_meeting(plan, one, other, hour)
     if @deals.size == deals_so_far {
       proof business_is_finished(old self, self, plan, hour, :canoe(one), :canoe(other))
-      return if @deals.size > deals_before { :traded } else { :no_deal }
+      return Meeting { hour, one, other, has_deal: @deals.size > deals_before, misses }
     }
   }
 }
 
-fn Trading.round_of_meeting(edit self, plan: Plan, one: Paddler, other: Paddler, hour: Hour) {
+fn Trading.round_of_meeting(
+  edit self,
+  plan: Plan,
+  one: Paddler,
+  other: Paddler,
+  hour: Hour,
+) -> List<Miss> {
   proved require @is_in_order(plan, hour)
   claim @goes_on_from(old self, plan, hour, :canoe(one), :canoe(other))
   claim if @deals.size == old @deals.size {
     @session().leaves_no_sale(plan, hour, @market, :canoe(one), :canoe(other))
   }
 
+  var misses = List<Miss>()
   for done, good in Good.all {
     invariant @deals.size > old @deals.size
       or (@cannot_sell_first(done, plan, hour, :canoe(one), :canoe(other))
         and @cannot_sell_first(done, plan, hour, :canoe(other), :canoe(one)))
 
-    @offer(plan, :canoe(one), :canoe(other), good, hour)
-    @offer(plan, :canoe(other), :canoe(one), good, hour)
+    if @offer(plan, one, other, good, hour) is some(miss) { misses.push(miss) }
+    if @offer(plan, other, one, good, hour) is some(miss) { misses.push(miss) }
   }
+
+  misses
 }
 
-// A good goes only the way that it first went, so that it's never sold straight back. Two canoes
-// meet at most once an hour, so this hour's deals between them are this meeting's.
-fn Trading.offer(edit self, plan: Plan, seller: Party, buyer: Party, good: Good, hour: Hour) {
-  proved require @is_in_order(plan, hour) and seller is :canoe(_) and buyer is :canoe(_)
-  claim @goes_on_from(old self, plan, hour, seller, buyer)
-  claim @session().would_undo(seller, buyer, good)
-    or not can_sell(plan, hour, @market, seller, buyer, good)
+// A good goes only the way that it first went, so that it's never sold straight back. The result
+// says why, if their offers match and she has sold none of it at this meeting.
+fn Trading.offer(
+  edit self,
+  plan: Plan,
+  seller: Paddler,
+  buyer: Paddler,
+  good: Good,
+  hour: Hour,
+) -> Miss? {
+  proved require @is_in_order(plan, hour)
+  claim @goes_on_from(old self, plan, hour, :canoe(seller), :canoe(buyer))
+  claim @session().would_undo(:canoe(seller), :canoe(buyer), good)
+    or not can_sell(plan, hour, @market, :canoe(seller), :canoe(buyer), good)
 
-  if @deals.any(deal => (deal.seller, deal.buyer, deal.good) == (buyer, seller, good)) { return }
-  _ = @sell_all(plan, seller, buyer, good, hour)
+  if @has_sold(buyer, seller, good) {
+    if not plan.offers_match(seller, buyer, good) { return none }
+    return Miss { seller, good, why: :other_way }
+  }
+
+  refusal = try @sell_all(plan, :canoe(seller), :canoe(buyer), good, hour)
+  if @has_sold(seller, buyer, good) { none } else { Miss { seller, good, why: hitch_of(refusal) } }
+}
+
+// Two canoes meet at most once an hour, so this hour's deals between them are this meeting's.
+fn Trading.has_sold(self, seller: Paddler, buyer: Paddler, good: Good) -> Bool {
+  @deals.any(it => it.seller == :canoe(seller) and it.buyer == :canoe(buyer) and it.good == good)
 }
 
 // Sells one item after another, and returns what stopped it, or none if either side has no offer.
@@ -273,6 +299,7 @@ table cause_of(refusal: Refusal) -> Cause {
   :no_room      => :long_wait
   :has_enough   => :long_wait
   :sold_out     => :sold_out
+  :kept_back    => :sold_out
   :held_up      => :held_up
   :prices_apart => :too_dear
   :no_coins     => :no_coins
@@ -282,6 +309,7 @@ table outcome_of_selling(refusal: Refusal) -> Outcome {
   :no_room      => :house_full
   :has_enough   => :house_full
   :sold_out     => :hold_empty
+  :kept_back    => :hold_empty
   :held_up      => :held_up
   :prices_apart => :prices_apart
   :no_coins     => :house_poor
@@ -291,7 +319,18 @@ table outcome_of_buying(refusal: Refusal) -> Outcome {
   :no_room      => :hold_full
   :has_enough   => :has_enough
   :sold_out     => :house_empty
+  :kept_back    => :house_empty
   :held_up      => :held_up
   :prices_apart => :prices_apart
   :no_coins     => :purse_empty
+}
+
+table hitch_of(refusal: Refusal) -> Hitch {
+  :no_room      => :hold_full
+  :has_enough   => :has_enough
+  :sold_out     => :had_none
+  :kept_back    => :kept_back
+  :held_up      => :held_up
+  :prices_apart => :prices_apart
+  :no_coins     => :no_coins
 }

@@ -62,9 +62,9 @@ test "a call that comes to nothing says why" {
 test "two canoes split the difference, whichever of them is selling" {
   fleet = plan_with([afloat(:flour, buying(9, up_to: 3)), afloat(:flour, selling(5, cargo: 8))])
   var trading = opening(fleet)
-  expect trading.meet(fleet, :afi, :sika, 0) == :traded
+  expect trading.meet(fleet, :afi, :sika, 0).outcome() == :traded
   expect sold(trading) == ["Sika > Afi: 3 at 7"]
-  expect trading.meet(fleet, :afi, :sika, 1) == :no_deal
+  expect trading.meet(fleet, :afi, :sika, 1).outcome() == :no_deal
 }
 
 test "two canoes don't sell a good straight back" {
@@ -110,4 +110,49 @@ test "a call goes round as often as it takes, and its last round gives the reaso
   (flour, fish) = ("Afi > Reed End: 1 at 4", "Reed End > Afi: 1 at 4")
   expect sold(trading) == [flour, fish, flour, fish, flour, fish, flour]
   expect trading.cause(:reed_end, :flour) == :long_wait
+}
+
+test "a meeting gives the first reason that applies to each sale that wasn't made" {
+  // Each case mends the one fault that the case before it was blamed on.
+  for (cargo, keeps, bid, up_to, firewood, why) in [
+    (0, 2, 4, 0, 16, Hitch.hold_full),
+    (0, 2, 4, 0, 0, Hitch.has_enough),
+    (0, 2, 4, 8, 0, Hitch.had_none),
+    (2, 2, 4, 8, 0, Hitch.kept_back),
+    (3, 2, 4, 8, 0, Hitch.prices_apart),
+    (3, 2, 5, 8, 0, Hitch.no_coins),
+  ] {
+    fleet = plan_with([
+      afloat(:flour, helpers.also_selling(selling(1, cargo: cargo), 5, keeps)),
+      afloat(:flour, buying(bid, up_to: up_to)),
+    ])
+
+    var traders = fleet.opening(), sika = trade.Trader(4, 16)
+    sika.store(goods.Item { good: :firewood, made_on: 0 }, firewood)
+    traders[Party.canoe(:sika).seat()] = sika
+    var trading = Trading(Market(traders))
+    expect trading.meet(fleet, :afi, :sika, 0).misses == [Miss { seller: :afi, good: :flour, why }]
+  }
+}
+
+test "a meeting's reason comes from its last round" {
+  // In the first round Afi has no fish. In the last, it has gone the other way.
+  fleet = plan_with([afloat(:fish, carrying(6, 4)), afloat(:fish, carrying(6, 4, cargo: 8))])
+  var trading = opening(fleet)
+  expect trading.meet(fleet, :afi, :sika, 0).misses
+    == [Miss { seller: :afi, good: :fish, why: :other_way }]
+}
+
+test "an old fish holds up fresher ones at a meeting, as it does at a house" {
+  firm = plan.Canoe {
+    ..afloat(:fish, helpers.also_selling(selling(1, cargo: 1), 5, 1)),
+    marks_down: false,
+  }
+
+  for (bid, why) in [(5, Hitch.held_up), (4, Hitch.prices_apart)] {
+    fleet = plan_with([firm, afloat(:fish, buying(bid))])
+    var trading = opening(fleet)
+    trading.market.store(Party.canoe(:afi).seat(), goods.Item { good: :fish, made_on: 1 }, 1)
+    expect trading.meet(fleet, :afi, :sika, 12).misses == [Miss { seller: :afi, good: :fish, why }]
+  }
 }

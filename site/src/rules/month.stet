@@ -8,7 +8,7 @@ import ./plan { CanoeOffers, Order, Paddler, Plan }
 import ./promises {
   Session, can_meet, eats, is_fair_hour, is_fair_night, is_fair_opening, is_seated, makes,
 }
-import ./records { Deal, Journey, Outcome, Party, Shortage, Spoilage, all_parties }
+import ./records { Deal, Journey, Meeting, Outcome, Party, Shortage, Spoilage, all_parties }
 import ./season { Season }
 import ./timetable { Step, do_meet, timetable }
 import ./town { Home }
@@ -27,6 +27,7 @@ pub type Month {
   pub readonly shortages: List<Shortage>,
   pub readonly spoilage: List<Spoilage>,
   pub readonly journeys: List<Journey>,
+  pub readonly meetings: List<Meeting>,
   // Each hour's deals, with the market between one and the next.
   sessions: ProofOnly<List<Session>>,
 }
@@ -63,12 +64,13 @@ pub fn Month.new(take plan: Plan) -> Month {
 
   var markets: List<Market> = [trading.market], outcomes = List<List<Outcome>>()
   var deals = List<Deal>(), shortages = List<Shortage>(), spoilage = List<Spoilage>()
+  var meetings = List<Meeting>()
   spec var sessions = List<Session>()
   for hour in 0..hours_a_month {
     invariant markets.size == hour + 1 and sessions.size == hour
     invariant identical(markets[hour], trading.market) and is_seated(trading.market)
 
-    outcomes.push(pass_hour(edit trading, plan, timetables, hour))
+    outcomes.push(pass_hour(edit trading, edit meetings, plan, timetables, hour))
     deals.extend(trading.deals)
     spec session = trading.session()
     spec sessions.push(session)
@@ -91,6 +93,7 @@ pub fn Month.new(take plan: Plan) -> Month {
     shortages,
     spoilage,
     journeys,
+    meetings,
     sessions: proof_only(sessions),
   }
 }
@@ -179,6 +182,7 @@ fn open_market(plan: Plan) -> Market {
 // Calls come first, and then meetings. The result says how the hour went for each canoe.
 fn pass_hour(
   edit trading: Trading,
+  edit meetings: List<Meeting>,
   plan: Plan,
   timetables: [List<Step>],
   hour: Hour,
@@ -213,10 +217,12 @@ fn pass_hour(
       }
 
       if not do_meet(timetables[Int(one)][hour], timetables[Int(other)][hour], hour) { continue }
-      outcome = trading.meet(plan, one, other, hour)
+      meeting = trading.meet(plan, one, other, hour)
       for paddler in [one, other] {
-        outcomes[Int(paddler)] = outcomes[Int(paddler)].or_better(outcome)
+        outcomes[Int(paddler)] = outcomes[Int(paddler)].or_better(meeting.outcome())
       }
+
+      meetings.push(meeting)
     }
   }
 

@@ -105,6 +105,11 @@ pub Plan is Json
 
 pub fn Plan.canoe(self, paddler: Paddler) -> read Canoe { @canoes[Int(paddler)] }
 
+// When these two meet, one offers to sell this good and the other to buy it.
+pub fn Plan.offers_match(self, seller: Paddler, buyer: Paddler, good: Good) -> Bool {
+  @canoe(seller).ask_of_canoes(good) is not none and @canoe(buyer).bid_to_canoes(good) is not none
+}
+
 // Everyone on the first morning, in the order of their seats in the market.
 pub fn Plan.opening(self) -> List<Trader> {
   Home.all.map(home => home.during(@season).opening()) + @canoes.map(canoe => canoe.opening())

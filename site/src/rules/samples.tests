@@ -4,7 +4,7 @@ import ./goods { Good }
 import ./helpers { plan_with }
 import ./month { Month }
 import ./plan { Canoe, CanoeOffers, Order, Paddler, Plan }
-import ./records { Cause, Outcome, Party }
+import ./records { Cause, Hitch, Outcome, Party }
 import ./season { Season }
 
 // How many plans of each kind are tried in each season.
@@ -142,6 +142,9 @@ test "the sample months reach the corners of the game" {
   for cause in Cause.all {
     expect months.any(it => it.shortages.any(one => one.cause == cause))
   }
+
+  hitches = months.flat_map(month => month.meetings.flat_map(it => it.misses.map(miss => miss.why)))
+  for hitch in Hitch.all { expect hitches.has(hitch) }
 
   for outcome in Outcome.all {
     expect months.any(it => it.journeys.any(one => one.outcome == outcome))

@@ -125,7 +125,7 @@ fn Terms.price(self, age: Int) -> Price {
   }
 }
 
-pub type Refusal = no_room | has_enough | sold_out | held_up | prices_apart | no_coins
+pub type Refusal = no_room | has_enough | sold_out | kept_back | held_up | prices_apart | no_coins
 pub data Sale { item: Item, price: Price }
 
 // Sells one item, or fails with the reason and changes nothing.
@@ -140,6 +140,10 @@ pub fn sell_one(edit seller: Trader, edit buyer: Trader, terms: Terms, today: Da
 
   // A buyer is said to have no room only when there's none, for any good.
   claim (fails Refusal.no_room) == (old buyer.items.size == old buyer.capacity)
+
+  // A seller is said to have none only when that's so, and to keep it back only if she has some.
+  claim if fails Refusal.sold_out { old seller.count(terms.good) == 0 }
+  claim if fails Refusal.kept_back { 0 < old seller.count(terms.good) <= terms.ask.keeps }
 
   // A price that's held is blamed only when the buyer wouldn't pay it for anything in the stock.
   claim if fails Refusal.prices_apart and not terms.ask.marks_down {
@@ -171,7 +175,9 @@ pub fn sell_one(edit seller: Trader, edit buyer: Trader, terms: Terms, today: Da
   good = terms.good
   if buyer.items.size == buyer.capacity { fail Refusal.no_room }
   if buyer.count(good) >= terms.bid.up_to { fail Refusal.has_enough }
-  if seller.count(good) <= terms.ask.keeps { fail Refusal.sold_out }
+  in_stock = seller.count(good)
+  if in_stock == 0 { fail Refusal.sold_out }
+  if in_stock <= terms.ask.keeps { fail Refusal.kept_back }
   at = seller.find_oldest(good) else panic("a seller with stock has an oldest item")
   age = seller.items[at].age(today)
   if not terms.allows(age) {
