@@ -116,7 +116,7 @@ pub fn Ledger.losses(self) -> List<Loss> {
 }
 
 // A tie goes to the one that came first.
-fn commonest<T: Equal + Copy>(values: [T]) -> T? {
+pub fn commonest<T: Equal + Copy>(values: [T]) -> T? {
   values.min_by(value => -values.count(other => other == value))
 }
 
