@@ -49,7 +49,7 @@ test "nothing runs off the side of a phone" {
   tab.resize(360, 740)
   tab.click("Skip to the end")
   expect not tab.overflows_horizontally(css(".instructions"))
-  for leaf in ["Shortages", "Wasted journeys", "Money", "Spoiled fish", "Deals"] {
+  for leaf in ["Shortages", "Wasted journeys", "Money", "Spoiled fish", "Deals", "Meetings"] {
     tab.click(leaf)
     expect not tab.overflows_horizontally(css("html"))
   }
@@ -99,7 +99,7 @@ test "no number that's typed moves a control" {
 test "whatever has a tooltip can be reached by the keyboard" {
   tab = open_tab("/")
   tab.type("Time", "100")
-  for leaf in ["Shortages", "Wasted journeys", "Money", "Spoiled fish", "Deals"] {
+  for leaf in ["Shortages", "Wasted journeys", "Money", "Spoiled fish", "Deals", "Meetings"] {
     tab.click(leaf)
     expect tab.count(css("[data-tip]")) > 0
     expect tab.count(css(`[data-tip]:not(button, input, select, [tabindex="0"])`)) == 0

@@ -1,5 +1,5 @@
 section { display: grid; gap: 6px }
-.offer { display: grid; gap: 4px; padding-top: 6px; border-top: 1px solid var(--rule) }
+.offer { display: grid; gap: 4px; padding-block: 6px 2px; border-top: 1px solid var(--rule) }
 small { color: var(--muted-foreground) }
 
 .line { display: flex; flex-wrap: wrap; align-items: center; gap: 2px 6px }

@@ -4,6 +4,7 @@ import ../clock
 import ../words
 import ./daybook { Daybook }
 import ./journeys { Journeys }
+import ./meetings { Meetings }
 import ./money { Money }
 import ./shortages { Shortages }
 import ./spoiled { Spoiled }
@@ -14,6 +15,7 @@ table Leaf  | label: Str {
   money     | "Money"
   spoiled   | "Spoiled fish"
   deals     | "Deals"
+  meetings  | "Meetings"
 }
 
 pub view LedgerPages() {
@@ -28,6 +30,7 @@ pub view LedgerPages() {
     </header>
     <tabs.Tabs
       id="ledger"
+      class="leaves"
       aria-label="Ledger"
       items={Leaf.all}
       selected={@leaf}
@@ -42,6 +45,7 @@ pub view LedgerPages() {
         :money => <Money/>
         :spoiled => <Spoiled/>
         :deals => <Daybook/>
+        :meetings => <Meetings/>
       }
     </tabs.Panel>
   </section>
