@@ -113,7 +113,13 @@ pub fn change_canoe(change: pure fn(edit Canoe)) {
   change_plan(it => change(edit it.canoes[Int(chosen)]))
 }
 
-pub fn toggle_stop(stop: Stop) { change_canoe(canoe => canoe.toggle_stop(stop)) }
+// The limit is judged on the plan that's saved, since another tab may have filled her round.
+pub fn toggle_stop(stop: Stop) {
+  chosen = @paddler
+  change_plan(it => if not it.refuses_stop(chosen, stop) {
+    it.canoes[Int(chosen)].toggle_stop(stop)
+  })
+}
 
 pub fn start_from(stop: Stop) { change_canoe(canoe => canoe.start_from(stop)) }
 

@@ -1,7 +1,9 @@
 import json
 import random
 import test_tabs { BrowserTab, css, open_tab, wait }
-import ./helpers { enter, pick }
+import ./helpers { enter, open_plan, pick }
+import ./rules/earlier_plans { saved_earlier }
+import ./rules/goals { low_water_winner }
 import ./rules/link
 import ./rules/starter { starter_plan }
 
@@ -79,6 +81,17 @@ test "a copied canoe has the same round and offers, and is then changed by itsel
   enter(tab, "Buying price of fish", "9")
   tab.click("Sika")
   expect price(tab) == "6"
+}
+
+test "a copied canoe has the same offers to canoes, and one Undo takes them back" {
+  tab = open_plan(low_water_winner())
+  before = tab.stored(:local, "market-rounds")
+  tab.click("Dansi")
+  expect tab.count(css(".caution")) == 0 and not tab.is_checked("Sell flour to canoes")
+  pick(tab, "Copy a canoe", "Afi’s round and offers")
+  expect tab.is_checked("Sell flour to canoes") and tab.value("Keeping flour from canoes") == "2"
+  tab.click("Undo")
+  expect tab.stored(:local, "market-rounds") == before
 }
 
 test "two tabs share a plan, and neither can undo the other's work" {
@@ -215,6 +228,19 @@ test "saved plans that can't be read are said to be, but not on a first visit" {
   tab.store(:local, "market-rounds", text[..text.size / 2], is_heard: false)
   tab.reload()
   expect price(tab) == "4" and tab.is_visible(unread_notice)
+}
+
+test "plans from before Low water open with no notice, and it has its starter plan" {
+  var earlier = starter_plan(:hyacinth)
+  earlier.canoes[0].orders[0].buy_price = 7
+  tab = open_tab("/")
+  tab.store(:local, "market-rounds", saved_earlier([earlier]), is_heard: false)
+  tab.reload()
+  expect price(tab) == "7" and not tab.is_visible(unread_notice)
+  tab.click("Low water")
+  tab.click("Bayi")
+  expect tab.texts(css(".stops .place")) == ["Woodyard", "Old Quarter", "Guesthouse"]
+  expect tab.is_disabled("Start over")
 }
 
 test "whatever damage brings back the starter plan, the page says so, and only then" {

@@ -1,6 +1,9 @@
+import codec
+import json
 import test_tabs { css, open_tab }
-import ./helpers { enter }
-import ./rules/goals { calm_winner }
+import ./helpers { enter, open_plan }
+import ./rules/goals { calm_winner, low_water_winner }
+import ./rules/starter { starter_plan }
 
 with test_tabs
 
@@ -37,4 +40,27 @@ test "a link that was cut short is refused" {
   expect tab.has_text(css("dialog"), "couldn’t be read")
   tab.click("Close")
   expect tab.count(css("dialog")) == 0 and tab.count(css(".canoe")) == 3
+}
+
+test "a link that gives Afi four stops in Low water is refused, and my plan stays as it was" {
+  var long = starter_plan(:calm)
+  long.canoes[0].toggle_stop(:home(:school))
+  long.canoes[2].toggle_stop(:home(:far_pens))
+  tab = open_tab("/")
+  tab.click("Low water")
+  enter(tab, "Buying price of fish", "5")
+  before = tab.stored(:local, "market-rounds")
+  tab.visit("/#plan={codec.base64_url(json.encode(long).replace("calm", "low_water"))}")
+  expect tab.has_text(css("dialog"), "couldn’t be read")
+  tab.click("Close")
+  expect tab.stored(:local, "market-rounds") == before
+}
+
+test "a plan with offers to canoes comes back whole after a reload, and from its link" {
+  tab = open_plan(low_water_winner())
+  tab.reload()
+  tab.click("Share")
+  expect (tab.copied() else "").ends_with("#{link.write(low_water_winner())}")
+  tab.click("Skip to the end")
+  expect tab.is_visible("Low water: all goals met")
 }

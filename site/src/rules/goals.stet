@@ -12,16 +12,17 @@ pub table Goal | label: Str        | unit: Str | is_ceiling: Bool {
 }
 
 table target(goal: Goal, season: Season) -> Int {
-  :fed     | :harmattan => 97
-  :fed     | _          => 95
-  :fresh   | :calm      => 45
-  :fresh   | :hyacinth  => 70
-  :fresh   | :harmattan => 35
-  :busy    | :calm      => 15
-  :busy    | _          => 10
-  :living  | :calm      => 300
-  :living  | _          => 250
-  :solvent | _          => 50
+  :fed     | :harmattan          => 97
+  :fed     | :low_water          => 98
+  :fed     | _                   => 95
+  :fresh   | :calm or :low_water => 45
+  :fresh   | :hyacinth           => 70
+  :fresh   | :harmattan          => 35
+  :busy    | :calm               => 15
+  :busy    | _                   => 10
+  :living  | :calm               => 300
+  :living  | _                   => 250
+  :solvent | _                   => 50
 }
 
 // `figure` is none while there's nothing to measure, and such a goal isn't met.

@@ -1,9 +1,12 @@
 // Spoilers: this file has a winning plan for each season.
 import ./audit { audit }
-import ./goods { Good }
-import ./helpers { buying, canoe_with, carrying, plan_with, selling }
+import ./goods { Good, Price }
+import ./helpers {
+  also_buying, also_selling, buying, canoe_with, carrying, in_season, plan_with, selling,
+}
 import ./month { Month }
-import ./plan { Canoe, Order, Plan, Stop }
+import ./pairs { pairs }
+import ./plan { Canoe, Load, Order, Plan, Stop }
 import ./starter { starter_plan }
 import ./town { Home }
 
@@ -30,6 +33,60 @@ pub fn calm_winner() -> Plan {
   plan_with([0, 2, 4, 6].map(start => round(ring[start..] + ring[..start], orders)))
 }
 
+// A good's prices for houses, and for canoes, with how many she buys up to or keeps.
+table Relayed | good: Good | from_makers: (Price, Load) | to_houses: Price | afloat: Price
+    | keeps: Load | up_to: Load {
+  fish     | :fish     | (4, 12) | 9  | 3 | 1 | 4
+  firewood | :firewood | (6, 11) | 6  | 4 | 2 | 4
+  flour    | :flour    | (5, 9)  | 10 | 6 | 2 | 3
+}
+
+// She passes on whatever is made on her round, and gets the rest from other canoes.
+fn relay(homes: List<Home>) -> Canoe {
+  orders = Relayed.all.map(it => {
+    order = if homes.any(home => home.makes == it.good) {
+      (price, up_to) = it.from_makers
+      also_selling(carrying(price, it.to_houses, up_to: up_to), it.afloat, it.keeps)
+    } else {
+      also_buying(selling(it.to_houses), it.afloat, it.up_to)
+    }
+
+    (it.good, order)
+  })
+
+  canoe_with([Stop.market] + homes.map(home => Stop.home(home)), orders)
+}
+
+pub fn low_water_winner() -> Plan {
+  fleet = plan_with([
+    relay([:mangrove, :gari]),
+    relay([:mill, :woodyard]),
+    relay([:far_pens, :guesthouse]),
+    relay([:school]),
+    relay([:reed_end, :old_quarter]),
+  ])
+
+  Plan { ..fleet, season: :low_water }
+}
+
+fn figures(plan: Plan) -> List<Int> {
+  scores(Ledger(Month(plan), 360), plan.season).filter_map(score => score.figure)
+}
+
+test "the starter plans' figures, with or without every switch turned on" {
+  expect figures(starter_plan(:calm)) == [53, 120, 6, 211, 57]
+  expect figures(helpers.with_every_switch_on(starter_plan(:calm))) == [53, 120, 6, 211, 57]
+  expect figures(starter_plan(:low_water)) == [54, 120, 1, 211, 120]
+}
+
+test "low water can be won, by passing goods from canoe to canoe" {
+  expect goals_met(low_water_winner()) == Goal.all
+  expect figures(low_water_winner()) == [100, 40, 1, 343, 100]
+  month = Month(low_water_winner())
+  expect month.deals.sum(deal => deal.count) == 2473
+  expect pairs(month, 360).sum(pair => pair.exchanges.sum(it => it.items)) == 671
+}
+
 test "a figure that equals its target meets it, and one that's missing doesn't" {
   expect [94, 95].map(it => Score { goal: :fed, figure: it, target: 95 }.is_met()) == [false, true]
   expect [45, 46].map(it => Score { goal: :fresh, figure: it, target: 45 }.is_met())
@@ -40,7 +97,7 @@ test "a figure that equals its target meets it, and one that's missing doesn't" 
 test "each season has its own targets" {
   ledger = Ledger(Month(Plan {}), 0)
   expect Season.all.map(season => scores(ledger, season).map(it => it.target))
-    == [[95, 45, 15, 300, 50], [95, 70, 10, 250, 50], [97, 35, 10, 250, 50]]
+    == [[95, 45, 15, 300, 50], [95, 70, 10, 250, 50], [97, 35, 10, 250, 50], [98, 45, 10, 250, 50]]
 }
 
 test "the poorest trader is one who went out, and the poorest house is a house" {
@@ -61,7 +118,7 @@ test "doing nothing, or keeping the starter plan, leaves most goals unmet" {
 
 test "calm water can be won, but the same plan doesn't win the other seasons" {
   season = each(Season.all)
-  expect (goals_met(Plan { ..calm_winner(), season }) == Goal.all) == (season == :calm)
+  expect (goals_met(in_season(calm_winner(), season)) == Goal.all) == (season == :calm)
 }
 
 // The next two plans were found by a search, which is why they look untidy.

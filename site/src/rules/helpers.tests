@@ -1,5 +1,6 @@
 import ./goods { Good, Price }
 import ./plan { Canoe, CanoeOffers, Load, Order, Plan, Stop }
+import ./season { Season }
 
 pub fn buying(price: Price, up_to: Load = 8, cargo: Load = 0) -> Order {
   Order { cargo, buys: true, buy_price: price, up_to, sell_price: 20 }
@@ -34,6 +35,16 @@ pub fn plan_with(canoes: List<Canoe>) -> Plan {
   for i, canoe in canoes { made.canoes[i] = canoe }
 
   made
+}
+
+// In Low water, only the first three stops of each round are kept.
+pub fn in_season(plan: Plan, season: Season) -> Plan {
+  var canoes = copy plan.canoes
+  if season == :low_water {
+    for edit canoe in canoes { canoe.stops.truncate(3) }
+  }
+
+  Plan { season, canoes }
 }
 
 // Afi has 8 flour, which she sells to houses at 9, and to canoes at 5 keeping 3. Sika waits at the

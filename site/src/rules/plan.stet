@@ -99,11 +99,17 @@ pub data Canoe {
 pub data Plan {
   season: Season = :calm,
   canoes: [Canoe; 5] = [Canoe {}, Canoe {}, Canoe {}, Canoe {}, Canoe {}],
-}
+} where canoes.all(canoe => season.allows_round(canoe.stops.size))
 
 pub Plan is Json
 
 pub fn Plan.canoe(self, paddler: Paddler) -> read Canoe { @canoes[Int(paddler)] }
+
+// The stop isn't in her round, and the season allows her no more.
+pub fn Plan.refuses_stop(self, paddler: Paddler, stop: Stop) -> Bool {
+  stops = @canoe(paddler).stops
+  not stops.has(stop) and not @season.allows_round(stops.size + 1)
+}
 
 // When these two meet, one offers to sell this good and the other to buy it.
 pub fn Plan.offers_match(self, seller: Paddler, buyer: Paddler, good: Good) -> Bool {

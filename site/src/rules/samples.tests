@@ -1,7 +1,7 @@
 // Plans drawn at random, for the tests that check whole months.
 import random
 import ./goods { Good }
-import ./helpers { plan_with }
+import ./helpers { in_season, plan_with }
 import ./month { Month }
 import ./plan { Canoe, CanoeOffers, Order, Paddler, Plan }
 import ./records { Cause, Hitch, Outcome, Party }
@@ -104,7 +104,7 @@ pub fn sample_plan(kind: Kind, seed: Int, season: Season) -> Plan {
     :dealer => dealer_canoe(edit dice)
   })
 
-  Plan { ..plan_with(canoes), season }
+  in_season(plan_with(canoes), season)
 }
 
 // An audit says nothing about what never happens in the months that it's given.

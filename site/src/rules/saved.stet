@@ -45,6 +45,12 @@ test "a plan that breaks the rules isn't read" {
   }
 }
 
+test "a round of four stops is read in every season but Low water" {
+  season = each(Season.all)
+  text = json.encode(Saved { plans: [starter_plan(:calm)] }).replace("calm", season.name)
+  expect (read_saved(text) is none) == (season == :low_water)
+}
+
 test "whatever is saved reads back" (saved: Saved) {
   expect read_saved(json.encode(saved)) == saved
 }

@@ -1,4 +1,4 @@
-// The three months that there are to play. Each sets the town a different problem.
+// The four months that there are to play. Each sets the town a different problem.
 import ./goods { Good }
 import ./lake { Lake, Spot, all_channels }
 import ./town
@@ -7,13 +7,22 @@ pub table Season | label: Str {
   calm           | "Calm water"
   hyacinth       | "Hyacinth"
   harmattan      | "Harmattan"
+  low_water      | "Low water"
 }
 
 pub table Season.story(self) -> Str {
   :calm      => "Every channel is open, and the town makes a little more than it uses."
   :hyacinth  => "Water hyacinth has choked the outer creeks, so canoes must go by the middle of the lake."
   :harmattan => "The nights are cold. Everyone burns twice the firewood, and twice as much is cut."
+  :low_water => "Paddling is hard, so a round has three stops at most. Canoes must pass goods on."
 }
+
+// How many stops a round may have, counting the Floating Market. If it's none, she may call at all.
+pub fn Season.most_stops(self) -> Size? {
+  if self == :low_water { 3 } else { none }
+}
+
+pub fn Season.allows_round(self, stops: Int) -> Bool { stops <= (@most_stops() else return true) }
 
 // The spots that no canoe can pass.
 pub fn Season.choked_spots(self) -> List<Spot> {

@@ -32,7 +32,9 @@ const wood_carrier = Canoe {
 }
 
 pub fn starter_plan(season: Season) -> Plan {
-  Plan { season, canoes: [fish_fetcher, flour_carrier, wood_carrier, Canoe {}, Canoe {}] }
+  var bayi = copy wood_carrier
+  if season == :low_water { bayi.toggle_stop(:home(:far_pens)) }
+  Plan { season, canoes: [fish_fetcher, flour_carrier, bayi, Canoe {}, Canoe {}] }
 }
 
 test "the starter's canoes hand both fish and flour to each other" {
