@@ -8,6 +8,7 @@ import ./rules/month { Month }
 import ./rules/plan { Canoe, CanoeOffers, Order, Paddler, Plan, Stop }
 import ./rules/saved { Saved, read_saved }
 import ./rules/season { Season }
+import ./words
 
 live saved = storage.slot(
   "market-rounds",
@@ -119,6 +120,10 @@ pub fn toggle_stop(stop: Stop) {
   change_plan(it => if not it.refuses_stop(chosen, stop) {
     it.canoes[Int(chosen)].toggle_stop(stop)
   })
+
+  if @plan.refuses_stop(chosen, stop) and words.stop_limit(@plan.season) is some(limit) {
+    toasts.show("{limit} Take one of {chosen.label}’s away first.", kind: :warning)
+  }
 }
 
 pub fn start_from(stop: Stop) { change_canoe(canoe => canoe.start_from(stop)) }

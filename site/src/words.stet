@@ -1,6 +1,7 @@
 // How times and amounts are written.
 import ./rules/calendar { Hour, day_of, hours_a_day, hours_a_month }
 import ./rules/records { Deal }
+import ./rules/season { Season }
 
 const dawn = 6
 
@@ -19,6 +20,10 @@ pub fn deal(sold: Deal) -> Text {
   goods = "{sold.count} {sold.good.name}{freshness}"
   price = sold.total().with_noun("coin", "coins")
   "{sold.seller.label()} sold {goods} to {sold.buyer.label()} for {price}."
+}
+
+pub fn stop_limit(season: Season) -> Text? {
+  "In {season.label}, a round has {try season.most_stops()} stops at most."
 }
 
 expect moment(0) == "Day 1, 06:00"

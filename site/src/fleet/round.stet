@@ -6,6 +6,7 @@ import ../art { GoodIcon }
 import ../game
 import ../rules/plan { Stop, all_stops }
 import ../rules/timetable { lap }
+import ../words
 
 pub view Round() {
   <section>
@@ -28,6 +29,14 @@ pub view Round() {
       >
         view row(stop) { <StopRow stop={stop}/> }
       </Sortable>
+    }
+    if words.stop_limit(game.plan.season) is some(limit) {
+      <p class="note limit">
+        {limit}
+        if not game.plan.season.allows_round(game.canoe.stops.size + 1) {
+          " Take one away to add another."
+        }
+      </p>
     }
     <div class="pickers"><AddStop/><CopyCanoe/></div>
   </section>
@@ -90,7 +99,12 @@ view AddStop() {
   if not @others.is_empty() {
     <Picker title="Add a stop">
       for stop in @others key stop {
-        <MenuItem on.click={game.toggle_stop(stop)}>{stop.label()}</MenuItem>
+        <MenuItem
+          aria-disabled={game.plan.refuses_stop(game.paddler, stop)}
+          on.click={game.toggle_stop(stop)}
+        >
+          {stop.label()}
+        </MenuItem>
       }
     </Picker>
   }

@@ -1,5 +1,8 @@
+import json
 import test_tabs { BrowserTab, css, open_tab }
 import ../helpers { pick }
+import ../rules/saved { Saved }
+import ../rules/starter { starter_plan }
 
 with test_tabs
 
@@ -90,4 +93,55 @@ test "the keys alone add a stop, and a space in its name doesn't pick it early" 
   tab.press("enter")
   expect stops(tab) == ["Reed End", "Guesthouse", "Floating Market", "Old Quarter"]
   expect tab.is_focused("Add a stop")
+}
+
+const refusal = "In Low water, a round has 3 stops at most. Take one of Afi’s away first."
+
+test "in Low water, neither the map nor a house's card adds a fourth stop, and the page says why" {
+  tab = open_tab("/")
+  tab.click("Low water")
+  expect not tab.is_visible(refusal)
+  for control in each(["Afi calls at School"], ["About School", "Add to Afi’s round"]) {
+    tab.click(control)
+  }
+
+  expect stops(tab) == ["Reed End", "Guesthouse", "Floating Market"] and tab.is_disabled("Undo")
+  expect tab.is_visible(refusal)
+}
+
+test "in Low water, the menu adds a stop only once another has been taken away" {
+  tab = open_tab("/")
+  expect tab.count(css(".limit")) == 0
+  tab.click("Low water")
+  expect tab.texts(css(".limit"))
+    == ["In Low water, a round has 3 stops at most. Take one away to add another."]
+  tab.focus("Add a stop")
+  for key in ["down", "enter", "escape"] { tab.press(key) }
+
+  expect stops(tab).size == 3 and tab.is_disabled("Undo") and tab.count(css(".refused")) == 7
+
+  tab.click("Afi calls at Guesthouse")
+  expect tab.texts(css(".limit")) == ["In Low water, a round has 3 stops at most."]
+  expect tab.count(css(".refused")) == 0
+  pick(tab, "Add a stop", "School")
+  expect stops(tab) == ["Reed End", "Floating Market", "School"] and tab.is_focused("Add a stop")
+}
+
+test "a tab that missed another's third stop doesn't add a fourth" {
+  tab = open_tab("/")
+  tab.click("Low water")
+  tab.click("Remove Guesthouse")
+  theirs = json.encode(Saved { season: :low_water, plans: [starter_plan(:low_water)] })
+  tab.store(:local, "market-rounds", theirs, is_heard: false)
+  tab.click("Afi calls at School")
+  expect tab.stored(:local, "market-rounds") == theirs and tab.is_visible(refusal)
+}
+
+test "the other seasons still allow ten stops" {
+  tab = open_tab("/")
+  tab.click(each("Calm water", "Hyacinth", "Harmattan"))
+  tab.click("Dansi")
+  for stop in all_stops { tab.click("Dansi calls at {stop.label()}") }
+
+  expect stops(tab).size == 10
 }

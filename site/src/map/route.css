@@ -8,5 +8,6 @@
 .stop path { stroke: var(--paddler); stroke-width: 2.6; stroke-linecap: round }
 .stop text { fill: #fff; font-size: 15px; font-weight: 700; text-anchor: middle }
 .chosen .disc { fill: var(--paddler); stroke: #fffaf0 }
-.stop:hover .disc { r: 16px }
+.refused { --paddler: #8a9494; opacity: 0.75; cursor: not-allowed }
+.stop:not(.refused):hover .disc { r: 16px }
 .stop:focus-visible .reach { stroke: #102a2e; stroke-width: 3 }

@@ -35,6 +35,7 @@ pub view StopButton(stop: Stop) {
   <g
     class="stop"
     class.chosen={@place is not none}
+    class.refused={game.plan.refuses_stop(game.paddler, stop)}
     transform={if stop == :market { "translate(70 -6)" } else { "translate(52 -42)" }}
     role="button"
     tabindex="0"
