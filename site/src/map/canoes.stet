@@ -7,7 +7,7 @@ import ../rules/plan { Paddler }
 import ./motion { pose }
 
 pub view Canoe(paddler: Paddler) {
-  live now = pose(paddler, game.month.timetables[Int(paddler)], clock.time)
+  live now = pose(paddler, game.month.timetables, clock.time)
   live stroke = if @now.is_moving { 22.0 * (clock.time * 6.283).sin() } else { -20.0 }
 
   <g class="canoe paddler-{paddler.name}" transform={@now.at.translation()}>

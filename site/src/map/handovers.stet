@@ -59,9 +59,7 @@ view Flight(handover: Handover) {
 fn place_of(party: Party, handover: Handover) -> Point {
   center = match party {
     :home(home) => site_of(:home(home)).moved(0.0, -20.0)
-    :canoe(paddler) => {
-      pose(paddler, game.month.timetables[Int(paddler)], F64(handover.hour) + 1.0).at
-    }
+    :canoe(paddler) => pose(paddler, game.month.timetables, F64(handover.hour) + 1.0).at
   }
 
   center.moved(F64(Int(handover.good) - 1) * 36.0, F64(Int(handover.good) - 1) * -8.0)

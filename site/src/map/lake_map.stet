@@ -2,11 +2,11 @@
 import ../game
 import ../ledger/books
 import ../rules/town { Home }
+import ./berths { lane_of }
 import ./buildings { Building, MarketStalls }
 import ./canoes { Canoe }
 import ./handovers { Handovers }
 import ./layout { height, site_of, width }
-import ./motion { lane_of }
 import ./route { RouteLine, StopButton }
 import ./scenery { Scenery }
 import ./signs { HouseSign, MarketSign }

@@ -1,4 +1,6 @@
 import test_tabs { css, open_tab }
+import ../helpers { open_plan }
+import ../rules/goals { low_water_winner }
 
 with test_tabs
 
@@ -42,4 +44,19 @@ test "goods and coins are shown changing hands, and then they're gone" {
   expect tab.texts(css(".parcel")) == ["2", "8", "5"]
   tab.type("Time", "2")
   expect tab.count(css(".flight")) == 0
+}
+
+test "five canoes at the market are drawn apart, whether empty or laden" {
+  tab = open_plan(low_water_winner())
+  tab.type("Time", each("0", "12", "360"))
+  boxes = tab.bounding_boxes(css(".canoe"))
+  expect boxes.size == 5
+  for i, one in boxes {
+    for other in boxes[..i] {
+      expect one.x + one.width <= other.x
+        or other.x + other.width <= one.x
+        or one.y + one.height <= other.y
+        or other.y + other.height <= one.y
+    }
+  }
 }

@@ -1,0 +1,67 @@
+// Where each canoe lies on the stroke of an hour, so that none covers another.
+import ../rules/lake { Spot }
+import ../rules/plan { Paddler, all_stops }
+import ../rules/timetable { Step }
+import ./layout { Point, point_of, site_of }
+
+// A canoe that has a spot to herself keeps to a lane of her own, which lets her pass others in a
+// channel. A higher lane is nearer to the viewer.
+pub fn lane_of(paddler: Paddler) -> Int { [0, -1, 1, -2, 2][Int(paddler)] }
+
+// The room that a canoe takes up, with her paddler and her load.
+const canoe_length = 86.0
+const canoe_height = 48.0
+
+// Berths lie around a spot in staggered rows. The nearest come first.
+const offsets: List<Point> = List
+  .filled_by(81, i => {
+    (row, column) = (i / 9 - 4, i % 9 - 4)
+    Point { x: (F64(column) + F64(row % 2) / 2.0) * canoe_length, y: F64(row) * canoe_height }
+  })
+  .sorted_by(it => (it.x * it.x + it.y * it.y).to_int_clamped(0, 1_000_000))
+
+// She has been at `spot` for `stayed` hours.
+data Visit { paddler: Paddler, spot: Spot, stayed: Int }
+
+fn visit(paddler: Paddler, steps: [Step], hour: Int) -> Visit? {
+  spot = steps.get(hour)?.from else (try steps.last()).to
+  arrived = steps[..hour].find_last_where(step => not step.is_call()) else -1
+  Visit { paddler, spot, stayed: hour - 1 - arrived }
+}
+
+pub fn berths(timetables: [List<Step>], hour: Int) -> Map<Paddler, Point> {
+  visits = Paddler.all.filter_map(it => visit(it, timetables[Int(it)], hour))
+  var taken = Map<Paddler, Point>()
+
+  // Whoever has been there longest chooses first, so that a newcomer doesn't move her.
+  for it in visits.sorted_by(it => -it.stayed) {
+    (center, lane) = (point_of(it.spot), F64(lane_of(it.paddler)))
+    in_lane = center.moved(lane * -15.0, lane * 9.0)
+    is_alone = visits.count(other => other.spot == it.spot) == 1
+    berth = if is_alone and is_free(in_lane, taken) {
+      in_lane
+    } else {
+      offsets
+          .map(offset => center.moved(offset.x, offset.y))
+          .first_where(at => is_free(at, taken) and is_open_water(at))
+        else panic("every spot has berths for five")
+    }
+
+    taken[it.paddler] = berth
+  }
+
+  taken
+}
+
+fn is_free(at: Point, taken: Map<Paddler, Point>) -> Bool {
+  taken.all((_, it) => (it.x - at.x).abs() >= canoe_length or (it.y - at.y).abs() >= canoe_height)
+}
+
+// A canoe here is on the lake, below its shores, and covers no building or sign.
+fn is_open_water(at: Point) -> Bool {
+  is_afloat = 45.0 < at.x < layout.width - 45.0 and 150.0 < at.y < layout.height - 20.0
+  is_afloat and all_stops.all(stop => {
+    (site, clearance) = (site_of(stop), if stop == :market { 55.0 } else { 75.0 })
+    (at.x - site.x).abs() >= 110.0 or (at.y - site.y).abs() >= clearance
+  })
+}

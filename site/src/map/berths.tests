@@ -1,0 +1,42 @@
+import ../rules/month { Month }
+import ../rules/samples { Kind, sample_plan }
+import ../rules/season { Season }
+
+// A canoe's picture is 81 long, and 44 high from her hat to her paddle.
+fn are_apart(places: [Point]) -> Bool {
+  places.all(one => {
+    places.count(other => (one.x - other.x).abs() < 81.0 and (one.y - other.y).abs() < 44.0) == 1
+  })
+}
+
+fn moored(spot: Spot) -> Step { Step { from: spot, to: spot, bound_for: :market } }
+
+test "every spot has room for five canoes, close by and apart" {
+  spot = each(Spot.all)
+  places = berths(List.filled(5, List.filled(1, moored(spot))), 0).values()
+  expect places.size == 5 and are_apart(places)
+  expect places.all(at => (at.x - spot.x).abs() <= 130.0 and (at.y - spot.y).abs() <= 100.0)
+}
+
+test "wherever the other four lie, a berth is left" {
+  // A canoe can be in the way of two berths in each of two rows.
+  center = point_of(each(Spot.all))
+  expect offsets.count(offset => is_open_water(center.moved(offset.x, offset.y))) > 4 * 4
+}
+
+test "no canoe covers another at any hour of a sample month" {
+  month = Month(sample_plan(each(Kind.all), each(0..4), each(Season.all)))
+  for hour in 0..=360 {
+    places = berths(month.timetables, hour).values()
+    expect places.size == month.plan.crew().size and are_apart(places)
+  }
+}
+
+test "a canoe that comes in doesn't move those who are waiting" {
+  waiting = List.filled(2, moored(:market))
+  coming: List<Step> = [Step { ..moored(:market), from: :reed_fork }, moored(:market)]
+  timetables: List<List<Step>> = [coming, waiting, waiting, [], []]
+  for paddler in [Paddler.sika, Paddler.bayi] {
+    expect berths(timetables, 1).get(paddler) == berths(timetables, 0).get(paddler)
+  }
+}
