@@ -1,5 +1,6 @@
 import test_tabs { css, open_tab, wait }
-import ./helpers { enter }
+import ./helpers { enter, open_plan }
+import ./rules/goals { low_water_winner }
 
 with test_tabs
 
@@ -55,6 +56,32 @@ test "nothing runs off the side of a phone" {
   }
 }
 
+test "the offers to canoes, the Meetings tab and the fourth season fit a phone" {
+  width = each(320, 360)
+  tab = open_plan(low_water_winner())
+  tab.resize(width, 740)
+  tab.click("Skip to the end")
+  tab.click("Meetings")
+  for part in [
+    css("html"),
+    css(".instructions"),
+    css(".leaves"),
+    css(".ledger"),
+    css(".pair:last-child > div"),
+    css(".masthead .segmented"),
+  ] {
+    expect not tab.overflows_horizontally(part)
+  }
+}
+
+test "How to play explains the offers to canoes, the Meetings tab and Low water" {
+  tab = open_tab("/")
+  tab.click("How to play")
+  for topic in ["Other offers to canoes", "Meetings tab", "In Low water, a round has 3 stops"] {
+    expect tab.has_text(css("dialog"), topic)
+  }
+}
+
 test "a stop's button that's pressed twice quickly doesn't zoom the map" {
   tab = open_tab("/")
   before = tab.bounding_box(css(".lake"))
@@ -80,11 +107,13 @@ test "no number that's typed moves a control" {
   // The window is too tall to scroll.
   tab.resize(each(320, 360, 600, 700, 800, 1000, 1400), 4000)
   tab.type("Time", each("1", "100", "360"))
+  tab.click("Other offers to canoes for fish")
   controls = css(":is(button, input, select):not(.leaf *)")
   places = tab.bounding_boxes(controls)
   for (field, numbers) in [
     ("Buying price of fish", ["1", "20", "4"]),
     ("Selling price of fish", ["1", "20"]),
+    ("Selling price of fish to canoes", ["1", "20"]),
     ("Most flour aboard", ["0", "16"]),
     ("Starting firewood", ["12", "0"]),
     ("Starting flour", ["16", "0"]),
@@ -123,4 +152,5 @@ test "no key that's only for looking around changes the plan, whichever control 
   }
 
   expect ["Add a stop", "Copy a canoe", "Move Reed End", "Sell flour"].all(it => visited.has(it))
+  expect visited.has("Other offers to canoes for flour")
 }

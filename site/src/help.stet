@@ -6,6 +6,7 @@ import ./game
 import ./rules/calendar { hours_a_day, hours_a_month }
 import ./rules/goods { fish_life, fish_percent }
 import ./rules/plan { hold_size, stake }
+import ./words
 
 type Deed = play | hour_back | hour_on | rewind | finish | undo | redo | help
 
@@ -48,6 +49,7 @@ pub view Help() {
       <div class="topics">
         <Planning/>
         <Trading/>
+        <BetweenCanoes/>
         <Households/>
         <div><h3>"Keys"</h3><shortcuts.Sheet commands={commands}/></div>
       </div>
@@ -69,6 +71,7 @@ view Planning() {
       <li>
         "A day has {hours_a_day} hours, and a call takes one. At the Floating Market she waits for dawn, so it’s the surest place to meet another canoe."
       </li>
+      <li>"{words.stop_limit(:low_water) else ""} The Floating Market counts as one, and it’s where canoes can pass goods on."</li>
       <li>"Any change replays the month from its first day, up to the moment on show."</li>
     </ul>
   </div>
@@ -88,6 +91,18 @@ view Trading() {
       <li>
         "Prices are for fresh goods. Buyers offer {fish_percent(1)}% for day-old fish, then {fish_percent(2)}%, then {fish_percent(3)}%. At {fish_life} days old it’s thrown out."
       </li>
+    </ul>
+  </div>
+}
+
+view BetweenCanoes() {
+  <div>
+    <h3>"Between canoes"</h3>
+    <ul>
+      <li>"A canoe makes the same offers to everyone, until you switch on a good’s “Other offers to canoes”. Then its first two are for houses, and two more apply whenever she meets a canoe."</li>
+      <li>"She buys until she has so many, counting all that’s aboard. She sells only while she has more than she’s keeping, though houses can still buy that."</li>
+      <li>"Her one choice about marking down fish covers both selling prices."</li>
+      <li>"The ledger’s Meetings tab shows who has met, what passed between them, and why a meeting came to nothing."</li>
     </ul>
   </div>
 }

@@ -6,6 +6,6 @@ p { margin: 0; color: var(--muted-foreground) }
 
 @media (max-width: 560px) {
   .segmented, .tools { flex: 1 1 100%; justify-content: space-between }
-  .segmented button { flex: 1 }
+  .segmented button { flex: 1 1 auto; padding-inline: 2px; font-size: min(1em, 4vw) }
   .tools button { padding-inline: 8px }
 }

@@ -73,7 +73,7 @@ view Offer(good: Good) {
 
 view ToCanoes(good: Good, offers: CanoeOffers) {
   <div class="to-canoes">
-    <small>"The offers above are for houses, and these for canoes."</small>
+    <small>"Those above are now for houses only."</small>
     <Line
       verb="Buy"
       label="Buy {good.name} from canoes"
