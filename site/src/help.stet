@@ -71,7 +71,9 @@ view Planning() {
       <li>
         "A day has {hours_a_day} hours, and a call takes one. At the Floating Market she waits for dawn, so it’s the surest place to meet another canoe."
       </li>
-      <li>"{words.stop_limit(:low_water) else ""} The Floating Market counts as one, and it’s where canoes can pass goods on."</li>
+      <li>
+        "{words.stop_limit(:low_water) else ""} The Floating Market counts as one, and it’s where canoes can pass goods on."
+      </li>
       <li>"Any change replays the month from its first day, up to the moment on show."</li>
     </ul>
   </div>
@@ -99,10 +101,16 @@ view BetweenCanoes() {
   <div>
     <h3>"Between canoes"</h3>
     <ul>
-      <li>"A canoe makes the same offers to everyone, until you switch on a good’s “Other offers to canoes”. Then its first two are for houses, and two more apply whenever she meets a canoe."</li>
-      <li>"She buys until she has so many, counting all that’s aboard. She sells only while she has more than she’s keeping, though houses can still buy that."</li>
+      <li>
+        "A canoe makes the same offers to everyone, until you switch on a good’s “Other offers to canoes”. Then its first two are for houses, and two more apply whenever she meets a canoe."
+      </li>
+      <li>
+        "She buys until she has so many, counting all that’s aboard. She sells only while she has more than she’s keeping, though houses can still buy that."
+      </li>
       <li>"Her one choice about marking down fish covers both selling prices."</li>
-      <li>"The ledger’s Meetings tab shows who has met, what passed between them, and why a meeting came to nothing."</li>
+      <li>
+        "The ledger’s Meetings tab shows who has met, what passed between them, and why a meeting came to nothing."
+      </li>
     </ul>
   </div>
 }

@@ -124,6 +124,7 @@ fn Trading.round_of_call(
 // A meeting goes round until a whole round makes no sale, as a call does.
 pub fn Trading.meet(edit self, plan: Plan, one: Paddler, other: Paddler, hour: Hour) -> Meeting {
   proved require @is_in_order(plan, hour) and @session().finishes_business(plan, hour)
+  claim (result.hour, result.one, result.other) == (hour, one, other)
   claim @has_added(old self, plan, hour, :canoe(one), :canoe(other))
   claim @session().finishes_business(plan, hour)
   claim @session().has_settled(plan, hour, :canoe(one), :canoe(other))

@@ -6,7 +6,8 @@ import ./goods { Good, Item, fish_life }
 import ./market { Market }
 import ./plan { CanoeOffers, Order, Paddler, Plan }
 import ./promises {
-  Session, can_meet, eats, is_fair_hour, is_fair_night, is_fair_opening, is_seated, makes,
+  Session, can_meet, eats, is_at_a_meeting, is_fair_hour, is_fair_night, is_fair_opening, is_seated,
+  makes,
 }
 import ./records { Deal, Journey, Meeting, Outcome, Party, Shortage, Spoilage, all_parties }
 import ./season { Season }
@@ -49,6 +50,8 @@ pub type Month {
   claim every hour, session in @sessions {
     session.finishes_business(@plan, hour) and session.is_one_way()
   }
+  // Every deal between two canoes was made at one of the meetings that are recorded.
+  claim every deal in @deals { is_at_a_meeting(@plan, deal, @meetings) }
 
 pub fn Month.trader(self, party: Party, hour: Hour) -> read Trader {
   @markets[hour].traders[party.seat()]
@@ -69,6 +72,7 @@ pub fn Month.new(take plan: Plan) -> Month {
   for hour in 0..hours_a_month {
     invariant markets.size == hour + 1 and sessions.size == hour
     invariant identical(markets[hour], trading.market) and is_seated(trading.market)
+    invariant every deal in deals { is_at_a_meeting(plan, deal, meetings) }
 
     outcomes.push(pass_hour(edit trading, edit meetings, plan, timetables, hour))
     deals.extend(trading.deals)
@@ -98,7 +102,17 @@ pub fn Month.new(take plan: Plan) -> Month {
   }
 }
 
-// The next four are about what must never happen, and don't rely on promises.stet's words.
+// Two canoes deal only in a good that one offers to sell and the other to buy.
+pub proof fn offers_matched(month: Month, deal: Deal) {
+  require month.deals.has(deal)
+  claim if deal.seller is :canoe(seller) and deal.buyer is :canoe(buyer) {
+    month.plan.offers_match(seller, buyer, deal.good)
+  }
+
+  deal_is_sound(month, deal)
+}
+
+// The next five are about what must never happen, and don't rely on promises.stet's words.
 
 // No canoe trades a good that she wasn't told to, or at a worse price than the player set.
 pub proof fn orders_are_obeyed(month: Month, deal: Deal, paddler: Paddler) {
@@ -120,6 +134,27 @@ spec fn as_told(order: Order, deal: Deal) -> Order {
   if deal.seller is :home(_) or deal.buyer is :home(_) { return order }
   CanoeOffers { is_on, buys, buy_price, sells, sell_price, .. } = order.to_canoes else return order
   if is_on { Order { buys, buy_price, sells, sell_price } } else { order }
+}
+
+// No sale to another canoe leaves a trader with fewer of that good than she was told to keep.
+pub proof fn what_is_kept_stays_aboard(month: Month, hour: Hour, at: Size, seller: Paddler) {
+  require hour < hours_a_month, at < month.sessions[hour].deals.size
+
+  spec deal = month.sessions[hour].deals[at]
+  spec told = month.plan.canoes[Int(seller)].orders[Int(deal.good)].to_canoes
+  claim if deal.seller == :canoe(seller)
+      and deal.buyer is :canoe(_)
+      and told is some(offers)
+      and offers.is_on {
+    month.sessions[hour].markets[at + 1].traders[deal.seller.seat()].count(deal.good)
+      >= offers.keeps
+  }
+
+  session = month.sessions[hour]
+  prove is_fair_hour(month.plan, hour, month.markets[hour], session, month.markets[hour + 1])
+  (before, after) = (session.markets[at], session.markets[at + 1])
+  prove promises.is_fair_deal(month.plan, deal, before, after)
+  seller_is_left_with_the_rest(deal, before, after)
 }
 
 // No canoe sells a good back to another in the hour that she bought it from her.
@@ -192,12 +227,15 @@ fn pass_hour(
   claim trading.session().is_fair(plan, hour, old trading.market, trading.market)
   claim trading.session().follows_meetings(plan, timetables, hour)
   claim trading.session().finishes_business(plan, hour) and trading.session().is_one_way()
+  claim every deal in trading.deals { is_at_a_meeting(plan, deal, meetings) }
+  claim every meeting in old meetings { meetings.has(meeting) }
 
   trading.begin_hour()
   crew = plan.crew()
   var outcomes = List.filled(Paddler.all.size, Outcome.met_nobody)
   for i, paddler in crew {
     invariant have_called(trading, plan, timetables, hour, crew[..i])
+    invariant every deal in trading.deals { is_at_a_meeting(plan, deal, meetings) }
 
     step = timetables[Int(paddler)][hour]
     if step.is_call() and step.bound_for is :home(home) {
@@ -208,10 +246,14 @@ fn pass_hour(
   for i, one in crew {
     invariant have_called(trading, plan, timetables, hour, crew)
     invariant have_met(trading, plan, timetables, hour, crew, i)
+    invariant every deal in trading.deals { is_at_a_meeting(plan, deal, meetings) }
+    invariant every meeting in old meetings { meetings.has(meeting) }
 
     for j, other in crew[i + 1..] {
       invariant have_called(trading, plan, timetables, hour, crew)
       invariant have_met(trading, plan, timetables, hour, crew, i)
+      invariant every deal in trading.deals { is_at_a_meeting(plan, deal, meetings) }
+      invariant every meeting in old meetings { meetings.has(meeting) }
       invariant every m in i + 1..i + 1 + j {
         is_seen_to(trading, plan, timetables, hour, one, :canoe(crew[m]))
       }

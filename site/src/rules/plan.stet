@@ -128,7 +128,7 @@ pub fn Plan.crew(self) -> List<Paddler> {
   }
 
   claim every later in 0..result.size {
-    every earlier in 0..later { result[earlier] != result[later] }
+    every earlier in 0..later { Int(result[earlier]) < Int(result[later]) }
   }
 
   Paddler.all.filter(paddler => not @canoe(paddler).is_ashore())

@@ -5,7 +5,7 @@ import ./calendar { Day, Hour, day_of, days_a_month }
 import ./goods { Good, fish_life, worth }
 import ./market { Market }
 import ./plan { CanoeOffers, Paddler, Plan }
-import ./records { Deal, Party }
+import ./records { Deal, Meeting, Party }
 import ./season { Season }
 import ./timetable { Step }
 import ./town { Home, usual_ask, usual_bid }
@@ -80,7 +80,8 @@ pub spec fn buys(plan: Plan, seller: Party, buyer: Party, good: Good) -> Bool {
 pub spec fn least(plan: Plan, seller: Party, buyer: Party, good: Good, age: Int) -> Int {
   :canoe(paddler) = seller else return worth(usual_ask(good), good, age)
   canoe = plan.canoes[Int(paddler)]
-  price = other_offers(plan, paddler, buyer, good)?.sell_price else canoe.orders[Int(good)].sell_price
+  price =
+    other_offers(plan, paddler, buyer, good)?.sell_price else canoe.orders[Int(good)].sell_price
   if canoe.marks_down { worth(price, good, age) } else { price }
 }
 
@@ -291,6 +292,17 @@ pub spec fn can_sell(
 
 pub spec fn is_between(deal: Deal, one: Party, other: Party) -> Bool {
   (deal.seller, deal.buyer) == (one, other) or (deal.seller, deal.buyer) == (other, one)
+}
+
+// If the deal is between two canoes, both are out, and one of these meetings is theirs in its hour.
+pub spec fn is_at_a_meeting(plan: Plan, deal: Deal, meetings: [Meeting]) -> Bool {
+  deal.seller is :home(_) or deal.buyer is :home(_) or any meeting in meetings {
+    meeting.hour == deal.hour
+      and is_between(deal, :canoe(meeting.one), :canoe(meeting.other))
+      and Int(meeting.one) < Int(meeting.other)
+      and not plan.canoes[Int(meeting.one)].stops.is_empty()
+      and not plan.canoes[Int(meeting.other)].stops.is_empty()
+  }
 }
 
 // These are two canoes, and this hour the buyer has sold that good to the seller.

@@ -73,14 +73,14 @@ pub fn Outcome.or_better(self, other: Outcome) -> Outcome {
 
 // Why one canoe didn't sell a good to another. Where several apply, it's the earliest.
 pub table Hitch | label: Str {
-  other_way | "It went the other way"
-  hold_full | "The buyer's hold was full"
-  has_enough | "The buyer had all that she was told to buy"
-  had_none | "The seller had none"
-  kept_back | "The seller was keeping it back"
-  held_up | "An old fish held up the fresher ones"
-  prices_apart | "The prices didn't meet"
-  no_coins | "The buyer had no money"
+  other_way     | "It went the other way"
+  hold_full     | "The buyer's hold was full"
+  has_enough    | "The buyer had all that she was told to buy"
+  had_none      | "The seller had none"
+  kept_back     | "The seller was keeping it back"
+  held_up       | "An old fish held up the fresher ones"
+  prices_apart  | "The prices didn't meet"
+  no_coins      | "The buyer had no money"
 }
 
 // A good that one canoe offered to sell and the other to buy, and that she sold none of.
@@ -89,7 +89,9 @@ pub data Miss { seller: Paddler, good: Good, why: Hitch }
 // `one` comes before `other` in the order of trade.
 pub data Meeting { hour: Hour, one: Paddler, other: Paddler, has_deal: Bool, misses: List<Miss> }
 
-pub fn Meeting.outcome(self) -> Outcome { if @has_deal { :traded } else { :no_deal } }
+pub fn Meeting.outcome(self) -> Outcome {
+  if @has_deal { :traded } else { :no_deal }
+}
 
 // From leaving one stop to the end of the call at the next.
 pub data Journey { paddler: Paddler, to: Stop, began: Hour, ended: Hour, outcome: Outcome }

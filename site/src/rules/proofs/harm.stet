@@ -125,6 +125,18 @@ proof fn deal_is_in_its_hour(month: Month, deal: Deal) {
   claim deal.hour < hours_a_month and month.sessions[deal.hour].deals.has(deal)
 }
 
+proof fn seller_is_left_with_the_rest(deal: Deal, before: Market, after: Market) {
+  spec seat = deal.seller.seat()
+
+  require promises.is_carried_out(deal, before, after)
+
+  claim after.traders[seat].count(deal.good) == before.traders[seat].count(deal.good) - deal.count
+
+  prove before.traders[seat].count(deal.good)
+    == before.traders[seat].made_by(deal.good, days_a_month)
+  prove after.traders[seat].count(deal.good) == after.traders[seat].made_by(deal.good, days_a_month)
+}
+
 spec fn in_town(market: Market, good: Good, day: Day) -> Int {
   market.traders.sum(trader => trader.made_by(good, day))
 }
