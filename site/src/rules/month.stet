@@ -151,7 +151,6 @@ pub proof fn what_is_kept_stays_aboard(month: Month, hour: Hour, at: Size, selle
   }
 
   session = month.sessions[hour]
-  prove is_fair_hour(month.plan, hour, month.markets[hour], session, month.markets[hour + 1])
   (before, after) = (session.markets[at], session.markets[at + 1])
   prove promises.is_fair_deal(month.plan, deal, before, after)
   seller_is_left_with_the_rest(deal, before, after)

@@ -81,8 +81,6 @@ fn exchanges(
 
   var found = List<Exchange>()
   for done, good in Good.all {
-    invariant exchanges_hold(found, deals, first, first + 2 * done)
-
     for way, (seller, buyer) in [(one, other), (other, one)] {
       invariant exchanges_hold(found, deals, first, first + 2 * done + way)
 

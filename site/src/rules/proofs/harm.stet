@@ -134,7 +134,6 @@ proof fn seller_is_left_with_the_rest(deal: Deal, before: Market, after: Market)
 
   prove before.traders[seat].count(deal.good)
     == before.traders[seat].made_by(deal.good, days_a_month)
-  prove after.traders[seat].count(deal.good) == after.traders[seat].made_by(deal.good, days_a_month)
 }
 
 spec fn in_town(market: Market, good: Good, day: Day) -> Int {
