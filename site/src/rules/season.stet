@@ -17,7 +17,7 @@ pub table Season.story(self) -> Str {
   :low_water => "Paddling is hard, so a round has three stops at most. Canoes must pass goods on."
 }
 
-// How many stops a round may have, counting the Floating Market. If it's none, she may call at all.
+// The most stops in a round, counting the Floating Market. It's none if any number will do.
 pub fn Season.most_stops(self) -> Size? {
   if self == :low_water { 3 } else { none }
 }
