@@ -1,17 +1,24 @@
-// Plans that were saved or shared before there were offers to canoes have to open, and play as they
-// did. The formats and the fingerprints here are that version's, so don't bring them up to date.
+// Plans that were saved or shared by earlier versions have to open, and play as they did. The
+// formats and the fingerprints here are those versions', so don't bring them up to date.
 import codec
 import sha256
 import ./link
 import ./month { Month }
-import ./plan { Canoe, Order, Plan }
+import ./plan { Canoe, CanoeOffers, Order, Plan }
 import ./samples { Kind, sample_plan }
 import ./saved { Saved, read_saved }
 import ./season { Season }
 
+fn offers_text(it: CanoeOffers) -> Text {
+  buying = "\"buys\":{it.buys},\"buy_price\":{it.buy_price},\"up_to\":{it.up_to}"
+  selling = "\"sells\":{it.sells},\"sell_price\":{it.sell_price},\"keeps\":{it.keeps}"
+  "\{\"is_on\":{it.is_on},{buying},{selling}}"
+}
+
 fn order_text(it: Order) -> Text {
   buying = "\"buys\":{it.buys},\"buy_price\":{it.buy_price},\"up_to\":{it.up_to}"
-  "\{\"cargo\":{it.cargo},{buying},\"sells\":{it.sells},\"sell_price\":{it.sell_price}}"
+  others = if it.to_canoes is some(offers) { ",\"to_canoes\":{offers_text(offers)}" } else { "" }
+  "\{\"cargo\":{it.cargo},{buying},\"sells\":{it.sells},\"sell_price\":{it.sell_price}{others}}"
 }
 
 fn canoe_text(canoe: Canoe) -> Text {
@@ -31,6 +38,8 @@ fn plan_text(plan: Plan) -> Text {
 pub fn saved_earlier(plans: [Plan]) -> Text {
   "\{\"season\":\"{plans[0].season.name}\",\"plans\":[{plans.map(plan_text).join(",")}]}"
 }
+
+pub fn shared_earlier(plan: Plan) -> Text { "plan={codec.base64_url(plan_text(plan))}" }
 
 fn story(month: Month) -> Text {
   deals = month.deals.map(it => {
@@ -55,9 +64,40 @@ test "earlier plans open from storage and from links, and leave the very same re
   for kind in [Kind.busy, Kind.extreme, Kind.relay] {
     for seed in 0..10 {
       sample = sample_plan(kind, seed, season)
-      opened = link.read_plan("plan={codec.base64_url(plan_text(sample))}") else panic("it's lost")
+      opened = link.read_plan(shared_earlier(sample)) else panic("it's lost")
       expect read_saved(saved_earlier([sample])) == Saved { season, plans: [opened] }
       stories.add(story(Month(opened)))
+    }
+  }
+
+  expect codec.hex(sha256.sha256(stories)[..8]) == fingerprint
+}
+
+fn story_of_meetings(month: Month) -> Text {
+  lines = month.meetings.map(it => {
+    misses = it.misses.map(miss => "{miss.seller.name} {miss.good.name} {miss.why.label}")
+    "{it.hour} {it.one.name} {it.other.name} {it.has_deal} {misses.join(",")}"
+  })
+
+  lines.join("\n")
+}
+
+test "so do plans from before old fish could be turned down, with or without offers to canoes" {
+  (season, fingerprint) = each(
+    (Season.calm, "53063f950b58918b"),
+    (Season.hyacinth, "911ac22718373fc0"),
+    (Season.harmattan, "28ae8cb7af3dafd9"),
+    (Season.low_water, "d47aba93ac951b44"),
+  )
+
+  var stories = ""
+  for kind in [Kind.relay, Kind.dealer] {
+    for seed in 0..10 {
+      sample = sample_plan(kind, seed, season)
+      opened = link.read_plan(shared_earlier(sample)) else panic("it's lost")
+      expect read_saved(saved_earlier([sample])) == Saved { season, plans: [opened] }
+      month = Month(opened)
+      stories.add(story(month) + story_of_meetings(month))
     }
   }
 
