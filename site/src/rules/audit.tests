@@ -3,7 +3,7 @@
 // that trades, so a slip in that can't hide on both sides.
 import ./goods { Good }
 import ./month { Month }
-import ./plan { Paddler, Plan, all_stops }
+import ./plan { OldestFish, Paddler, Plan, all_stops }
 import ./records {
   Cause, Deal, Hitch, Journey, Meeting, Miss, Outcome, Party, Shortage, Spoilage, all_parties,
 }
@@ -46,12 +46,14 @@ data Books {
   excuses: Map<(Paddler, Int), List<Outcome>> = Map(),
 }
 
-// What stops a sale, and how the ledger puts it. If several apply, the first is named.
+// What stops a sale, and how the ledger puts it. If several apply, the first is named. Only a
+// canoe finds a fish `aged`, so that row's first two columns are never read.
 table Snag | for_house: Cause | for_seller: Outcome | for_buyer: Outcome | for_meeting: Hitch {
   full     | :long_wait       | :house_full         | :hold_full         | :hold_full
   enough   | :long_wait       | :house_full         | :has_enough        | :has_enough
   empty    | :sold_out        | :hold_empty         | :house_empty       | :had_none
   kept     | :sold_out        | :hold_empty         | :house_empty       | :kept_back
+  aged     | :held_up         | :too_old            | :too_old           | :too_old
   stale    | :held_up         | :held_up            | :held_up           | :held_up
   dear     | :too_dear        | :prices_apart       | :prices_apart      | :prices_apart
   poor     | :no_coins        | :house_poor         | :purse_empty       | :no_coins
@@ -59,8 +61,8 @@ table Snag | for_house: Cause | for_seller: Outcome | for_buyer: Outcome | for_m
 
 // A wasted journey is put down to the first of these that applies.
 const excuses_in_order: List<Outcome> = [
-  :purse_empty, :house_poor, :held_up, :prices_apart, :hold_empty, :house_empty, :hold_full,
-  :has_enough, :house_full, :no_offer, :no_deal,
+  :purse_empty, :house_poor, :too_old, :held_up, :prices_apart, :hold_empty, :house_empty,
+  :hold_full, :has_enough, :house_full, :no_offer, :no_deal,
 ]
 
 fn Books.in_season(self, amounts: [Int; 3], good: Good) -> Int {
@@ -146,6 +148,13 @@ fn Books.buying(self, seller: Party, buyer: Party, good: Good) -> Offer? {
   }
 }
 
+table turns_down(choice: OldestFish, age: Int) -> Bool {
+  :fresh    | 1 or 2 or 3 => true
+  :one_day  | 2 or 3      => true
+  :two_days | 3           => true
+  _         | _           => false
+}
+
 // Enters every sale that can be made of this good, one item at a time, if both have an offer.
 fn Books.sell(edit self, seller: Party, buyer: Party, good: Good, hour: Int) -> Snag? {
   (from, to, shelf) = (seller.seat(), buyer.seat(), Int(good))
@@ -157,6 +166,10 @@ fn Books.sell(edit self, seller: Party, buyer: Party, good: Good, hour: Int) -> 
     if @accounts[from].stock[shelf].is_empty() { return :empty }
     if @accounts[from].stock[shelf].size <= ask.count { return :kept }
     age = hour / 12 - @accounts[from].stock[shelf][0]
+    if good == :fish and buyer is :canoe(paddler) {
+      if turns_down(@plan.canoes[Int(paddler)].oldest_fish, age) { return :aged }
+    }
+
     (least, most) = (ask.limit(good, age), bid.limit(good, age))
     if least > most {
       freshest = hour / 12 - (@accounts[from].stock[shelf].last() else panic("there's an oldest"))

@@ -301,6 +301,7 @@ table cause_of(refusal: Refusal) -> Cause {
   :has_enough   => :long_wait
   :sold_out     => :sold_out
   :kept_back    => :sold_out
+  :too_old      => panic("a household takes fish of any age")
   :held_up      => :held_up
   :prices_apart => :too_dear
   :no_coins     => :no_coins
@@ -311,6 +312,7 @@ table outcome_of_selling(refusal: Refusal) -> Outcome {
   :has_enough   => :house_full
   :sold_out     => :hold_empty
   :kept_back    => :hold_empty
+  :too_old      => panic("a household takes fish of any age")
   :held_up      => :held_up
   :prices_apart => :prices_apart
   :no_coins     => :house_poor
@@ -321,6 +323,7 @@ table outcome_of_buying(refusal: Refusal) -> Outcome {
   :has_enough   => :has_enough
   :sold_out     => :house_empty
   :kept_back    => :house_empty
+  :too_old      => :too_old
   :held_up      => :held_up
   :prices_apart => :prices_apart
   :no_coins     => :purse_empty
@@ -331,6 +334,7 @@ table hitch_of(refusal: Refusal) -> Hitch {
   :has_enough   => :has_enough
   :sold_out     => :had_none
   :kept_back    => :kept_back
+  :too_old      => :too_old
   :held_up      => :held_up
   :prices_apart => :prices_apart
   :no_coins     => :no_coins

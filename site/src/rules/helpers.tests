@@ -1,5 +1,5 @@
 import ./goods { Good, Price }
-import ./plan { Canoe, CanoeOffers, Load, Order, Plan, Stop }
+import ./plan { Canoe, CanoeOffers, Load, OldestFish, Order, Plan, Stop }
 import ./season { Season }
 
 pub fn buying(price: Price, up_to: Load = 8, cargo: Load = 0) -> Order {
@@ -71,6 +71,12 @@ pub fn fish_for_canoes() -> Plan {
     canoe_with([:market, :home(:reed_end)], [(:fish, fetching)]),
     canoe_with([:market], [(:fish, buying(5, up_to: 16))]),
   ])
+}
+
+// Afi waits at the market with 8 to sell at 5. Sika takes 2 at a time to the school, and asks 6.
+pub fn school_run(oldest_fish: OldestFish, good: Good = :fish) -> Plan {
+  sika = canoe_with([:market, :home(:school)], [(good, carrying(5, 6, up_to: 2))])
+  plan_with([canoe_with([:market], [(good, selling(5, cargo: 8))]), Canoe { ..sika, oldest_fish }])
 }
 
 pub fn with_every_switch_on(plan: Plan) -> Plan {

@@ -90,10 +90,19 @@ fn idle_order(good: Good) -> Order {
 
 fn has_repeats(stops: [Stop]) -> Bool { stops.any(stop => stops.count(other => other == stop) > 1) }
 
+// The oldest fish that a trader will buy.
+pub table OldestFish | label: Str   | days: Size? {
+  any_age            | "Any age"    | none
+  two_days           | "2 days old" | 2
+  one_day            | "1 day old"  | 1
+  fresh              | "Fresh only" | 0
+}
+
 pub data Canoe {
   stops: List<Stop> = [],
   orders: [Order; 3] = [idle_order(:fish), idle_order(:firewood), idle_order(:flour)],
   marks_down: Bool = true,
+  oldest_fish: OldestFish = :any_age,
 } where not has_repeats(stops) and orders.sum(order => order.cargo) <= hold_size
 
 pub data Plan {
@@ -146,7 +155,8 @@ pub fn Canoe.ask_of_houses(self, good: Good) -> Ask? {
 
 pub fn Canoe.bid_to_houses(self, good: Good) -> Bid? {
   order = @order(good)
-  if order.buys { Bid { price: order.buy_price, up_to: order.up_to } } else { none }
+  if not order.buys { return none }
+  Bid { price: order.buy_price, up_to: order.up_to, max_age: @max_age(good) }
 }
 
 pub fn Canoe.ask_of_canoes(self, good: Good) -> Ask? {
@@ -157,7 +167,12 @@ pub fn Canoe.ask_of_canoes(self, good: Good) -> Ask? {
 
 pub fn Canoe.bid_to_canoes(self, good: Good) -> Bid? {
   offers = @order(good).at_meetings()
-  if offers.buys { Bid { price: offers.buy_price, up_to: offers.up_to } } else { none }
+  if not offers.buys { return none }
+  Bid { price: offers.buy_price, up_to: offers.up_to, max_age: @max_age(good) }
+}
+
+fn Canoe.max_age(self, good: Good) -> Size? {
+  if good == :fish { @oldest_fish.days } else { none }
 }
 
 pub fn Canoe.cargo(self) -> Int { @orders.sum(order => order.cargo) }

@@ -108,6 +108,14 @@ pub spec fn wants(plan: Plan, seller: Party, buyer: Party, good: Good) -> Int {
   }
 }
 
+// A household takes any age, and so does a trader, but for fish that's older than she was told to
+// buy.
+pub spec fn takes_age(plan: Plan, buyer: Party, good: Good, age: Int) -> Bool {
+  :canoe(paddler) = buyer else return true
+  days = plan.canoes[Int(paddler)].oldest_fish.days else return true
+  good != :fish or age <= days
+}
+
 // A seller stops once they're down to this many.
 pub spec fn keeps(plan: Plan, seller: Party, buyer: Party, good: Good) -> Int {
   :canoe(paddler) = seller else return eats(seller, good, plan.season)
@@ -126,6 +134,7 @@ pub spec fn keeps_limits(plan: Plan, deal: Deal, seller_has: Int, buyer_has: Int
   bid = most(plan, deal.seller, deal.buyer, deal.good, deal.age, buyer_has + deal.count - 1)
   sells(plan, deal.seller, deal.buyer, deal.good)
     and buys(plan, deal.seller, deal.buyer, deal.good)
+    and takes_age(plan, deal.buyer, deal.good, deal.age)
     and ask <= deal.price <= bid
     and deal.price == agreed(deal.seller, deal.buyer, ask, bid)
     and buyer_has + deal.count <= wants(plan, deal.seller, deal.buyer, deal.good)
@@ -285,6 +294,7 @@ pub spec fn can_sell(
       bid = most(plan, seller, buyer, good, age, to.count(good))
       item.good == good
         and is_oldest(item, from.items)
+        and takes_age(plan, buyer, good, age)
         and ask <= bid
         and agreed(seller, buyer, ask, bid) <= to.coins
     }

@@ -55,6 +55,7 @@ pub table Outcome | label: Str {
   traded          | "She traded"
   purse_empty     | "She had no money to buy"
   house_poor      | "The household had no money"
+  too_old         | "The fish were too old for the buyer"
   held_up         | "An old fish held up the fresher ones"
   prices_apart    | "The prices didn't meet"
   hold_empty      | "She had run out of what they wanted"
@@ -78,6 +79,7 @@ pub table Hitch | label: Str {
   has_enough    | "The buyer had all that she was told to buy"
   had_none      | "The seller had none"
   kept_back     | "The seller was keeping it back"
+  too_old       | "The fish were too old for the buyer"
   held_up       | "An old fish held up the fresher ones"
   prices_apart  | "The prices didn't meet"
   no_coins      | "The buyer had no money"

@@ -3,7 +3,7 @@ import random
 import ./goods { Good }
 import ./helpers { in_season, plan_with }
 import ./month { Month }
-import ./plan { Canoe, CanoeOffers, Order, Paddler, Plan }
+import ./plan { Canoe, CanoeOffers, OldestFish, Order, Paddler, Plan }
 import ./records { Cause, Hitch, Outcome, Party }
 import ./season { Season }
 
@@ -93,7 +93,13 @@ fn dealer_canoe(edit dice: random.Rng) -> Canoe {
   canoe
 }
 
-pub type Kind = busy | extreme | relay | dealer
+// She's a dealer who may turn down old fish.
+fn choosy_canoe(edit dice: random.Rng) -> Canoe {
+  canoe = dealer_canoe(edit dice)
+  Canoe { ..canoe, oldest_fish: OldestFish.all[dice.below(OldestFish.all.size)] }
+}
+
+pub type Kind = busy | extreme | relay | dealer | choosy
 
 pub fn sample_plan(kind: Kind, seed: Int, season: Season) -> Plan {
   var dice = random.new(u64(seed))
@@ -102,6 +108,7 @@ pub fn sample_plan(kind: Kind, seed: Int, season: Season) -> Plan {
     :extreme => extreme_canoe(edit dice)
     :relay => relay_canoe(edit dice)
     :dealer => dealer_canoe(edit dice)
+    :choosy => choosy_canoe(edit dice)
   })
 
   in_season(plan_with(canoes), season)

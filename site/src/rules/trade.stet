@@ -101,8 +101,14 @@ pub fn Trader.throw_out_spoiled(edit self, today: Day) -> Size {
 // The least that a seller takes for fresh goods, and how many they won't part with.
 pub data Ask { price: Price, marks_down: Bool = true, keeps: Size = 0 }
 
-// The most that a buyer pays for fresh goods, and how many they want to have in all.
-pub data Bid { price: Price, up_to: Size }
+// The most that a buyer pays for fresh goods, how many they want to have in all, and any limit on
+// how many days old those may be.
+pub data Bid { price: Price, up_to: Size, max_age: Size? = none }
+
+pub fn Bid.takes_age(self, age: Int) -> Bool {
+  days = @max_age else return true
+  age <= days
+}
 
 // Where the price falls, between the two limits.
 pub type Pricing = at_ask | at_bid | halfway
@@ -125,7 +131,16 @@ fn Terms.price(self, age: Int) -> Price {
   }
 }
 
-pub type Refusal = no_room | has_enough | sold_out | kept_back | held_up | prices_apart | no_coins
+pub type Refusal =
+  | no_room
+  | has_enough
+  | sold_out
+  | kept_back
+  | too_old
+  | held_up
+  | prices_apart
+  | no_coins
+
 pub data Sale { item: Item, price: Price }
 
 // Sells one item, or fails with the reason and changes nothing.
@@ -144,6 +159,12 @@ pub fn sell_one(edit seller: Trader, edit buyer: Trader, terms: Terms, today: Da
   // A seller is said to have none only when that's so, and to keep it back only if she has some.
   claim if fails Refusal.sold_out { old seller.count(terms.good) == 0 }
   claim if fails Refusal.kept_back { 0 < old seller.count(terms.good) <= terms.ask.keeps }
+
+  // Age is blamed only when the seller has one that's over the buyer's limit.
+  claim if fails Refusal.too_old {
+    terms.bid.max_age is some(days)
+      and any item in old seller.items { item.good == terms.good and item.age(today) > days }
+  }
 
   // A price that's held is blamed only when the buyer wouldn't pay it for anything in the stock.
   claim if fails Refusal.prices_apart and not terms.ask.marks_down {
@@ -180,6 +201,9 @@ pub fn sell_one(edit seller: Trader, edit buyer: Trader, terms: Terms, today: Da
   if in_stock <= terms.ask.keeps { fail Refusal.kept_back }
   at = seller.find_oldest(good) else panic("a seller with stock has an oldest item")
   age = seller.items[at].age(today)
+
+  // The oldest has to go first, so the buyer can't reach past it for a fresher one.
+  if not terms.bid.takes_age(age) { fail Refusal.too_old }
   if not terms.allows(age) {
     could_sell_another = seller.items.any(it => it.good == good and terms.allows(it.age(today)))
     fail if could_sell_another and not terms.ask.marks_down {
@@ -199,10 +223,12 @@ pub fn sell_one(edit seller: Trader, edit buyer: Trader, terms: Terms, today: Da
   Sale { item, price }
 }
 
-// The price suits both sides, the buyer has the money and the room, and the item is the oldest.
+// The price suits both sides, the buyer has the money and the room, and the item is the oldest but
+// not too old.
 pub spec fn is_fair(sale: Sale, terms: Terms, today: Day, seller: Trader, buyer: Trader) -> Bool {
   age = sale.item.age(today)
   terms.least(age) <= sale.price <= terms.most(age)
+    and terms.bid.takes_age(age)
     and sale.price <= buyer.coins
     and buyer.items.size < buyer.capacity
     and buyer.count(terms.good) < terms.bid.up_to

@@ -82,3 +82,26 @@ test "only fish of four days or more is thrown out" {
   expect home.throw_out_spoiled(8) == 2
   expect home.items == [Item { good: :flour, made_on: 0 }, fish(5)]
 }
+
+fn no_older_than(days: Size, terms: Terms) -> Terms {
+  Terms { ..terms, bid: Bid { ..terms.bid, max_age: days } }
+}
+
+test "a fish of just the buyer's limit is sold, and one a day older stops the fresher ones too" {
+  var seller = fishmonger(), buyer = Trader(30, 10)
+  terms = fish_terms(10, 12)
+  expect sell_one(edit seller, edit buyer, no_older_than(1, terms), 5) fails Refusal.too_old
+  expect sell_one(edit seller, edit buyer, no_older_than(2, terms), 5)
+    == Sale { item: fish(3), price: 6 }
+  expect sell_one(edit seller, edit buyer, no_older_than(1, terms), 5)
+    == Sale { item: fish(4), price: 8 }
+}
+
+test "age is blamed after what's kept back, and before the price or the money" {
+  var seller = fishmonger(), buyer = Trader(0, 10)
+  keeping = Terms { ..fish_terms(5, 5), ask: Ask { price: 5, keeps: 3 } }
+  expect sell_one(edit seller, edit buyer, no_older_than(0, keeping), 5) fails Refusal.kept_back
+  for terms in [firm_terms(10, 12), fish_terms(20, 1), fish_terms(5, 5)] {
+    expect sell_one(edit seller, edit buyer, no_older_than(0, terms), 5) fails Refusal.too_old
+  }
+}

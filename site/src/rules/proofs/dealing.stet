@@ -16,6 +16,7 @@ spec fn are_their_terms(
     and every age: Int {
       terms.least(age) == promises.least(plan, seller, buyer, good, age)
         and terms.most(age) == promises.most(plan, seller, buyer, good, age, buyer_has)
+        and terms.bid.takes_age(age) == promises.takes_age(plan, buyer, good, age)
     }
 }
 
