@@ -1,5 +1,5 @@
 import test_tabs { css, open_tab, wait }
-import ./helpers { enter, open_plan }
+import ./helpers { age_limit, choose_age, enter, open_plan }
 import ./rules/goals { low_water_winner }
 
 with test_tabs
@@ -74,10 +74,20 @@ test "the offers to canoes, the Meetings tab and the fourth season fit a phone" 
   }
 }
 
-test "How to play explains the offers to canoes, the Meetings tab and Low water" {
+test "the oldest fish that she'll buy fits a phone, and so does its list" {
+  tab = open_tab("/")
+  tab.resize(320, 740)
+  choose_age(tab, "2 days old")
+  expect not tab.overflows_horizontally(css(".instructions"))
+  tab.click(age_limit)
+  list = tab.bounding_box(css(`[role="listbox"]`))
+  expect list.x >= 0.0 and list.x + list.width <= 320.0
+}
+
+test "How to play explains the offers to canoes, the Meetings tab, Low water and old fish" {
   tab = open_tab("/")
   tab.click("How to play")
-  for topic in ["Other offers to canoes", "Meetings tab", "In Low water, a round has 3 stops"] {
+  for topic in ["Other offers to canoes", "Meetings tab", "In Low water, a round has 3 stops", age_limit] {
     expect tab.has_text(css("dialog"), topic)
   }
 }
@@ -152,5 +162,5 @@ test "no key that's only for looking around changes the plan, whichever control 
   }
 
   expect ["Add a stop", "Copy a canoe", "Move Reed End", "Sell flour"].all(it => visited.has(it))
-  expect visited.has("Other offers to canoes for flour")
+  expect visited.has("Other offers to canoes for flour") and visited.has(age_limit)
 }

@@ -5,7 +5,7 @@ import widgets/toasts
 import ./clock
 import ./rules/goods { Good }
 import ./rules/month { Month }
-import ./rules/plan { Canoe, CanoeOffers, Order, Paddler, Plan, Stop }
+import ./rules/plan { Canoe, CanoeOffers, OldestFish, Order, Paddler, Plan, Stop }
 import ./rules/saved { Saved, read_saved }
 import ./rules/season { Season }
 import ./words
@@ -141,6 +141,8 @@ pub fn change_canoe_offers(good: Good, change: pure fn(edit CanoeOffers)) {
 }
 
 pub fn set_marks_down(is_on: Bool) { change_canoe(canoe => canoe.marks_down = is_on) }
+
+pub fn set_oldest_fish(choice: OldestFish) { change_canoe(canoe => canoe.oldest_fish = choice) }
 
 // Gives the chosen canoe another's round, cargo and offers.
 pub fn copy_canoe(from: Paddler) {

@@ -1,9 +1,10 @@
 import json
 import random
 import test_tabs { BrowserTab, css, open_tab, wait }
-import ./helpers { enter, open_plan, pick }
+import ./helpers { age_shown, choose_age, enter, open_plan, pick }
 import ./rules/earlier_plans { saved_earlier }
 import ./rules/goals { low_water_winner }
+import ./rules/helpers as plans { school_run }
 import ./rules/link
 import ./rules/starter { starter_plan }
 
@@ -94,6 +95,16 @@ test "a copied canoe has the same offers to canoes, and one Undo takes them back
   expect tab.stored(:local, "market-rounds") == before
 }
 
+test "a copied canoe has the same oldest fish that she'll buy, and one Undo takes it back" {
+  tab = open_plan(school_run(:fresh))
+  before = tab.stored(:local, "market-rounds")
+  tab.click("Bayi")
+  pick(tab, "Copy a canoe", "Sika’s round and offers")
+  expect age_shown(tab) == "Fresh only"
+  tab.click("Undo")
+  expect tab.stored(:local, "market-rounds") == before
+}
+
 test "two tabs share a plan, and neither can undo the other's work" {
   first = open_tab("/")
   second = open_tab("/")
@@ -154,13 +165,23 @@ const number_fields = [
   "Keeping flour from canoes",
 ]
 
-type Change = click(Text) | number(Text) | markdown | reorder | copy_sika | start_over | link | undo
+type Change =
+  | click(Text)
+  | number(Text)
+  | markdown
+  | age
+  | reorder
+  | copy_sika
+  | start_over
+  | link
+  | undo
 
 fn make(tab: BrowserTab, change: Change) {
   match change {
     :click(control) => tab.click(control)
     :number(field) => enter(tab, field, "3")
     :markdown => tab.click(css(".markdown input"))
+    :age => choose_age(tab, "1 day old")
     :reorder => {
       tab.focus("Move Reed End")
       for key in ["space", "down", "space"] { tab.press(key) }
@@ -174,7 +195,7 @@ fn make(tab: BrowserTab, change: Change) {
 
 test "any change, and undoing it, ends the same whether or not the tab had heard of another's" {
   set_time_limit(2m)
-  others: List<Change> = [:markdown, :reorder, :copy_sika, :start_over, :link, :undo]
+  others: List<Change> = [:markdown, :age, :reorder, :copy_sika, :start_over, :link, :undo]
   change =
     each(buttons.map(it => Change.click(it)) + number_fields.map(it => Change.number(it)) + others)
   outcomes = [true, false].map(is_heard => {

@@ -93,6 +93,9 @@ view Trading() {
       <li>
         "Prices are for fresh goods. Buyers offer {fish_percent(1)}% for day-old fish, then {fish_percent(2)}%, then {fish_percent(3)}%. At {fish_life} days old it’s thrown out."
       </li>
+      <li>
+        "Set a trader’s “Oldest fish she’ll buy”, and she turns down older ones, from houses and canoes alike. The oldest still has to go first, so she can’t buy the fresher fish behind it."
+      </li>
     </ul>
   </div>
 }

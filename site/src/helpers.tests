@@ -43,3 +43,13 @@ pub fn pick(tab: BrowserTab, menu: Str, item: Str) {
   tab.click(menu)
   tab.click(role(:menuitem, item))
 }
+
+pub const age_limit = "Oldest fish she’ll buy"
+
+pub fn choose_age(tab: BrowserTab, age: Str) {
+  tab.click(age_limit)
+  tab.click(role(:option, age))
+}
+
+// This is none while the choice is out of sight.
+pub fn age_shown(tab: BrowserTab) -> Text? { tab.texts(css(`.age-limit [role="combobox"]`)).first() }

@@ -1,8 +1,10 @@
 import codec
 import json
 import test_tabs { css, open_tab }
-import ./helpers { enter, open_plan }
+import ./helpers { age_shown, enter, open_plan }
+import ./rules/earlier_plans { shared_earlier }
 import ./rules/goals { calm_winner, low_water_winner }
+import ./rules/helpers as plans { school_run }
 import ./rules/starter { starter_plan }
 
 with test_tabs
@@ -63,4 +65,33 @@ test "a plan with offers to canoes comes back whole after a reload, and from its
   expect (tab.copied() else "").ends_with("#{link.write(low_water_winner())}")
   tab.click("Skip to the end")
   expect tab.is_visible("Low water: all goals met")
+}
+
+test "a plan that turns down old fish comes back whole after a reload, and from its link" {
+  tab = open_plan(school_run(:fresh))
+  tab.reload()
+  tab.click("Sika")
+  expect age_shown(tab) == "Fresh only"
+  tab.click("Share")
+  expect (tab.copied() else "").ends_with("#{link.write(school_run(:fresh))}")
+}
+
+test "a link with any other age of fish is refused" {
+  other = each(`"three_days"`, `"Fresh only"`, `""`, "3", "0", "-1", "null")
+  tab = open_tab(
+    "/#plan={codec.base64_url(json.encode(school_run(:fresh)).replace(`"fresh"`, other))}"
+  )
+  expect tab.has_text(css("dialog"), "couldn’t be read")
+}
+
+test "an earlier link to Low water's winning plan has everyone at any age, and still wins" {
+  tab = open_tab("/#{shared_earlier(low_water_winner())}")
+  tab.click("Open it")
+  for trader in ["Afi", "Sika", "Bayi", "Dansi", "Yabo"] {
+    tab.click(trader)
+    expect age_shown(tab) == "Any age"
+  }
+
+  tab.click("Skip to the end")
+  expect tab.texts(css(".goal.met .figure")) == ["100%", "40", "1%", "343 coins", "100 coins"]
 }

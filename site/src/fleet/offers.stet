@@ -1,8 +1,9 @@
 // The chosen canoe's standing offers.
+import widgets/menus
 import ../art { GoodIcon }
 import ../game
 import ../rules/goods { Good, Price, fish_life, worth }
-import ../rules/plan { CanoeOffers, Load, Order, hold_size }
+import ../rules/plan { CanoeOffers, Load, OldestFish, Order, hold_size }
 import ../rules/town { usual_ask, usual_bid }
 
 pub view Offers() {
@@ -68,6 +69,28 @@ view Offer(good: Good) {
       "Other offers to canoes"
     </label>
     if @order.has_other_offers() { <ToCanoes good={good} offers={@order.at_meetings()}/> }
+    if good == :fish and (@order.buys or @order.at_meetings().buys) { <AgeLimit/> }
+  </div>
+}
+
+// It covers houses and canoes alike, so it comes after the offers to both. A <select> would change
+// the plan at an arrow key.
+view AgeLimit() {
+  title = "Oldest fish she’ll buy"
+
+  <div class="age-limit">
+    {title}
+    <menus.Select class="small" aria-label={title}>
+      view label() { {game.canoe.oldest_fish.label} }
+      for choice in OldestFish.all {
+        <menus.Option
+          selected={choice == game.canoe.oldest_fish}
+          on.click={game.set_oldest_fish(choice)}
+        >
+          {choice.label}
+        </menus.Option>
+      }
+    </menus.Select>
   </div>
 }
 

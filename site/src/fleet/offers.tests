@@ -1,7 +1,8 @@
 import test_tabs { BrowserTab, css, open_tab, role, wait }
-import ../helpers { enter, open_plan }
+import ../helpers { age_limit, age_shown, choose_age, enter, open_plan }
 import ../rules/helpers as plans {
-  also_buying, also_selling, buying, carrying, fish_for_canoes, flour_kept_back, selling,
+  also_buying, also_selling, buying, carrying, fish_for_canoes, flour_kept_back, school_run,
+  selling,
 }
 import ../rules/month { Month }
 import ../rules/records { Party }
@@ -244,5 +245,44 @@ test "the cautions count the offers to canoes while they're on, and only then" {
     var off = copy order
     off.switch_other_offers(false)
     expect (caution(order, :flour) else "", caution(off, :flour) else "") == (while_on, while_off)
+  }
+}
+
+test "the oldest fish that she'll buy starts at any age, and each choice changes the month at once" {
+  tab = open_plan(school_run(:any_age))
+  tab.click("Skip to the end")
+  tab.click("Sika")
+  expect age_shown(tab) == "Any age"
+  tab.click(age_limit)
+  expect tab.texts(role(:option)) == ["Any age", "2 days old", "1 day old", "Fresh only"]
+  tab.press("escape")
+  for (age, afis_coins) in [
+    ("2 days old", 92), ("1 day old", 86), ("Fresh only", 78), ("Any age", 96),
+  ] {
+    choose_age(tab, age)
+    expect age_shown(tab) == age
+    tab.click("Afi")
+    expect coins(tab) == "{afis_coins} coins"
+    tab.click("Sika")
+  }
+}
+
+test "the choice is in sight while she has an offer to buy fish, and is remembered while she has none" {
+  tab = open_tab("/")
+  choose_age(tab, "Fresh only")
+  steps: List<(Str, Text?)> = [
+    ("Buy fish", none),
+    ("Other offers to canoes for fish", none),
+    ("Buy fish from canoes", "Fresh only"),
+    ("Other offers to canoes for fish", none),
+    ("Buy fish", "Fresh only"),
+    ("Other offers to canoes for fish", "Fresh only"),
+    ("Buy fish from canoes", "Fresh only"),
+  ]
+
+  for (control, shown) in steps {
+    tab.click(control)
+    tab.reload()
+    expect age_shown(tab) == shown
   }
 }
