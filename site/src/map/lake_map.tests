@@ -1,6 +1,6 @@
-import test_tabs { css, open_tab }
+import test_tabs { css, open_tab, wait }
 import ../helpers { open_plan }
-import ../rules/goals { low_water_winner }
+import ../rules/goals { calm_winner, low_water_winner }
 
 with test_tabs
 
@@ -59,4 +59,13 @@ test "five canoes at the market are drawn apart, whether empty or laden" {
         or other.y + other.height <= one.y
     }
   }
+}
+
+test "the banner for a won season is on the map, and above every canoe" {
+  tab = open_plan(each(low_water_winner(), calm_winner()))
+  tab.click("Skip to the end")
+  wait(1s)
+  (banner, canoes) = (tab.bounding_box(css(".victory")), tab.bounding_boxes(css(".canoe")))
+  expect banner.y >= tab.bounding_box(css(".lake")).y
+  expect canoes.size >= 4 and canoes.all(canoe => canoe.y >= banner.y + banner.height)
 }
