@@ -64,7 +64,10 @@ view Exchanges(label: Str, exchanges: List<Exchange>) {
 
   <data_table.Table table={@table} label={label}>
     view cell(row, field) {
-      if field == "good" {
+      if field == "seller" {
+        <span class="seller">{row.seller}</span>
+        <InWords row={row}/>
+      } else if field == "good" {
         <GoodIcon good={row.good}/>
         " {row.good.label}"
       } else {
@@ -72,4 +75,23 @@ view Exchanges(label: Str, exchanges: List<Exchange>) {
       }
     }
   </data_table.Table>
+}
+
+// On a phone, this is shown in place of all of a row's cells.
+view InWords(row: Row) {
+  <div class="in-words">
+    <p>
+      <strong>{row.seller}</strong>
+      " sold {row.items} "
+      <GoodIcon good={row.good}/>
+      " {row.good.name} to "
+      <strong>{row.buyer}</strong>
+      " for {row.coins.with_noun("coin", "coins")}."
+    </p>
+    if row.missed > 0 {
+      <p class="muted">
+        "{row.missed.with_noun("meeting", "meetings")} with no sale. Usual reason: {row.why}."
+      </p>
+    }
+  </div>
 }

@@ -1,6 +1,7 @@
 import test_tabs { BrowserTab, css, open_tab }
 import ../helpers { open_plan, open_shuttle }
-import ../rules/helpers as plans { fish_for_canoes, flour_kept_back }
+import ../rules/goals { low_water_winner }
+import ../rules/helpers as plans { fish_for_canoes, flour_kept_back, school_run }
 
 with test_tabs
 
@@ -65,4 +66,27 @@ test "a canoe that's out alone has nobody to meet" {
   tab = open_shuttle()
   tab.click("Meetings")
   expect summaries(tab) == ["It takes two canoes to meet, and fewer are out."]
+}
+
+test "on a phone, a row says in words who sold to whom, with the same facts" {
+  tab = open_plan(school_run(:fresh))
+  tab.click("Meetings")
+  tab.type("Time", "48")
+  expect summaries(tab) == ["Afi and Sika met 8 times, 1 with a deal."]
+  expect rows(tab) == ["Afi | Sika | Fish | 2 | 10 | 7 | The fish were too old for the buyer"]
+  tab.resize(360, 740)
+  sold = "Afi sold 2 fish to Sika for 10 coins."
+  expect tab.texts(css("tbody p"))
+    == [sold, "7 meetings with no sale. Usual reason: The fish were too old for the buyer."]
+  tab.type("Time", "1")
+  expect tab.texts(css("tbody tr")) == [sold]
+}
+
+test "on a phone, held either way, no row takes more than four lines" {
+  tab = open_plan(low_water_winner())
+  tab.resize(each(320, 360, 667, 768, 769), 740)
+  tab.click("Skip to the end")
+  tab.click("Meetings")
+  (boxes, line, padding) = (tab.bounding_boxes(css("tbody tr")), 21.0, 32.0)
+  expect boxes.size == 18 and boxes.all(box => box.height <= 4.0 * line + padding)
 }
