@@ -22,6 +22,7 @@ pub view LakeMap(on.open: Home) {
     aria-label="The town"
   >
     <Scenery season={@season}/>
+    if books.is_won { <Victory/> }
     <RouteLine/>
     <g transform={site_of(:market).translation()}>
       <MarketStalls/>
@@ -36,7 +37,6 @@ pub view LakeMap(on.open: Home) {
     }
     for paddler in game.plan.crew().sorted_by(lane_of) { <Canoe paddler={paddler}/> }
     <Handovers/>
-    if books.is_won { <Victory/> }
   </svg>
 }
 
