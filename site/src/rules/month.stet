@@ -112,7 +112,7 @@ pub proof fn offers_matched(month: Month, deal: Deal) {
   deal_is_sound(month, deal)
 }
 
-// The next five are about what must never happen, and don't rely on promises.stet's words.
+// The next six are about what must never happen, and don't rely on promises.stet's words.
 
 // No canoe trades a good that she wasn't told to, or at a worse price than the player set.
 pub proof fn orders_are_obeyed(month: Month, deal: Deal, paddler: Paddler) {
@@ -154,6 +154,19 @@ pub proof fn what_is_kept_stays_aboard(month: Month, hour: Hour, at: Size, selle
   (before, after) = (session.markets[at], session.markets[at + 1])
   prove promises.is_fair_deal(month.plan, deal, before, after)
   seller_is_left_with_the_rest(deal, before, after)
+}
+
+// No trader buys a fish that's older than she was told to buy, from a house or from a canoe.
+pub proof fn no_fish_is_bought_too_old(month: Month, deal: Deal, buyer: Paddler) {
+  require month.deals.has(deal), deal.buyer == :canoe(buyer), deal.good == :fish
+  claim match month.plan.canoes[Int(buyer)].oldest_fish {
+    :any_age => true
+    :two_days => deal.age <= 2
+    :one_day => deal.age <= 1
+    :fresh => deal.age == 0
+  }
+
+  deal_is_sound(month, deal)
 }
 
 // No canoe sells a good back to another in the hour that she bought it from her.

@@ -95,6 +95,7 @@ spec fn is_sound(plan: Plan, deal: Deal) -> Bool {
   is_fresh_deal(deal)
     and promises.sells(plan, deal.seller, deal.buyer, deal.good)
     and promises.buys(plan, deal.seller, deal.buyer, deal.good)
+    and promises.takes_age(plan, deal.buyer, deal.good, deal.age)
     and promises.least(plan, deal.seller, deal.buyer, deal.good, deal.age) <= deal.price
     and deal.price <= promises.most(plan, deal.seller, deal.buyer, deal.good, deal.age, 0)
 }
