@@ -87,7 +87,12 @@ test "the oldest fish that she'll buy fits a phone, and so does its list" {
 test "How to play explains the offers to canoes, the Meetings tab, Low water and old fish" {
   tab = open_tab("/")
   tab.click("How to play")
-  for topic in ["Other offers to canoes", "Meetings tab", "In Low water, a round has 3 stops", age_limit] {
+  for topic in [
+    "Other offers to canoes",
+    "Meetings tab",
+    "In Low water, a round has 3 stops",
+    age_limit,
+  ] {
     expect tab.has_text(css("dialog"), topic)
   }
 }

@@ -52,4 +52,6 @@ pub fn choose_age(tab: BrowserTab, age: Str) {
 }
 
 // This is none while the choice is out of sight.
-pub fn age_shown(tab: BrowserTab) -> Text? { tab.texts(css(`.age-limit [role="combobox"]`)).first() }
+pub fn age_shown(tab: BrowserTab) -> Text? {
+  tab.texts(css(`.age-limit [role="combobox"]`)).first()
+}
