@@ -1,6 +1,6 @@
 import codec
 import json
-import test_tabs { css, open_tab }
+import test_tabs { BrowserTab, css, open_tab, wait }
 import ./helpers { age_shown, enter, open_plan }
 import ./rules/earlier_plans { shared_earlier }
 import ./rules/goals { calm_winner, low_water_winner }
@@ -94,4 +94,39 @@ test "an earlier link to Low water's winning plan has everyone at any age, and s
 
   tab.click("Skip to the end")
   expect tab.texts(css(".goal.met .figure")) == ["100%", "40", "1%", "343 coins", "100 coins"]
+}
+
+const warning = "Undo brings yours back only until this tab is closed or reloaded."
+const copy_mine = "Copy a link to mine"
+
+// The address of the link that was last copied.
+fn copied_address(tab: BrowserTab) -> Text {
+  (_, some(fragment)) = (tab.copied() else "").cut('#') else panic("no link was copied")
+  "/#{fragment}"
+}
+
+test "a link to my plan, copied from the question, brings it back once that tab is closed" {
+  first = open_tab("/")
+  enter(first, "Buying price of fish", "5")
+  first.click("Hyacinth")
+  second = open_tab("/#{link.write(calm_winner())}")
+  expect second.has_text(css("dialog"), warning)
+  second.click(copy_mine)
+  expect second.is_visible("A link to your plan for Calm water has been copied.")
+  address = copied_address(second)
+  second.click("Open it")
+  second.close()
+  wait(1s)
+  expect first.count(css(".canoe")) == calm_winner().crew().size
+
+  third = open_tab(address)
+  third.click("Open it")
+  expect third.attribute("Calm water", "aria-pressed") == "true"
+  expect third.value("Buying price of fish") == "5" and third.count(css(".canoe")) == 3
+}
+
+test "with nothing saved, a friend's link gives neither the warning nor the button" {
+  tab = open_tab("/#{link.write(calm_winner())}")
+  expect tab.texts(css("dialog button")) == ["Cancel", "Open it"]
+  expect not tab.has_text(css("dialog"), "Undo")
 }
