@@ -4,7 +4,11 @@ import test_tabs { BrowserTab, css, open_tab, wait }
 import ./helpers { age_shown, enter, open_plan }
 import ./rules/earlier_plans { shared_earlier }
 import ./rules/goals { calm_winner, low_water_winner }
+import ./rules/goods { Price }
 import ./rules/helpers as plans { school_run }
+import ./rules/plan { Plan }
+import ./rules/saved { Saved }
+import ./rules/season { Season }
 import ./rules/starter { starter_plan }
 
 with test_tabs
@@ -129,4 +133,31 @@ test "with nothing saved, a friend's link gives neither the warning nor the butt
   tab = open_tab("/#{link.write(calm_winner())}")
   expect tab.texts(css("dialog button")) == ["Cancel", "Open it"]
   expect not tab.has_text(css("dialog"), "Undo")
+}
+
+fn priced(season: Season, price: Price) -> Plan {
+  var made = starter_plan(season)
+  made.canoes[0].orders[0].buy_price = price
+  made
+}
+
+// The starter's price is 4. A tab that has slept may not have heard that my plan was saved.
+test "the question offers a link to just the plan that would be lost, and only if one would" {
+  set_time_limit(2m)
+  (season, on_show) = (each(Season.all), each(Season.calm, Season.low_water))
+  (mine, theirs) = each((4, 4), (4, 6), (5, 4), (5, 5), (5, 6))
+  all_mine = Season.all.map(it => priced(it, if it == season { mine } else { 9 }))
+  text = json.encode(Saved { season: on_show, plans: all_mine })
+  tab = open_tab("/")
+  tab.store(:local, "market-rounds", text, is_heard: each(true, false))
+  wait(1s)
+  tab.visit("/#{link.write(priced(season, theirs))}")
+
+  would_be_lost = mine != 4 and mine != theirs
+  expect tab.has_text(css("dialog"), warning) == would_be_lost
+  expect tab.is_visible(copy_mine) == would_be_lost
+  if not would_be_lost { return }
+  tab.click(copy_mine)
+  expect copied_address(tab) == "/#{link.write(priced(season, mine))}"
+  expect tab.is_visible("Open it") and tab.stored(:local, "market-rounds") == text
 }
