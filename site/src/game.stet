@@ -39,6 +39,11 @@ pub live month = Month(@plan)
 pub live can_undo = @trails.get(@plan.season)?.history.can_undo() else false
 pub live can_redo = @trails.get(@plan.season)?.history.can_redo() else false
 
+pub fn plan_for(season: Season) -> Plan { @saved.value.plan_for(season) }
+
+// Takes in what another tab saved while this one slept.
+pub fn catch_up() { @saved.read_again() }
+
 // Undoing past another tab's change would erase it, so such a change ends that season's history.
 fn forget_overtaken() {
   latest = @saved.value

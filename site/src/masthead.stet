@@ -50,7 +50,7 @@ pub view Masthead() {
       >
         "Start over"
       </button>
-      <button class="ghost" on.click={sharing.copy_link()}>
+      <button class="ghost" on.click={sharing.copy_link(game.plan, "this plan")}>
         <Icon class="wide-only" name={icons.link}/>"Share"
       </button>
       <button on.click={help.open()}>

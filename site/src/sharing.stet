@@ -5,13 +5,15 @@ import widgets/dialog
 import widgets/toasts
 import ./game
 import ./rules/link
+import ./rules/plan { Plan }
+import ./rules/starter { starter_plan }
 
-pub action copy_link() {
+pub action copy_link(plan: Plan, called: Str) {
   skip if running
 
   (address, _) = router.url.cut('#')
-  if await Clipboard.write("{window.origin}{address}#{link.write(game.plan)}") {
-    toasts.show("A link to this plan has been copied.", kind: :success)
+  if await Clipboard.write("{window.origin}{address}#{link.write(plan)}") {
+    toasts.show("A link to {called} has been copied.", kind: :success)
   } else {
     toasts.show("This browser wouldn’t copy the link.", kind: :error)
   }
@@ -25,24 +27,47 @@ pub view SharedPlan() {
   if not router.fragment().starts_with(link.prefix) { return }
   <dialog.AlertDialog aria-label="Shared plan" on.close={close()}>
     if link.read_plan(router.fragment()) is some(plan) {
-      <header><h2>"Open this shared plan?"</h2></header>
-      <p>"It will take the place of your plan for {plan.season.label}."</p>
-      <footer>
-        <button on.click={close()}>"Cancel"</button>
-        <button
-          class="primary"
-          on.click={
-            game.replace_plan(plan)
-            close()
-          }
-        >
-          "Open it"
-        </button>
-      </footer>
+      <Question theirs={plan} on.close={close()}/>
     } else {
       <header><h2>"This link’s plan couldn’t be read"</h2></header>
       <p>"It may have been cut short. Your own plans haven’t been touched."</p>
       <footer><button class="primary" on.click={close()}>"Close"</button></footer>
     }
   </dialog.AlertDialog>
+}
+
+view Question(theirs: Plan, on.close) {
+  live mine = game.plan_for(theirs.season)
+  live would_be_lost = @mine != theirs and @mine != starter_plan(theirs.season)
+
+  task look_at_mine {
+    restart on theirs
+
+    game.catch_up()
+  }
+
+  <header><h2>"Open this shared plan?"</h2></header>
+  <p>
+    "It will take the place of your plan for {theirs.season.label}."
+    if @would_be_lost {
+      " Undo brings yours back only until this tab is closed or reloaded."
+    }
+  </p>
+  <footer>
+    <button on.click={on.close()}>"Cancel"</button>
+    if @would_be_lost {
+      <button on.click={copy_link(@mine, "your plan for {theirs.season.label}")}>
+        "Copy a link to mine"
+      </button>
+    }
+    <button
+      class="primary"
+      on.click={
+        game.replace_plan(theirs)
+        on.close()
+      }
+    >
+      "Open it"
+    </button>
+  </footer>
 }

@@ -161,3 +161,13 @@ test "the question offers a link to just the plan that would be lost, and only i
   expect copied_address(tab) == "/#{link.write(priced(season, mine))}"
   expect tab.is_visible("Open it") and tab.stored(:local, "market-rounds") == text
 }
+
+test "a plan that the browser couldn't save is still offered as a link" {
+  tab = open_tab("/")
+  enter(tab, "Buying price of fish", "5")
+  tab.set_storage_full(true)
+  enter(tab, "Buying price of fish", "6")
+  tab.visit("/#{link.write(calm_winner())}")
+  tab.click(copy_mine)
+  expect copied_address(tab) == "/#{link.write(priced(:calm, 6))}"
+}
