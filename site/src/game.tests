@@ -310,6 +310,58 @@ test "saved text that can't be read gives the starter plan" {
   expect price(tab) == "4"
 }
 
+const partial_notice =
+  "Some of your saved plans couldn’t be read, so those seasons have their starter plans."
+
+fn notices(tab: BrowserTab) -> List<Str> {
+  [unread_notice, partial_notice].filter(notice => tab.is_visible(notice))
+}
+
+fn price_in(tab: BrowserTab, season: Str) -> Text {
+  tab.click(season)
+  price(tab)
+}
+
+// Afi buys fish at 5 in Calm water, and at 17 in Hyacinth, which is on show.
+fn open_two_plans() -> BrowserTab {
+  tab = open_tab("/")
+  enter(tab, "Buying price of fish", "5")
+  tab.click("Hyacinth")
+  enter(tab, "Buying price of fish", "17")
+  tab
+}
+
+fn saved_text(tab: BrowserTab) -> Text {
+  tab.stored(:local, "market-rounds") else panic("a change was saved")
+}
+
+fn with_price_damaged(text: Str, sound: Int) -> Text {
+  text.replace("\"buy_price\":{sound},", "\"buy_price\":0,")
+}
+
+test "one damaged plan gives way to its starter, and the other stays through a later save" {
+  tab = open_two_plans()
+  tab.store(:local, "market-rounds", with_price_damaged(saved_text(tab), 17), is_heard: false)
+  tab.reload()
+  expect tab.count(css(".hyacinth")) == 5 and price(tab) == "4"
+  expect price_in(tab, "Calm water") == "5" and notices(tab) == [partial_notice]
+  tab.click("Harmattan")
+  enter(tab, "Buying price of fish", "6")
+  tab.reload()
+  expect price_in(tab, "Calm water") == "5" and notices(tab).is_empty()
+}
+
+test "if both plans are damaged, or the text is cut in half, both give way" {
+  tab = open_two_plans()
+  text = saved_text(tab)
+  damaged =
+    each(with_price_damaged(with_price_damaged(text, 17), 5), text.first_bytes(text.size / 2))
+  tab.store(:local, "market-rounds", damaged, is_heard: false)
+  tab.reload()
+  expect ["Calm water", "Hyacinth"].map(season => price_in(tab, season)) == ["4", "4"]
+  expect notices(tab) == [unread_notice]
+}
+
 // Two seasons and two tabs are enough to get in each other's way.
 type Played = calm | hyacinth
 type Deed = choose(Played) | raise_price | start_over | open_link(Played) | undo | redo
