@@ -4,7 +4,8 @@ import test_tabs { BrowserTab, css, open_tab, wait }
 import ./helpers { age_shown, choose_age, enter, open_plan, pick }
 import ./rules/earlier_plans { saved_earlier }
 import ./rules/goals { low_water_winner }
-import ./rules/helpers as plans { school_run }
+import ./rules/goods { Price }
+import ./rules/helpers as plans { priced, school_run }
 import ./rules/link
 import ./rules/starter { starter_plan }
 
@@ -360,6 +361,55 @@ test "if both plans are damaged, or the text is cut in half, both give way" {
   tab.reload()
   expect ["Calm water", "Hyacinth"].map(season => price_in(tab, season)) == ["4", "4"]
   expect notices(tab) == [unread_notice]
+}
+
+// Another tab saves 12 in Calm water and 17 in Hyacinth, and then either may be damaged. This tab
+// may have read them as 11 and 16, and may sleep through it all.
+test "a tab has each plan that can be read, or else the one that it had read, and saves them all" {
+  set_time_limit(2m)
+  (is_calm_sound, is_hyacinth_sound) = each((true, false), (false, true), (false, false))
+  (has_read, is_heard) = (each(true, false), each(true, false))
+  tab = open_tab("/")
+  if has_read { tab.store(:local, "market-rounds", saved_prices(11, 16)) }
+  wait(1s)
+  var text = saved_prices(12, 17)
+  if not is_calm_sound { text = with_price_damaged(text, 12) }
+  if not is_hyacinth_sound { text = with_price_damaged(text, 17) }
+  tab.store(:local, "market-rounds", text, is_heard: is_heard)
+  wait(1s)
+  if is_heard {
+    notice = if is_calm_sound or is_hyacinth_sound { partial_notice } else { unread_notice }
+    expect notices(tab) == if has_read { [] } else { [notice] }
+  }
+
+  tab.click("Harmattan")
+  enter(tab, "Buying price of fish", "6")
+  tab.reload()
+  expect notices(tab).is_empty() and price(tab) == "6"
+  expect price_in(tab, "Calm water")
+    == if is_calm_sound { "12" } else if has_read { "11" } else { "4" }
+  expect price_in(tab, "Hyacinth")
+    == if is_hyacinth_sound { "17" } else if has_read { "16" } else { "4" }
+}
+
+fn saved_prices(calm: Price, hyacinth: Price) -> Text {
+  json.encode(Saved { plans: [priced(:calm, calm), priced(:hyacinth, hyacinth)] })
+}
+
+test "a tab keeps a damaged plan that it had read, even once a tab that hadn't has saved" {
+  first = open_two_plans()
+  first.store(:local, "market-rounds", with_price_damaged(saved_text(first), 17))
+  wait(1s)
+  second = open_tab("/")
+  expect (price(first), price(second)) == ("17", "4")
+  second.click("Calm water")
+  enter(second, "Buying price of fish", "6")
+  wait(1s)
+  expect price(first) == "6" and price_in(first, "Hyacinth") == "17"
+  expect notices(first).is_empty()
+  first.click("Undo")
+  wait(1s)
+  expect (price(first), price(second)) == ("4", "4")
 }
 
 // Two seasons and two tabs are enough to get in each other's way.

@@ -4,9 +4,7 @@ import test_tabs { BrowserTab, css, open_tab, wait }
 import ./helpers { age_shown, enter, open_plan }
 import ./rules/earlier_plans { shared_earlier }
 import ./rules/goals { calm_winner, low_water_winner }
-import ./rules/goods { Price }
-import ./rules/helpers as plans { school_run }
-import ./rules/plan { Plan }
+import ./rules/helpers as plans { priced, school_run }
 import ./rules/saved { Saved }
 import ./rules/season { Season }
 import ./rules/starter { starter_plan }
@@ -133,12 +131,6 @@ test "with nothing saved, a friend's link gives neither the warning nor the butt
   tab = open_tab("/#{link.write(calm_winner())}")
   expect tab.texts(css("dialog button")) == ["Cancel", "Open it"]
   expect not tab.has_text(css("dialog"), "Undo")
-}
-
-fn priced(season: Season, price: Price) -> Plan {
-  var made = starter_plan(season)
-  made.canoes[0].orders[0].buy_price = price
-  made
 }
 
 // The starter's price is 4. A tab that has slept may not have heard that my plan was saved.

@@ -1,6 +1,7 @@
 import ./goods { Good, Price }
 import ./plan { Canoe, CanoeOffers, Load, OldestFish, Order, Plan, Stop }
 import ./season { Season }
+import ./starter { starter_plan }
 
 pub fn buying(price: Price, up_to: Load = 8, cargo: Load = 0) -> Order {
   Order { cargo, buys: true, buy_price: price, up_to, sell_price: 20 }
@@ -45,6 +46,13 @@ pub fn in_season(plan: Plan, season: Season) -> Plan {
   }
 
   Plan { season, canoes }
+}
+
+// The season's starter plan, but for the price at which Afi buys fish.
+pub fn priced(season: Season, price: Price) -> Plan {
+  var made = starter_plan(season)
+  made.canoes[0].orders[0].buy_price = price
+  made
 }
 
 // Afi has 8 flour, which she sells to houses at 9, and to canoes at 5 keeping 3. Sika waits at the
