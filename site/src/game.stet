@@ -14,8 +14,11 @@ live saved = storage.slot(
   "market-rounds",
   Saved {},
   from_text: read_saved,
-  on.outside_change: forget_overtaken(),
+  on.outside_change: take_in_change(),
 )
+
+// What's saved, along with any plans that were damaged after this tab had read them.
+var known = copy @saved.value
 
 // A tab that has already read the plans keeps them, and has nothing to report. The notice is a
 // toast so that no control moves when it comes or goes.
@@ -29,25 +32,51 @@ task report_unreadable {
   )
 }
 
+task report_partly_unreadable {
+  run while @known.unread > 0
+
+  toasts.show(
+    "Some of your saved plans couldn’t be read, so those seasons have their starter plans.",
+    kind: :warning,
+    duration: 0s,
+  )
+}
+
 // This tab's steps in one season, and the plan that they lead to.
 data Trail { history: undo.History<Plan>, plan: Plan }
 
 var trails = Map<Season, Trail>()
 
-pub live plan = @saved.value.plan()
+pub live plan = @known.plan()
 pub live month = Month(@plan)
 pub live can_undo = @trails.get(@plan.season)?.history.can_undo() else false
 pub live can_redo = @trails.get(@plan.season)?.history.can_redo() else false
 
-pub fn plan_for(season: Season) -> Plan { @saved.value.plan_for(season) }
+pub fn plan_for(season: Season) -> Plan { @known.plan_for(season) }
 
 // Takes in what another tab saved while this one slept.
 pub fn catch_up() { @saved.read_again() }
 
-// Undoing past another tab's change would erase it, so such a change ends that season's history.
-fn forget_overtaken() {
-  latest = @saved.value
+fn take_in_change() {
+  // If the browser's storage has been cleared, the plans go too.
+  var latest = copy @saved.value
+  if @saved.found is not none { latest.restore(@known) }
+
+  // Undoing past another tab's change would erase it, so such a change ends that season's history.
   @trails.retain((season, trail) => trail.plan == latest.plan_for(season))
+  @known = latest
+}
+
+// Every save comes through here, so that it puts back the plans that only this tab still has.
+fn save<R: Owned>(change: pure fn(edit Saved) -> R) -> R {
+  earlier = copy @known
+  outcome = @saved.change(it => {
+    it.restore(earlier)
+    change(edit it)
+  })
+
+  @known = copy @saved.value
+  outcome
 }
 
 // The trader whose canoe is being planned.
@@ -58,7 +87,7 @@ pub fn choose(chosen: Paddler) { @paddler = chosen }
 
 pub fn choose_season(season: Season) {
   if season == @plan.season { return }
-  @saved.change(it => it.season = season)
+  save(it => it.season = season)
   clock.go_to(0)
 }
 
@@ -66,7 +95,7 @@ pub fn choose_season(season: Season) {
 // saved, which is newer than the one on show if this tab has slept through another's work.
 fn change_plan(change: pure fn(edit Plan)) {
   season = @plan.season
-  (before, after) = @saved.change(it => {
+  (before, after) = save(it => {
     latest = it.plan_for(season)
     var next = copy latest
     change(edit next)
@@ -99,7 +128,7 @@ fn retrace(step: fn(edit Trail) -> Bool) {
   before = copy trail.plan
   if not step(edit trail) { return }
   after = copy trail.plan
-  is_overtaken = @saved.change(it => {
+  is_overtaken = save(it => {
     if it.plan_for(before.season) != before { return true }
     it.keep(after)
     false

@@ -412,6 +412,14 @@ test "a tab keeps a damaged plan that it had read, even once a tab that hadn't h
   expect (price(first), price(second)) == ("4", "4")
 }
 
+test "plans that are cleared from the browser aren't put back by an open tab" {
+  tab = open_two_plans()
+  tab.store(:local, "market-rounds", none)
+  wait(1s)
+  expect ["Hyacinth", "Calm water"].map(season => price_in(tab, season)) == ["4", "4"]
+  expect notices(tab).is_empty()
+}
+
 // Two seasons and two tabs are enough to get in each other's way.
 type Played = calm | hyacinth
 type Deed = choose(Played) | raise_price | start_over | open_link(Played) | undo | redo
