@@ -2,6 +2,8 @@
 // formats and the fingerprints here are those versions', so don't bring them up to date.
 import codec
 import sha256
+import ./goals
+import ./ledger { Ledger }
 import ./link
 import ./month { Month }
 import ./plan { Canoe, CanoeOffers, Order, Plan }
@@ -99,6 +101,24 @@ test "so do plans from before old fish could be turned down, with or without off
       month = Month(opened)
       stories.add(story(month) + story_of_meetings(month))
     }
+  }
+
+  expect codec.hex(sha256.sha256(stories)[..8]) == fingerprint
+}
+
+test "so do plans from before spoiled fish were blamed, with the same figures for their goals" {
+  (season, fingerprint) = each(
+    (Season.calm, "4b47b9e42cdf0547"),
+    (Season.hyacinth, "6b3e37c079934f7a"),
+    (Season.harmattan, "14ae6e3d2037f2c8"),
+    (Season.low_water, "d4d7d1d35d1ce317"),
+  )
+
+  var stories = ""
+  for seed in 0..10 {
+    month = Month(sample_plan(:choosy, seed, season))
+    figures = goals.scores(Ledger(month, 360), season).map(it => "{it.figure else -1}")
+    stories.add(story(month) + story_of_meetings(month) + figures.join(" "))
   }
 
   expect codec.hex(sha256.sha256(stories)[..8]) == fingerprint
