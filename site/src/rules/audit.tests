@@ -40,8 +40,8 @@ data Books {
   shortages: List<Shortage> = [],
   spoilage: List<Spoilage> = [],
   meetings: List<Meeting> = [],
-  // What ended the last attempt to sell each good to each household.
-  last_snags: Map<(Home, Good), Snag> = Map(),
+  // What ended the last attempt to sell each good to each household, and on which day.
+  last_snags: Map<(Home, Good), (Snag, Int)> = Map(),
   // All that a canoe might say about an hour in which she made no trade.
   excuses: Map<(Paddler, Int), List<Outcome>> = Map(),
 }
@@ -207,7 +207,7 @@ fn Books.enter_call(edit self, paddler: Paddler, home: Home, hour: Int) {
   var excuses: List<Outcome> = [:no_offer]
   for good in Good.all {
     snag = @sell(:canoe(paddler), :home(home), good, hour) else continue
-    @last_snags[(home, good)] = snag
+    @last_snags[(home, good)] = (snag, hour / 12)
     excuses.push(snag.for_seller)
   }
 
@@ -272,6 +272,13 @@ fn Books.enter_hour(edit self, month: Month, hour: Int) {
   }
 }
 
+// A house that was left with all the fish it wanted, and is short that night or the next, had fish
+// that spoiled.
+fn Books.blame(self, home: Home, good: Good, night: Int) -> Cause {
+  (snag, called) = @last_snags.get((home, good)) else return :no_seller
+  if good == :fish and snag == :enough and night <= called + 1 { :spoiled } else { snag.for_house }
+}
+
 fn Books.enter_night(edit self, day: Int) {
   var goods_lacked = List.filled(Home.all.size, 0)
   for seat, home in Home.all {
@@ -282,8 +289,7 @@ fn Books.enter_night(edit self, day: Int) {
       stock.remove_range(0, wanted - lacking)
       if lacking == 0 { continue }
       goods_lacked[seat] += 1
-      cause = @last_snags.get((home, good))?.for_house else Cause.no_seller
-      @shortages.push(Shortage { day, home, good, count: lacking, cause })
+      @shortages.push(Shortage { day, home, good, count: lacking, cause: @blame(home, good, day) })
     }
   }
 

@@ -91,6 +91,30 @@ test "a shortage is blamed on the price, or on an empty canoe" {
   }
 }
 
+// The last day, up to that of the shortage, on which a canoe called with an offer to sell the good.
+fn last_offered(month: Month, shortage: Shortage) -> Int? {
+  sellers = month.plan.crew().filter(it => month.plan.canoe(it).order(shortage.good).sells)
+  for hour in reverse 0..(shortage.day + 1) * 12 {
+    steps = sellers.map(it => month.timetables[Int(it)][hour])
+    if steps.any(it => it.is_call() and it.to == shortage.home.spot) { return hour / 12 }
+  }
+
+  none
+}
+
+test "the calls are blamed only if a full store couldn't last, and spoiling only if fish spoiled" {
+  month = Month(sample_plan(each(Kind.all), each(0..10), each(Season.all)))
+  for shortage in month.shortages.filter(it => it.cause is :long_wait | :spoiled) {
+    called = last_offered(month, shortage) else panic("no canoe has called to sell it")
+    if shortage.cause == :long_wait {
+      expect shortage.day - called >= if shortage.good == :fish { 2 } else { 4 }
+    } else {
+      thrown_out = month.spoilage.filter(it => it.party == :home(shortage.home))
+      expect shortage.good == :fish and thrown_out.any(it => called <= it.day < shortage.day)
+    }
+  }
+}
+
 test "a household that only ever buys runs out of money" {
   route: List<plan.Stop> = [:home(:reed_end), :home(:old_quarter), :home(:woodyard)]
   month = Month(plan_with([canoe_with(route, [(:fish, carrying(4, 9))])]))

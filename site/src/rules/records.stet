@@ -44,6 +44,7 @@ pub table Cause | label: Str {
   held_up       | "An old fish held up the fresher ones"
   too_dear      | "The price was too high"
   no_coins      | "The household had no money"
+  spoiled       | "Their fish spoiled before it was eaten"
   long_wait     | "Calls are too far apart"
 }
 
