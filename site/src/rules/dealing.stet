@@ -1,20 +1,23 @@
 // What happens when a canoe calls at a house, or meets another canoe.
-import ./calendar { Hour, day_of }
+import ./calendar { Day, Hour, day_of }
 import ./goods { Good }
 import ./market { Market }
 import ./plan { Paddler, Plan }
 import ./promises { Session, can_sell, is_between, is_fair_deal, is_seated }
-import ./records { Cause, Deal, Hitch, Meeting, Miss, Outcome, Party }
+import ./records { Cause, Deal, Hitch, Meeting, Miss, Outcome, Party, Spoilage }
 import ./town { Home }
 import ./trade { Refusal, Terms }
 
 part proofs/dealing
 
+// The day on which a canoe offered a good to a household, and what stopped her selling any more.
+data Offered { day: Day, refusal: Refusal }
+
 // The market, with a note of everything that has been sold in it this hour.
 pub type Trading {
   pub market: Market,
   pub readonly deals: List<Deal> = [],
-  causes: Map<(Home, Good), Cause> = Map(),
+  last_offers: Map<(Home, Good), Offered> = Map(),
   // The market before the first deal, and after each one.
   pub readonly trail: ProofOnly<List<Market>>,
 }
@@ -58,9 +61,13 @@ pub spec fn Trading.has_added(
     }
 }
 
-// What would be to blame if this household ran short of this good now.
-pub fn Trading.cause(self, home: Home, good: Good) -> Cause {
-  @causes.get((home, good)) else :no_seller
+// What would be to blame if this household ran short of this good tonight. A full store of fish
+// lasts two nights, so it can only fail on the second, if some of it spoiled after the first.
+pub fn Trading.cause(self, home: Home, good: Good, today: Day, spoilage: [Spoilage]) -> Cause {
+  last = @last_offers.get((home, good)) else return :no_seller
+  cause = cause_of(last.refusal)
+  if good != :fish or cause != :long_wait or last.day != today - 1 { return cause }
+  if spoilage.any(it => it.party == :home(home) and it.day == last.day) { :spoiled } else { cause }
 }
 
 // One sale can make another possible, so a call goes round until a whole round makes none.
@@ -105,7 +112,7 @@ fn Trading.round_of_call(
       or @cannot_sell_first(done, plan, hour, :canoe(paddler), :home(home))
 
     refusal = @sell_all(plan, :canoe(paddler), :home(home), good, hour) else continue
-    @causes[(home, good)] = cause_of(refusal)
+    @last_offers[(home, good)] = Offered { day: day_of(hour), refusal }
     outcome = outcome.or_better(outcome_of_selling(refusal))
   }
 

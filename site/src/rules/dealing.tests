@@ -22,8 +22,8 @@ test "a household buys at the canoe's price, until its shelf is full" {
   var trading = opening(fleet)
   expect trading.call(fleet, :afi, :school, 0) == :traded
   expect sold(trading) == ["Afi > School: 4 at 7"]
-  expect trading.cause(:school, :flour) == :long_wait
-  expect trading.cause(:school, :fish) == :no_seller
+  expect trading.cause(:school, :flour, 0, []) == :long_wait
+  expect trading.cause(:school, :fish, 0, []) == :no_seller
   expect trading.call(fleet, :afi, :school, 1) == :house_full
 }
 
@@ -34,7 +34,7 @@ test "a steep price is paid only for what's needed tonight" {
   _ = trading.market.use_up(Party.home(:school).seat(), :flour, 4)
   expect trading.call(fleet, :afi, :school, 1) == :traded
   expect sold(trading) == ["Afi > School: 2 at 13"]
-  expect trading.cause(:school, :flour) == :too_dear
+  expect trading.cause(:school, :flour, 0, []) == :too_dear
 }
 
 test "a canoe with a full hold sells before she buys" {
@@ -109,7 +109,7 @@ test "a call goes round as often as it takes, and its last round gives the reaso
   expect trading.call(fleet, :afi, :reed_end, 0) == :traded
   (flour, fish) = ("Afi > Reed End: 1 at 4", "Reed End > Afi: 1 at 4")
   expect sold(trading) == [flour, fish, flour, fish, flour, fish, flour]
-  expect trading.cause(:reed_end, :flour) == :long_wait
+  expect trading.cause(:reed_end, :flour, 0, []) == :long_wait
 }
 
 test "a meeting gives the first reason that applies to each sale that wasn't made" {

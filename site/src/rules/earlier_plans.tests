@@ -7,6 +7,7 @@ import ./ledger { Ledger }
 import ./link
 import ./month { Month }
 import ./plan { Canoe, CanoeOffers, Order, Plan }
+import ./records { Cause }
 import ./samples { Kind, sample_plan }
 import ./saved { Saved, read_saved }
 import ./season { Season }
@@ -48,8 +49,12 @@ fn story(month: Month) -> Text {
     "{it.hour} {it.seller.seat()} {it.buyer.seat()} {it.good.name} {it.age} {it.price} {it.count}"
   })
 
-  shortages =
-    month.shortages.map(it => "{it.day} {it.home.name} {it.good.name} {it.count} {it.cause.label}")
+  // Those versions put spoiled fish down to the calls, which is all that may differ.
+  shortages = month.shortages.map(it => {
+    cause = if it.cause == :spoiled { Cause.long_wait } else { it.cause }
+    "{it.day} {it.home.name} {it.good.name} {it.count} {cause.label}"
+  })
+
   spoilage = month.spoilage.map(it => "{it.day} {it.party.seat()} {it.count}")
   journeys = month.journeys.map(it => "{it.paddler.name} {it.began} {it.ended} {it.outcome.label}")
   (deals + shortages + spoilage + journeys).join("\n")

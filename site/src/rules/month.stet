@@ -79,7 +79,7 @@ pub fn Month.new(take plan: Plan) -> Month {
     spec session = trading.session()
     spec sessions.push(session)
     if (hour + 1) % hours_a_day == 0 {
-      (lacked, spoiled) = pass_night(edit trading, plan.season, day_of(hour))
+      (lacked, spoiled) = pass_night(edit trading, plan.season, day_of(hour), spoilage)
       shortages.append(lacked)
       spoilage.append(spoiled)
     }
@@ -284,13 +284,18 @@ fn pass_hour(
   outcomes
 }
 
-fn pass_night(edit trading: Trading, season: Season, day: Day) -> (List<Shortage>, List<Spoilage>) {
+fn pass_night(
+  edit trading: Trading,
+  season: Season,
+  day: Day,
+  spoilage: [Spoilage],
+) -> (List<Shortage>, List<Spoilage>) {
   proved require is_seated(trading.market) and day < days_a_month
   claim trading.market.coins == old trading.market.coins
   claim is_fair_night(season, day, old trading.market, trading.market)
 
   spec dusk = trading.market.traders
-  lacked = have_supper(edit trading, season, day)
+  lacked = have_supper(edit trading, season, day, spoilage)
   spec fed = trading.market.traders
   spoiled = throw_out_spoiled(edit trading.market, day)
   spec swept = trading.market.traders
@@ -308,7 +313,12 @@ fn pass_night(edit trading: Trading, season: Season, day: Day) -> (List<Shortage
   (lacked, spoiled)
 }
 
-fn have_supper(edit trading: Trading, season: Season, day: Day) -> List<Shortage> {
+fn have_supper(
+  edit trading: Trading,
+  season: Season,
+  day: Day,
+  spoilage: [Spoilage],
+) -> List<Shortage> {
   proved require is_seated(trading.market)
   claim trading.market.coins == old trading.market.coins and is_seated(trading.market)
   claim every party: Party {
@@ -321,12 +331,20 @@ fn have_supper(edit trading: Trading, season: Season, day: Day) -> List<Shortage
   }
 
   var shortages = List<Shortage>()
-  for home in Home.all { shortages.append(feed(edit trading, home, season, day)) }
+  for home in Home.all {
+    shortages.append(feed(edit trading, home, season, day, spoilage))
+  }
 
   shortages
 }
 
-fn feed(edit trading: Trading, home: Home, season: Season, day: Day) -> List<Shortage> {
+fn feed(
+  edit trading: Trading,
+  home: Home,
+  season: Season,
+  day: Day,
+  spoilage: [Spoilage],
+) -> List<Shortage> {
   spec seat = Party.home(home).seat()
   proved require is_seated(trading.market)
   claim trading.market.coins == old trading.market.coins and is_seated(trading.market)
@@ -345,7 +363,8 @@ fn feed(edit trading: Trading, home: Home, season: Season, day: Day) -> List<Sho
     wanted = home.during(season).nightly_use(good)
     count = trading.market.use_up(Party.home(home).seat(), good, wanted)
     if count == 0 { continue }
-    shortages.push(Shortage { day, home, good, count, cause: trading.cause(home, good) })
+    cause = trading.cause(home, good, day, spoilage)
+    shortages.push(Shortage { day, home, good, count, cause })
   }
 
   shortages
