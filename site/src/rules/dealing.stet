@@ -70,10 +70,32 @@ pub fn Trading.cause(self, home: Home, good: Good, today: Day, spoilage: [Spoila
   if spoilage.any(it => it.party == :home(home) and it.day == last.day) { :spoiled } else { cause }
 }
 
+pub spec fn Trading.fish_offered_on(self, home: Home) -> Day? {
+  @last_offers.get((home, :fish))?.day
+}
+
+// The only note of an offer of fish that's new since then is this call's, if she made one.
+pub spec fn Trading.has_noted(
+  self,
+  earlier: Trading,
+  plan: Plan,
+  paddler: Paddler,
+  home: Home,
+  hour: Hour,
+) -> Bool {
+  is_offered = promises.sells(plan, :canoe(paddler), :home(home), :fish)
+    and promises.buys(plan, :canoe(paddler), :home(home), :fish)
+  every it: Home {
+    @fish_offered_on(it)
+      == if it == home and is_offered { some(day_of(hour)) } else { earlier.fish_offered_on(it) }
+  }
+}
+
 // One sale can make another possible, so a call goes round until a whole round makes none.
 pub fn Trading.call(edit self, plan: Plan, paddler: Paddler, home: Home, hour: Hour) -> Outcome {
   proved require @is_in_order(plan, hour) and @session().finishes_business(plan, hour)
   claim @has_added(old self, plan, hour, :canoe(paddler), :home(home))
+  claim @has_noted(old self, plan, paddler, home, hour)
   claim @session().finishes_business(plan, hour)
   claim @session().has_settled(plan, hour, :canoe(paddler), :home(home))
   claim @session().leaves_no_sale(plan, hour, @market, :canoe(paddler), :home(home))
@@ -82,6 +104,8 @@ pub fn Trading.call(edit self, plan: Plan, paddler: Paddler, home: Home, hour: H
 
   deals_before = @deals.size
   loop {
+    invariant @last_offers == old @last_offers or @has_noted(old self, plan, paddler, home, hour)
+
     deals_so_far = @deals.size
     outcome = @round_of_call(plan, paddler, home, hour)
     if @deals.size == deals_so_far {
@@ -102,6 +126,7 @@ fn Trading.round_of_call(
 ) -> Outcome {
   proved require @is_in_order(plan, hour)
   claim @goes_on_from(old self, plan, hour, :canoe(paddler), :home(home))
+  claim @has_noted(old self, plan, paddler, home, hour)
   claim if @deals.size == old @deals.size {
     @session().leaves_no_sale(plan, hour, @market, :canoe(paddler), :home(home))
   }
@@ -217,6 +242,8 @@ fn Trading.sell_all(
   proved require @is_in_order(plan, hour) and not @session().would_undo(seller, buyer, good)
   claim @goes_on_from(old self, plan, hour, seller, buyer)
   claim not can_sell(plan, hour, @market, seller, buyer, good)
+  claim (result is not none)
+    == (promises.sells(plan, seller, buyer, good) and promises.buys(plan, seller, buyer, good))
 
   var latest: Deal? = none
   loop {
@@ -268,6 +295,9 @@ fn sell_one(
   } else {
     identical(market, old market) and not can_sell(plan, hour, market, seller, buyer, good)
   }
+
+  claim (succeeds and result is none)
+    != (promises.sells(plan, seller, buyer, good) and promises.buys(plan, seller, buyer, good))
 
   // The terms are read afresh each time, since a household pays less once tonight is seen to.
   terms = try terms_between(plan, seller, buyer, good, market.traders[buyer.seat()].count(good))

@@ -7,7 +7,7 @@ import ./market { Market }
 import ./plan { CanoeOffers, Order, Paddler, Plan }
 import ./promises {
   Session, can_meet, eats, is_at_a_meeting, is_fair_hour, is_fair_night, is_fair_opening, is_seated,
-  makes,
+  makes, follows_spoiling, offers_fish,
 }
 import ./records { Deal, Journey, Meeting, Outcome, Party, Shortage, Spoilage, all_parties }
 import ./season { Season }
@@ -52,6 +52,10 @@ pub type Month {
   }
   // Every deal between two canoes was made at one of the meetings that are recorded.
   claim every deal in @deals { is_at_a_meeting(@plan, deal, @meetings) }
+  // Spoiled fish are blamed only at a house that has thrown some out since it was last offered any.
+  claim every shortage in @shortages {
+    shortage.cause != :spoiled or follows_spoiling(@plan, @timetables, @spoilage, shortage)
+  }
 
 pub fn Month.trader(self, party: Party, hour: Hour) -> read Trader {
   @markets[hour].traders[party.seat()]
@@ -73,6 +77,10 @@ pub fn Month.new(take plan: Plan) -> Month {
     invariant markets.size == hour + 1 and sessions.size == hour
     invariant identical(markets[hour], trading.market) and is_seated(trading.market)
     invariant every deal in deals { is_at_a_meeting(plan, deal, meetings) }
+    invariant has_noted_offers(trading, plan, timetables, day_of(hour), hour)
+    invariant every shortage in shortages {
+      shortage.cause != :spoiled or follows_spoiling(plan, timetables, spoilage, shortage)
+    }
 
     outcomes.push(pass_hour(edit trading, edit meetings, plan, timetables, hour))
     deals.extend(trading.deals)
@@ -241,12 +249,14 @@ fn pass_hour(
   claim trading.session().finishes_business(plan, hour) and trading.session().is_one_way()
   claim every deal in trading.deals { is_at_a_meeting(plan, deal, meetings) }
   claim every meeting in old meetings { meetings.has(meeting) }
+  claim has_noted_calls(old trading, trading, plan, timetables, hour, plan.crew())
 
   trading.begin_hour()
   crew = plan.crew()
   var outcomes = List.filled(Paddler.all.size, Outcome.met_nobody)
   for i, paddler in crew {
     invariant have_called(trading, plan, timetables, hour, crew[..i])
+    invariant has_noted_calls(old trading, trading, plan, timetables, hour, crew[..i])
     invariant every deal in trading.deals { is_at_a_meeting(plan, deal, meetings) }
 
     step = timetables[Int(paddler)][hour]
@@ -293,6 +303,7 @@ fn pass_night(
   proved require is_seated(trading.market) and day < days_a_month
   claim trading.market.coins == old trading.market.coins
   claim is_fair_night(season, day, old trading.market, trading.market)
+  claim every shortage in result.0 { is_blamed_by(old trading, day, spoilage, shortage) }
 
   spec dusk = trading.market.traders
   lacked = have_supper(edit trading, season, day, spoilage)
@@ -330,6 +341,8 @@ fn have_supper(
     )
   }
 
+  claim every shortage in result { is_blamed_by(old trading, day, spoilage, shortage) }
+
   var shortages = List<Shortage>()
   for home in Home.all {
     shortages.append(feed(edit trading, home, season, day, spoilage))
@@ -357,6 +370,8 @@ fn feed(
   claim every other, trader in trading.market.traders {
     other == seat or trader == old trading.market.traders[other]
   }
+
+  claim every shortage in result { is_blamed_by(old trading, day, spoilage, shortage) }
 
   var shortages = List<Shortage>()
   for good in Good.all {

@@ -5,7 +5,7 @@ import ./calendar { Day, Hour, day_of, days_a_month }
 import ./goods { Good, fish_life, worth }
 import ./market { Market }
 import ./plan { CanoeOffers, Paddler, Plan }
-import ./records { Deal, Meeting, Party }
+import ./records { Deal, Meeting, Party, Shortage, Spoilage }
 import ./season { Season }
 import ./timetable { Step }
 import ./town { Home, usual_ask, usual_bid }
@@ -268,6 +268,36 @@ pub spec fn can_meet(
       first != second and (comes_together or passes)
     }
   }
+}
+
+// In this hour, she calls at the house with an offer to sell fish, which it's one to buy.
+pub spec fn offers_fish(
+  plan: Plan,
+  timetables: [List<Step>],
+  hour: Hour,
+  paddler: Paddler,
+  home: Home,
+) -> Bool {
+  can_meet(plan, timetables, hour, :canoe(paddler), :home(home))
+    and sells(plan, :canoe(paddler), :home(home), :fish)
+    and buys(plan, :canoe(paddler), :home(home), :fish)
+}
+
+// The house is short of fish, threw some out the night before, and has been offered none since.
+pub spec fn follows_spoiling(
+  plan: Plan,
+  timetables: [List<Step>],
+  spoilage: [Spoilage],
+  shortage: Shortage,
+) -> Bool {
+  shortage.good == :fish
+    and spoilage.any(it => it.party == :home(shortage.home) and it.day == shortage.day - 1)
+    and every hour: Hour {
+      every paddler: Paddler {
+        day_of(hour) != shortage.day
+          or not offers_fish(plan, timetables, hour, paddler, shortage.home)
+      }
+    }
 }
 
 // Both sides' limits allow a sale of the seller's oldest, and the buyer has the money and the room.

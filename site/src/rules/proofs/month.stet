@@ -103,3 +103,51 @@ proof fn settling_is_mutual(session: Session, plan: Plan, hour: Hour) {
     }
   }
 }
+
+// Each house that one of these traders offered fish to has today's date, and the rest have theirs.
+spec fn has_noted_calls(
+  before: Trading,
+  after: Trading,
+  plan: Plan,
+  timetables: [List<Step>],
+  hour: Hour,
+  paddlers: [Paddler],
+) -> Bool {
+  every home: Home {
+    after.fish_offered_on(home) == day_of(hour)
+      or (after.fish_offered_on(home) == before.fish_offered_on(home)
+        and every paddler in paddlers { not offers_fish(plan, timetables, hour, paddler, home) })
+  }
+}
+
+// Each house that has been offered fish today, before this hour, has today's date.
+spec fn has_noted_offers(
+  trading: Trading,
+  plan: Plan,
+  timetables: [List<Step>],
+  today: Day,
+  now: Int,
+) -> Bool {
+  every home: Home {
+    trading.fish_offered_on(home) == today or every hour: Hour {
+      every paddler: Paddler {
+        day_of(hour) != today
+          or hour >= now
+          or not offers_fish(plan, timetables, hour, paddler, home)
+      }
+    }
+  }
+}
+
+spec fn is_blamed_by(
+  trading: Trading,
+  today: Day,
+  spoilage: [Spoilage],
+  shortage: Shortage,
+) -> Bool {
+  shortage.day == today
+    and (shortage.cause != :spoiled
+      or (shortage.good == :fish
+        and trading.fish_offered_on(shortage.home) != today
+        and spoilage.any(it => it.party == :home(shortage.home) and it.day == today - 1)))
+}
