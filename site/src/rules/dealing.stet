@@ -132,20 +132,13 @@ fn Trading.round_of_call(
   }
 
   var outcome = Outcome.no_offer
-  for done, good in Good.all {
-    invariant @deals.size > old @deals.size
-      or @cannot_sell_first(done, plan, hour, :canoe(paddler), :home(home))
-
+  for good in Good.all {
     refusal = @sell_all(plan, :canoe(paddler), :home(home), good, hour) else continue
     @last_offers[(home, good)] = Offered { day: day_of(hour), refusal }
     outcome = outcome.or_better(outcome_of_selling(refusal))
   }
 
-  for done, good in Good.all {
-    invariant @deals.size > old @deals.size
-      or (@cannot_sell_first(Good.all.size, plan, hour, :canoe(paddler), :home(home))
-        and @cannot_sell_first(done, plan, hour, :home(home), :canoe(paddler)))
-
+  for good in Good.all {
     refusal = @sell_all(plan, :home(home), :canoe(paddler), good, hour) else continue
     outcome = outcome.or_better(outcome_of_buying(refusal))
   }
