@@ -1,6 +1,7 @@
-import test_tabs { css, open_tab, wait }
+import test_tabs { BoundingBox, BrowserTab, css, open_tab, wait }
 import ../helpers { open_plan }
 import ../rules/goals { calm_winner, low_water_winner }
+import ../rules/plan { Paddler, Plan }
 
 with test_tabs
 
@@ -51,14 +52,30 @@ test "five canoes at the market are drawn apart, whether empty or laden" {
   tab.type("Time", each("0", "12", "360"))
   boxes = tab.bounding_boxes(css(".canoe"))
   expect boxes.size == 5
-  for i, one in boxes {
-    for other in boxes[..i] {
-      expect one.x + one.width <= other.x
-        or other.x + other.width <= one.x
-        or one.y + one.height <= other.y
-        or other.y + other.height <= one.y
-    }
-  }
+  for i, one in boxes { expect boxes[..i].all(other => are_apart(one, other)) }
+}
+
+fn are_apart(one: BoundingBox, other: BoundingBox) -> Bool {
+  one.x + one.width <= other.x
+    or other.x + other.width <= one.x
+    or one.y + one.height <= other.y
+    or other.y + other.height <= one.y
+}
+
+fn can_all_signs_be_read(tab: BrowserTab) -> Bool {
+  writing = tab.bounding_boxes(css(".house :is(.name, .stock, .purse)"))
+  expect writing.size == 9 * 5
+  tab.bounding_boxes(css(".canoe")).all(canoe => writing.all(it => are_apart(canoe, it)))
+}
+
+test "Yabo, alone at the Woodyard or the Old Quarter, covers none of its figures" {
+  (home, figures) = each((Home.woodyard, "4 6 2 120"), (Home.old_quarter, "4 2 2 850"))
+
+  var alone = Plan {}
+  alone.canoes[Int(Paddler.yabo)].toggle_stop(:home(home))
+  tab = open_plan(alone)
+  expect tab.texts(css(".house-{home.name} :is(.stock, .coins)")).join(" ") == figures
+  expect can_all_signs_be_read(tab)
 }
 
 test "the banner for a won season is on the map, and above every canoe" {
