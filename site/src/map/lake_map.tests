@@ -1,7 +1,7 @@
 import test_tabs { BoundingBox, BrowserTab, css, open_tab, wait }
 import ../helpers { open_plan }
 import ../rules/goals { calm_winner, low_water_winner }
-import ../rules/plan { Paddler, Plan }
+import ../rules/plan { Paddler, Plan, Stop }
 
 with test_tabs
 
@@ -76,6 +76,25 @@ test "Yabo, alone at the Woodyard or the Old Quarter, covers none of its figures
   tab = open_plan(alone)
   expect tab.texts(css(".house-{home.name} :is(.stock, .coins)")).join(" ") == figures
   expect can_all_signs_be_read(tab)
+}
+
+// Over the nine turns, each trader starts at each house. An hour on, she's casting off, with a
+// wake.
+test "no trader covers a sign at any house, while she calls or as she leaves" {
+  set_time_limit(2m)
+  turn = each(0..9)
+  var fleet = Plan {}
+  for seat in 0..5 {
+    for stop in [Stop.home(Home.all[(turn + seat) % 9]), :market] {
+      fleet.canoes[seat].toggle_stop(stop)
+    }
+  }
+
+  tab = open_plan(fleet)
+  for hour in 0..3 {
+    tab.type("Time", "{hour}")
+    expect can_all_signs_be_read(tab)
+  }
 }
 
 test "the banner for a won season is on the map, and above every canoe" {
