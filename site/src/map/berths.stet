@@ -1,4 +1,4 @@
-// Where each canoe lies on the stroke of an hour, so that none covers another.
+// Where each canoe lies on the stroke of an hour, so that none covers another, or a sign.
 import ../rules/lake { Spot }
 import ../rules/plan { Paddler, all_stops }
 import ../rules/timetable { Step }
@@ -36,14 +36,12 @@ pub fn berths(timetables: [List<Step>], hour: Int) -> Map<Paddler, Point> {
   // Whoever has been there longest chooses first, so that a newcomer doesn't move her.
   for it in visits.sorted_by(it => -it.stayed) {
     (center, lane) = (point_of(it.spot), F64(lane_of(it.paddler)))
-    in_lane = center.moved(lane * -15.0, lane * 9.0)
+    in_lane = off_signs(center.moved(lane * -15.0, lane * 9.0), it.spot)
     is_alone = visits.count(other => other.spot == it.spot) == 1
     berth = if is_alone and is_free(in_lane, taken) {
       in_lane
     } else {
-      offsets
-          .map(offset => center.moved(offset.x, offset.y))
-          .first_where(at => is_free(at, taken) and is_open_water(at))
+      berths_around(it.spot).first_where(at => is_free(at, taken) and is_open_water(at))
         else panic("every spot has berths for five")
     }
 
@@ -53,14 +51,44 @@ pub fn berths(timetables: [List<Step>], hour: Int) -> Map<Paddler, Point> {
   taken
 }
 
+fn berths_around(spot: Spot) -> List<Point> {
+  center = off_signs(point_of(spot), spot)
+  offsets.map(offset => center.moved(offset.x, offset.y))
+}
+
 fn is_free(at: Point, taken: Map<Paddler, Point>) -> Bool {
   taken.all((_, it) => (it.x - at.x).abs() >= canoe_length or (it.y - at.y).abs() >= canoe_height)
+}
+
+// A canoe or her wake touches a sign if her middle is inside these bounds. No two signs' overlap.
+data Bounds { left: F64, right: F64, top: F64, bottom: F64 }
+
+const sign_bounds: List<Bounds> = all_stops.map(stop => {
+  (side, up, down) = if stop == :market { (110.0, 13.0, 54.0) } else { (120.0, 30.0, 76.0) }
+  Point { x, y } = site_of(stop)
+  Bounds { left: x - side, right: x + side, top: y - up, bottom: y + down }
+})
+
+fn sign_under(at: Point) -> Bounds? {
+  sign_bounds.first_where(it => it.left < at.x < it.right and it.top < at.y < it.bottom)
+}
+
+// A canoe who'd touch a sign moves beside it or below it, whichever keeps her nearest to her spot.
+fn off_signs(at: Point, spot: Spot) -> Point {
+  sign = sign_under(at) else return at
+  beside = Point {
+    ..at,
+    x: if spot.x < (sign.left + sign.right) / 2.0 { sign.left } else { sign.right },
+  }
+
+  below = Point { ..at, y: sign.bottom }
+  if beside.distance_to(spot) <= below.distance_to(spot) { beside } else { below }
 }
 
 // A canoe here is on the lake, below its shores, and covers no building or sign.
 fn is_open_water(at: Point) -> Bool {
   is_afloat = 45.0 < at.x < layout.width - 45.0 and 150.0 < at.y < layout.height - 20.0
-  is_afloat and all_stops.all(stop => {
+  is_afloat and sign_under(at) is none and all_stops.all(stop => {
     (site, clearance) = (site_of(stop), if stop == :market { 55.0 } else { 75.0 })
     (at.x - site.x).abs() >= 110.0 or (at.y - site.y).abs() >= clearance
   })

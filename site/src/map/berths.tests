@@ -45,8 +45,7 @@ test "whichever canoes are at a spot, they cover no sign, and one who's alone st
 
 test "wherever the other four lie, a berth is left" {
   // A canoe can be in the way of two berths in each of two rows.
-  center = point_of(each(Spot.all))
-  expect offsets.count(offset => is_open_water(center.moved(offset.x, offset.y))) > 4 * 4
+  expect berths_around(each(Spot.all)).count(is_open_water) > 4 * 4
 }
 
 test "no canoe covers another, or a sign, at any hour of a sample month" {

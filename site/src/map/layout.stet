@@ -15,6 +15,8 @@ pub fn Point.toward(self, other: Point, share: F64) -> Point {
 
 pub fn Point.moved(self, right: F64, down: F64) -> Point { Point { x: @x + right, y: @y + down } }
 
+pub fn Point.distance_to(self, spot: Spot) -> F64 { (spot.x - @x).hypot(spot.y - @y) }
+
 pub fn Point.translation(self) -> Text { "translate({@x.to_fixed(1)} {@y.to_fixed(1)})" }
 
 // Where a stop's building meets the water. Its sign hangs below that.
