@@ -54,6 +54,19 @@ test "a day is found however it's typed, and other words narrow it down" {
   }
 }
 
+test "a whole time finds just that hour, with or without its leading zero" {
+  tab = open_deals()
+  for search in ["Day 3 6:00", "Day 3 06:00"] {
+    tab.type("Search", search)
+    expect rows(tab) == ["Day 3, 06:00 | Bayi | Old Quarter | Firewood | 1 | 2 | 7"]
+  }
+
+  expect times_found(tab, "Day 3 16:00") == List.filled(3, "Day 3, 16:00")
+  expect times_found(tab, "Day 3 9:00 flour") == ["Day 3, 09:00"]
+  expect times_found(tab, "Day 3 4:00").is_empty()
+  expect times_found(tab, "Day 3").size == 15
+}
+
 test "a search that names no day looks only at the names and goods" {
   tab = open_deals()
 
