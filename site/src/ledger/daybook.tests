@@ -67,6 +67,18 @@ test "a whole time finds just that hour, with or without its leading zero" {
   expect times_found(tab, "Day 3").size == 15
 }
 
+test "each hour's search finds all of that hour's deals, and no others" {
+  set_time_limit(2m)
+  tab = open_deals()
+  day = each(1, 3, 16)
+  deals = Month(starter_plan(:calm)).deals.filter(deal => deal.hour / 12 + 1 == day)
+  for hour in 0..24 {
+    padded = "Day {day}, {hour.zero_pad(2)}:00"
+    expected = List.filled(deals.count(deal => 6 + deal.hour % 12 == hour), padded)
+    for search in [padded, "{hour}:00 day {day}"] { expect times_found(tab, search) == expected }
+  }
+}
+
 test "a search that names no day looks only at the names and goods" {
   tab = open_deals()
 
