@@ -33,22 +33,31 @@ fn day_named_in(search: Str) -> NamedDay? {
   NamedDay { number: try rest[start..end].to_int(), words: "day{rest[..end]}" }
 }
 
-// The table's search matches parts of words, so it would find "Day 3" in "Day 30", and the "Da" of
-// Dansi in every row. It's shown only the times that are on the day that it asks for.
-fn searchable_time(hour: Hour, named: NamedDay?) -> Text {
+// A word such as "6:00" is a whole time, which the ledger writes as "06:00".
+fn time_named_by(word: Str) -> Text? {
+  hour = try (try word.strip_suffix(":00")).parse_digits(10)
+  "{hour.zero_pad(2)}:00"
+}
+
+// The table's search matches parts of words, so it would find "Day 3" in "Day 30", "6:00" in
+// "16:00", and the "Da" of Dansi in every row. It's shown only the times that it asks for.
+fn searchable_time(hour: Hour, named: NamedDay?, times: [Text]) -> Text {
   day = named else return ""
-  if day.number == day_of(hour) + 1 { "{day.words}, {words.time_of_day(hour)}" } else { "" }
+  time = words.time_of_day(hour)
+  is_asked_for = day.number == day_of(hour) + 1 and times.all(it => it == time)
+  if is_asked_for { "{day.words}, {time}" } else { "" }
 }
 
 pub view Daybook() {
   var query = Query {}
   live named_day = day_named_in(@query.search)
+  live named_times = @query.search_words().filter_map(word => time_named_by(word))
   live rows = List.filled_by(books.ledger.deals.size, number => {
     deal = books.ledger.deals[number]
     Row {
       number,
       hour: deal.hour,
-      found_by: searchable_time(deal.hour, @named_day),
+      found_by: searchable_time(deal.hour, @named_day, @named_times),
       seller: deal.seller.label(),
       buyer: deal.buyer.label(),
       good: deal.good,
