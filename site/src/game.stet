@@ -32,6 +32,7 @@ task report_unreadable {
   )
 }
 
+// A plan that this tab has put back no longer counts as unread.
 task report_partly_unreadable {
   run while @known.unread > 0
 

@@ -60,7 +60,7 @@ fn is_free(at: Point, taken: Map<Paddler, Point>) -> Bool {
   taken.all((_, it) => (it.x - at.x).abs() >= canoe_length or (it.y - at.y).abs() >= canoe_height)
 }
 
-// A canoe or her wake touches a sign if her middle is inside these bounds. No two signs' overlap.
+// A canoe or her wake touches a sign if her middle is inside its bounds, which overlap no other's.
 data Bounds { left: F64, right: F64, top: F64, bottom: F64 }
 
 const sign_bounds: List<Bounds> = all_stops.map(stop => {

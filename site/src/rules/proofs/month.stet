@@ -139,6 +139,8 @@ spec fn has_noted_offers(
   }
 }
 
+// The shortage is tonight's, and blames spoiled fish only as `trading`'s notes and `spoilage`
+// allow.
 spec fn is_blamed_by(
   trading: Trading,
   today: Day,
