@@ -5,9 +5,9 @@ import ./helpers { age_shown, choose_age, enter, open_plan, pick }
 import ./rules/earlier_plans { saved_earlier }
 import ./rules/goals { low_water_winner }
 import ./rules/goods { Price }
-import ./rules/helpers as plans { priced, school_run }
 import ./rules/link
 import ./rules/starter { starter_plan }
+import ./rules/test_plans { priced, school_run }
 
 with test_tabs
 

@@ -1,3 +1,4 @@
+// Steps and questions that the tests of the page share.
 import test_tabs { BrowserTab, css, open_tab, role }
 import ./rules/link
 import ./rules/plan { Plan }
@@ -8,8 +9,7 @@ pub fn enter(tab: BrowserTab, field: Str, text: Str) {
   tab.press("enter")
 }
 
-// A page on which only Afi goes out. She takes flour from the mill to the school twice a day,
-// buying up to 4 at 5 and selling at 7, which is simple enough to follow by hand.
+// A page on which `flour_shuttle`, of rules/test_plans.tests, has been set up with the controls.
 pub fn open_shuttle() -> BrowserTab {
   tab = open_tab("/")
   for (trader, stops) in [("Bayi", 4), ("Sika", 3), ("Afi", 3)] {
@@ -33,9 +33,12 @@ pub fn open_plan(plan: Plan) -> BrowserTab {
   tab
 }
 
-// The rows of the table that's on show, each with " | " between its cells.
+// The rows of the ledger's open page, each with " | " between its cells. Meetings has a table for
+// each pair, and they all have the same columns.
 pub fn rows(tab: BrowserTab) -> List<Text> {
-  width = tab.count(css("thead th"))
+  tables = tab.count(css("table"))
+  if tables == 0 { return [] }
+  width = tab.count(css("thead th")) / tables
   tab.texts(css("tbody :is(td, th)")).chunks(width).map(cells => cells.join(" | "))
 }
 

@@ -4,10 +4,10 @@ import test_tabs { BrowserTab, css, open_tab, wait }
 import ./helpers { age_shown, enter, open_plan }
 import ./rules/earlier_plans { shared_earlier }
 import ./rules/goals { calm_winner, low_water_winner }
-import ./rules/helpers as plans { priced, school_run }
 import ./rules/saved { Saved }
 import ./rules/season { Season }
 import ./rules/starter { starter_plan }
+import ./rules/test_plans { priced, school_run }
 
 with test_tabs
 

@@ -1,13 +1,13 @@
 import test_tabs { BrowserTab, css, open_tab, role, wait }
 import ../helpers { age_limit, age_shown, choose_age, enter, open_plan }
-import ../rules/helpers as plans {
-  also_buying, also_selling, buying, carrying, fish_for_canoes, flour_kept_back, school_run,
-  selling,
-}
 import ../rules/month { Month }
 import ../rules/records { Party }
 import ../rules/samples { Kind, sample_plan }
 import ../rules/starter { starter_plan }
+import ../rules/test_plans {
+  also_buying, also_selling, buying, carrying, fish_for_canoes, flour_kept_back, school_run,
+  selling,
+}
 
 with test_tabs
 

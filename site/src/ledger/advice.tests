@@ -1,9 +1,8 @@
-import ../rules/helpers { canoe_with, carrying, plan_with }
 import ../rules/month { Month }
+import ../rules/test_plans { flour_shuttle }
 
 test "the advice names the worst case of each kind" {
-  shuttle = canoe_with([:home(:mill), :home(:school)], [(:flour, carrying(5, 7, up_to: 4))])
-  ledger = Ledger(Month(plan_with([shuttle])), 48)
+  ledger = Ledger(Month(flour_shuttle()), 48)
   expect Goal.all.map(goal => advice(goal, ledger)) == [
     "Woodyard went without fish on 2 nights. No canoe has called to sell it.",
     "Reed End threw out the most fish, 5 in all.",

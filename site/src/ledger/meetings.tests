@@ -1,16 +1,11 @@
 import test_tabs { BrowserTab, css, open_tab }
-import ../helpers { open_plan, open_shuttle }
+import ../helpers { open_plan, open_shuttle, rows }
 import ../rules/goals { low_water_winner }
-import ../rules/helpers as plans { fish_for_canoes, flour_kept_back, school_run }
+import ../rules/test_plans { fish_for_canoes, flour_kept_back, school_run }
 
 with test_tabs
 
 fn summaries(tab: BrowserTab) -> List<Text> { tab.texts(css(".summary")) }
-
-// The rows of every pair's table.
-fn rows(tab: BrowserTab) -> List<Text> {
-  tab.texts(css("tbody :is(td, th)")).chunks(7).map(cells => cells.join(" | "))
-}
 
 test "each pair of the starter's canoes is listed, with a row for each offer that's matched" {
   tab = open_tab("/")

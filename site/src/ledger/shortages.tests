@@ -1,8 +1,8 @@
 import test_tabs { BrowserTab, css, open_tab }
 import ../helpers { open_plan, rows }
-import ../rules/helpers as plans { canoe_with, carrying, plan_with }
 import ../rules/month { Month }
-import ../rules/plan { Load, Plan }
+import ../rules/plan { Plan }
+import ../rules/test_plans { carrying, plan_with, round }
 
 with test_tabs
 
@@ -11,12 +11,6 @@ const far_apart = "Calls are too far apart"
 
 fn school_rows(tab: BrowserTab, good: Str) -> List<Text> {
   rows(tab).filter(row => row.starts_with("School | {good}"))
-}
-
-// Afi buys fish at 4, and sells it at 7.
-fn fish_round(homes: List<Home>, up_to: Load) -> Plan {
-  stops = homes.map(home => plan.Stop.home(home))
-  plan_with([canoe_with(stops, [(:fish, carrying(4, 7, up_to: up_to))])])
 }
 
 // Each night that the school lacks fish, counting from 1, and why.
@@ -35,7 +29,7 @@ test "in Hyacinth's starter plan, the school's fish spoil, and the figures are a
 }
 
 test "calls that are never more than two nights apart aren't blamed" {
-  fleet = fish_round([:reed_end, :far_pens, :school], 8)
+  fleet = plan_with([round([:reed_end, :far_pens, :school], [(:fish, carrying(4, 7))])])
   expect school_nights(fleet).map(night => night.1) == List.filled(9, spoiled)
   tab = open_plan(fleet)
   tab.click("Skip to the end")
@@ -43,7 +37,11 @@ test "calls that are never more than two nights apart aren't blamed" {
 }
 
 test "spoiled fish are blamed for the second night after a call, and the calls for the third" {
-  fleet = fish_round([:reed_end, :far_pens, :mill, :mangrove, :school], 16)
+  afi = round(
+    [:reed_end, :far_pens, :mill, :mangrove, :school],
+    [(:fish, carrying(4, 7, up_to: 16))],
+  )
+  fleet = plan_with([afi])
   nights = school_nights(fleet)
   expect nights[..2] == [(6, spoiled), (7, far_apart)]
   expect [far_apart, spoiled, "The canoe had run out"].map(why => nights.count(it => it.1 == why))

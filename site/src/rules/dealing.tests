@@ -1,5 +1,5 @@
-import ./helpers { buying, canoe_with, carrying, plan_with, selling }
 import ./plan { Order }
+import ./test_plans { buying, canoe_with, carrying, plan_with, selling }
 
 fn opening(plan: Plan) -> Trading { Trading(Market(plan.opening())) }
 
@@ -123,7 +123,7 @@ test "a meeting gives the first reason that applies to each sale that wasn't mad
     (3, 2, 5, 8, 0, Hitch.no_coins),
   ] {
     fleet = plan_with([
-      afloat(:flour, helpers.also_selling(selling(1, cargo: cargo), 5, keeps)),
+      afloat(:flour, test_plans.also_selling(selling(1, cargo: cargo), 5, keeps)),
       afloat(:flour, buying(bid, up_to: up_to)),
     ])
 
@@ -145,7 +145,7 @@ test "a meeting's reason comes from its last round" {
 
 test "an old fish holds up fresher ones at a meeting, as it does at a house" {
   firm = plan.Canoe {
-    ..afloat(:fish, helpers.also_selling(selling(1, cargo: 1), 5, 1)),
+    ..afloat(:fish, test_plans.also_selling(selling(1, cargo: 1), 5, 1)),
     marks_down: false,
   }
 

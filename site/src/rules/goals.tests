@@ -1,23 +1,19 @@
 // Spoilers: this file has a winning plan for each season.
 import ./audit { audit }
 import ./goods { Good, Price }
-import ./helpers {
-  also_buying, also_selling, buying, canoe_with, carrying, in_season, plan_with, selling,
-}
 import ./month { Month }
 import ./pairs { pairs }
 import ./plan { Canoe, Load, Order, Plan, Stop }
 import ./starter { starter_plan }
+import ./test_plans {
+  also_buying, also_selling, buying, canoe_with, carrying, in_season, plan_with, round, selling,
+}
 import ./town { Home }
 
 fn goals_met(plan: Plan) -> List<Goal> {
   month = Month(plan)
   audit(month)
   scores(Ledger(month, 360), plan.season).filter(it => it.is_met()).map(it => it.goal)
-}
-
-fn round(homes: List<Home>, orders: List<(Good, Order)>) -> Canoe {
-  canoe_with(homes.map(home => Stop.home(home)), orders)
 }
 
 // Four canoes, evenly spaced, go right round the town with a little of everything.
@@ -75,7 +71,7 @@ fn figures(plan: Plan) -> List<Int> {
 
 test "the starter plans' figures, with or without every switch turned on" {
   expect figures(starter_plan(:calm)) == [53, 120, 6, 211, 57]
-  expect figures(helpers.with_every_switch_on(starter_plan(:calm))) == [53, 120, 6, 211, 57]
+  expect figures(test_plans.with_every_switch_on(starter_plan(:calm))) == [53, 120, 6, 211, 57]
   expect figures(starter_plan(:low_water)) == [54, 120, 1, 211, 120]
 }
 

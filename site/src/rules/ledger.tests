@@ -1,13 +1,8 @@
-import ./helpers { canoe_with, carrying, plan_with }
 import ./samples { Kind, sample_plan }
 import ./season { Season }
+import ./test_plans { canoe_with, carrying, flour_shuttle, plan_with }
 
-// Afi takes flour from the mill to the school, twice a day.
-fn shuttle() -> Month {
-  Month(plan_with([
-    canoe_with([:home(:mill), :home(:school)], [(:flour, carrying(5, 7, up_to: 4))]),
-  ]))
-}
+fn shuttle() -> Month { Month(flour_shuttle()) }
 
 test "nothing is written before the month starts" {
   ledger = Ledger(shuttle(), 0)
@@ -143,7 +138,7 @@ test "only a full hold is said to have no room" {
     (15, "She had all that she was told to buy"),
     (16, "She had no room for more"),
   )
-  var afi = canoe_with([:home(:mill), :home(:gari)], [(:flour, helpers.buying(5, up_to: 0))])
+  var afi = canoe_with([:home(:mill), :home(:gari)], [(:flour, test_plans.buying(5, up_to: 0))])
   afi.orders[Int(Good.firewood)].cargo = firewood
   expect wasted_rows(Ledger(Month(plan_with([afi])), 360))
     == ["Gari Landing, 36 of 36: {why}", "Maize Mill, 35 of 35: {why}"]

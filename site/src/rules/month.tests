@@ -1,6 +1,6 @@
-import ./helpers { buying, canoe_with, carrying, plan_with, selling }
 import ./records { Cause }
 import ./samples { Kind, sample_plan }
+import ./test_plans { buying, canoe_with, carrying, flour_shuttle, plan_with, selling }
 
 fn lacked(month: Month, home: Home, good: Good) -> List<Shortage> {
   month.shortages.filter(it => it.home == home and it.good == good)
@@ -24,8 +24,7 @@ test "fish that nobody collects spoils after its fourth day" {
 }
 
 test "a shuttle keeps the school in flour, and earns the difference" {
-  shuttle = canoe_with([:home(:mill), :home(:school)], [(:flour, carrying(5, 7, up_to: 4))])
-  month = Month(plan_with([shuttle]))
+  month = Month(flour_shuttle())
   expect lacked(month, :school, :flour).is_empty()
 
   // The school fills its shelf with 4, and then makes up 2 on each of 29 days. Afi ends with 4.
@@ -155,28 +154,28 @@ test "two canoes who each buy and sell fish make one deal, and don't undo it" {
 }
 
 test "a canoe sells to another at her price for canoes, down to what she keeps" {
-  var fleet = helpers.flour_kept_back([:market])
+  var fleet = test_plans.flour_kept_back([:market])
   expect deals_in(Month(fleet), 360) == ["0: Afi > Sika, 5 flour of age 0 at 5"]
   fleet.canoes[0].orders[Int(Good.flour)].switch_other_offers(false)
   expect Month(fleet).deals.is_empty()
 }
 
 test "households can buy what she keeps from canoes" {
-  month = Month(helpers.flour_kept_back([:market, :home(:school)]))
+  month = Month(test_plans.flour_kept_back([:market, :home(:school)]))
   expect deals_in(month, 360)
     == ["0: Afi > Sika, 5 flour of age 0 at 5", "3: Afi > School, 3 flour of age 0 at 9"]
   expect month.trader(:canoe(:afi), 360).coins == 112
 }
 
 test "she pays canoes more than makers, and counts all that's aboard toward her limit" {
-  month = Month(helpers.flour_topped_up())
+  month = Month(test_plans.flour_topped_up())
   expect deals_in(month, 360)
     == ["0: Maize Mill > Afi, 4 flour of age 0 at 5", "3: Sika > Afi, 6 flour of age 0 at 8"]
   expect [Paddler.afi, Paddler.sika].map(it => month.trader(:canoe(it), 360).coins) == [32, 68]
 }
 
 test "her price for canoes is marked down too, and it's the freshest fish that she keeps" {
-  month = Month(helpers.fish_for_canoes())
+  month = Month(test_plans.fish_for_canoes())
   expect deals_in(month, 24).filter(deal => deal.contains("Sika")) == [
     "0: Afi > Sika, 2 fish of age 0 at 5",
     "7: Afi > Sika, 6 fish of age 0 at 5",
@@ -187,6 +186,6 @@ test "her price for canoes is marked down too, and it's the freshest fish that s
 
 test "turning on every switch for the first time changes nothing in the month" {
   fleet = sample_plan(each(Kind.busy, Kind.extreme, Kind.relay), each(0..8), :calm)
-  (before, after) = (Month(fleet), Month(helpers.with_every_switch_on(fleet)))
+  (before, after) = (Month(fleet), Month(test_plans.with_every_switch_on(fleet)))
   expect after.deals == before.deals and after.journeys == before.journeys
 }

@@ -2,12 +2,12 @@
 import ../words
 import ./calendar { Hour }
 import ./goods { Good }
-import ./helpers { also_buying, buying, canoe_with, plan_with, school_run, selling }
 import ./ledger { Ledger }
 import ./month { Month }
 import ./pairs { pairs }
 import ./plan { Canoe, Order, Paddler, Stop }
 import ./records { Outcome, Party, Spoilage }
+import ./test_plans { also_buying, buying, canoe_with, plan_with, school_run, selling }
 
 const too_old = "The fish were too old for the buyer"
 

@@ -1,8 +1,8 @@
-import ./helpers { fish_for_canoes, flour_kept_back, flour_topped_up, with_every_switch_on }
 import ./records { Party }
 import ./samples { Kind, sample_plan }
 import ./season { Season }
 import ./starter { starter_plan }
+import ./test_plans { fish_for_canoes, flour_kept_back, flour_topped_up, with_every_switch_on }
 
 // A line for each pair, followed by one for each of its rows.
 fn lines(plan: Plan, hour: Hour = 360) -> List<Text> {

@@ -1,11 +1,11 @@
 // Plans drawn at random, for the tests that check whole months.
 import random
 import ./goods { Good }
-import ./helpers { in_season, plan_with }
 import ./month { Month }
 import ./plan { Canoe, CanoeOffers, OldestFish, Order, Paddler, Plan }
 import ./records { Cause, Hitch, Outcome, Party }
 import ./season { Season }
+import ./test_plans { in_season, plan_with }
 
 // How many plans of each kind are tried in each season.
 pub const seeds = 25

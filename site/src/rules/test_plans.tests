@@ -1,7 +1,9 @@
+// Orders, canoes and plans that the tests are built from.
 import ./goods { Good, Price }
 import ./plan { Canoe, CanoeOffers, Load, OldestFish, Order, Plan, Stop }
 import ./season { Season }
 import ./starter { starter_plan }
+import ./town { Home }
 
 pub fn buying(price: Price, up_to: Load = 8, cargo: Load = 0) -> Order {
   Order { cargo, buys: true, buy_price: price, up_to, sell_price: 20 }
@@ -30,6 +32,11 @@ pub fn canoe_with(stops: List<Stop>, orders: List<(Good, Order)>) -> Canoe {
   canoe
 }
 
+// A canoe that calls only at houses.
+pub fn round(homes: List<Home>, orders: List<(Good, Order)>) -> Canoe {
+  canoe_with(homes.map(home => Stop.home(home)), orders)
+}
+
 // The first of these canoes is Afi's, the second Sika's, and so on.
 pub fn plan_with(canoes: List<Canoe>) -> Plan {
   var made = Plan {}
@@ -53,6 +60,12 @@ pub fn priced(season: Season, price: Price) -> Plan {
   var made = starter_plan(season)
   made.canoes[0].orders[0].buy_price = price
   made
+}
+
+// Only Afi goes out. She takes flour from the mill to the school twice a day, buying up to 4 at 5
+// and selling at 7, which is simple enough to follow by hand.
+pub fn flour_shuttle() -> Plan {
+  plan_with([round([:mill, :school], [(:flour, carrying(5, 7, up_to: 4))])])
 }
 
 // Afi has 8 flour, which she sells to houses at 9, and to canoes at 5 keeping 3. Sika waits at the
