@@ -1,5 +1,5 @@
 import test_tabs { css, open_tab, wait }
-import ./helpers { age_limit, choose_age, enter, open_plan }
+import ./helpers { age_limit, choose_age, enter, open_plan, stored_text }
 import ./rules/goals { low_water_winner }
 
 with test_tabs
@@ -162,7 +162,7 @@ test "no key that's only for looking around changes the plan, whichever control 
       for key in ["down", "end", "s", "home", "escape"] { tab.press(key) }
     }
 
-    expect (visited.last(), tab.stored(:local, "market-rounds")) == (visited.last(), none)
+    expect (visited.last(), stored_text(tab)) == (visited.last(), none)
     tab.press("tab")
   }
 

@@ -1,7 +1,7 @@
 import json
 import random
 import test_tabs { BrowserTab, css, open_tab, wait }
-import ./helpers { age_shown, choose_age, enter, open_plan, pick }
+import ./helpers { age_shown, choose_age, enter, open_plan, pick, store_text, stored_text }
 import ./rules/earlier_plans { saved_earlier }
 import ./rules/goals { low_water_winner }
 import ./rules/goods { Price }
@@ -87,23 +87,23 @@ test "a copied canoe has the same round and offers, and is then changed by itsel
 
 test "a copied canoe has the same offers to canoes, and one Undo takes them back" {
   tab = open_plan(low_water_winner())
-  before = tab.stored(:local, "market-rounds")
+  before = stored_text(tab)
   tab.click("Dansi")
   expect tab.count(css(".caution")) == 0 and not tab.is_checked("Sell flour to canoes")
   pick(tab, "Copy a canoe", "Afi’s round and offers")
   expect tab.is_checked("Sell flour to canoes") and tab.value("Keeping flour from canoes") == "2"
   tab.click("Undo")
-  expect tab.stored(:local, "market-rounds") == before
+  expect stored_text(tab) == before
 }
 
 test "a copied canoe has the same oldest fish that she'll buy, and one Undo takes it back" {
   tab = open_plan(school_run(:fresh))
-  before = tab.stored(:local, "market-rounds")
+  before = stored_text(tab)
   tab.click("Bayi")
   pick(tab, "Copy a canoe", "Sika’s round and offers")
   expect age_shown(tab) == "Fresh only"
   tab.click("Undo")
-  expect tab.stored(:local, "market-rounds") == before
+  expect stored_text(tab) == before
 }
 
 test "two tabs share a plan, and neither can undo the other's work" {
@@ -141,7 +141,7 @@ fn work_done_elsewhere() -> Text {
 
 test "a tab that slept through another's changes doesn't erase them" {
   tab = open_tab("/")
-  tab.store(:local, "market-rounds", work_done_elsewhere(), is_heard: false)
+  store_text(tab, work_done_elsewhere(), is_heard: false)
   tab.click("Buy firewood")
   tab.reload()
   expect tab.is_checked("Buy firewood") and price(tab) == "7"
@@ -203,12 +203,12 @@ test "any change, and undoing it, ends the same whether or not the tab had heard
     tab = open_tab("/", browser: "{is_heard}")
     tab.click("Other offers to canoes for flour")
     tab.click("Buy firewood")
-    tab.store(:local, "market-rounds", work_done_elsewhere(), is_heard: is_heard)
+    store_text(tab, work_done_elsewhere(), is_heard: is_heard)
     wait(1s)
     make(tab, change)
-    changed = tab.stored(:local, "market-rounds")
+    changed = stored_text(tab)
     if tab.is_enabled("Undo") { tab.click("Undo") }
-    (changed, tab.stored(:local, "market-rounds"))
+    (changed, stored_text(tab))
   })
 
   expect outcomes[1] == outcomes[0]
@@ -246,8 +246,8 @@ test "saved plans that can't be read are said to be, but not on a first visit" {
   enter(tab, "Buying price of fish", "5")
   tab.reload()
   expect not tab.is_visible(unread_notice)
-  text = tab.stored(:local, "market-rounds") else panic("the change was saved")
-  tab.store(:local, "market-rounds", text[..text.size / 2], is_heard: false)
+  text = stored_text(tab) else panic("the change was saved")
+  store_text(tab, text[..text.size / 2], is_heard: false)
   tab.reload()
   expect price(tab) == "4" and tab.is_visible(unread_notice)
 }
@@ -256,7 +256,7 @@ test "plans from before Low water open with no notice, and it has its starter pl
   var earlier = starter_plan(:hyacinth)
   earlier.canoes[0].orders[0].buy_price = 7
   tab = open_tab("/")
-  tab.store(:local, "market-rounds", saved_earlier([earlier]), is_heard: false)
+  store_text(tab, saved_earlier([earlier]), is_heard: false)
   tab.reload()
   expect price(tab) == "7" and not tab.is_visible(unread_notice)
   tab.click("Low water")
@@ -279,9 +279,9 @@ test "whatever damage brings back the starter plan, the page says so, and only t
     text.replace(`"buy_price":7`, `"buy_price":0`),
   )
   tab = open_tab("/")
-  tab.store(:local, "market-rounds", text)
+  store_text(tab, text)
   wait(1s)
-  tab.store(:local, "market-rounds", damaged)
+  store_text(tab, damaged)
   wait(1s)
 
   // A tab that's open keeps the plans that it has read.
@@ -292,7 +292,7 @@ test "whatever damage brings back the starter plan, the page says so, and only t
 
 test "the notice stays until it's dismissed, and isn't given again once a plan has been saved" {
   tab = open_tab("/")
-  tab.store(:local, "market-rounds", "damaged")
+  store_text(tab, "damaged")
   tab.reload()
   enter(tab, "Buying price of fish", "5")
   wait(1m)
@@ -306,7 +306,7 @@ test "the notice stays until it's dismissed, and isn't given again once a plan h
 
 test "saved text that can't be read gives the starter plan" {
   tab = open_tab("/")
-  tab.store(:local, "market-rounds", `{"plans": [{"canoes": []}]}`)
+  store_text(tab, `{"plans": [{"canoes": []}]}`)
   tab.reload()
   expect price(tab) == "4"
 }
@@ -332,9 +332,7 @@ fn open_two_plans() -> BrowserTab {
   tab
 }
 
-fn saved_text(tab: BrowserTab) -> Text {
-  tab.stored(:local, "market-rounds") else panic("a change was saved")
-}
+fn saved_text(tab: BrowserTab) -> Text { stored_text(tab) else panic("a change was saved") }
 
 fn with_price_damaged(text: Str, sound: Int) -> Text {
   text.replace("\"buy_price\":{sound},", "\"buy_price\":0,")
@@ -342,7 +340,7 @@ fn with_price_damaged(text: Str, sound: Int) -> Text {
 
 test "one damaged plan gives way to its starter, and the other stays through a later save" {
   tab = open_two_plans()
-  tab.store(:local, "market-rounds", with_price_damaged(saved_text(tab), 17), is_heard: false)
+  store_text(tab, with_price_damaged(saved_text(tab), 17), is_heard: false)
   tab.reload()
   expect tab.count(css(".hyacinth")) == 5 and price(tab) == "4"
   expect price_in(tab, "Calm water") == "5" and notices(tab) == [partial_notice]
@@ -357,7 +355,7 @@ test "if both plans are damaged, or the text is cut in half, both give way" {
   text = saved_text(tab)
   damaged =
     each(with_price_damaged(with_price_damaged(text, 17), 5), text.first_bytes(text.size / 2))
-  tab.store(:local, "market-rounds", damaged, is_heard: false)
+  store_text(tab, damaged, is_heard: false)
   tab.reload()
   expect ["Calm water", "Hyacinth"].map(season => price_in(tab, season)) == ["4", "4"]
   expect notices(tab) == [unread_notice]
@@ -370,12 +368,12 @@ test "a tab has each plan that can be read, or else the one that it had read, an
   (is_calm_sound, is_hyacinth_sound) = each((true, false), (false, true), (false, false))
   (has_read, is_heard) = (each(true, false), each(true, false))
   tab = open_tab("/")
-  if has_read { tab.store(:local, "market-rounds", saved_prices(11, 16)) }
+  if has_read { store_text(tab, saved_prices(11, 16)) }
   wait(1s)
   var text = saved_prices(12, 17)
   if not is_calm_sound { text = with_price_damaged(text, 12) }
   if not is_hyacinth_sound { text = with_price_damaged(text, 17) }
-  tab.store(:local, "market-rounds", text, is_heard: is_heard)
+  store_text(tab, text, is_heard: is_heard)
   wait(1s)
   if is_heard {
     notice = if is_calm_sound or is_hyacinth_sound { partial_notice } else { unread_notice }
@@ -398,7 +396,7 @@ fn saved_prices(calm: Price, hyacinth: Price) -> Text {
 
 test "a tab keeps a damaged plan that it had read, even once a tab that hadn't has saved" {
   first = open_two_plans()
-  first.store(:local, "market-rounds", with_price_damaged(saved_text(first), 17))
+  store_text(first, with_price_damaged(saved_text(first), 17))
   wait(1s)
   second = open_tab("/")
   expect (price(first), price(second)) == ("17", "4")
@@ -414,7 +412,7 @@ test "a tab keeps a damaged plan that it had read, even once a tab that hadn't h
 
 test "plans that are cleared from the browser aren't put back by an open tab" {
   tab = open_two_plans()
-  tab.store(:local, "market-rounds", none)
+  store_text(tab, none)
   wait(1s)
   expect ["Hyacinth", "Calm water"].map(season => price_in(tab, season)) == ["4", "4"]
   expect notices(tab).is_empty()

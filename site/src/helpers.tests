@@ -33,6 +33,17 @@ pub fn open_plan(plan: Plan) -> BrowserTab {
   tab
 }
 
+// The key is spelled out here, and not imported, so that the tests fail if the page changes it.
+const storage_key = "market-rounds"
+
+// What the browser has saved for the page.
+pub fn stored_text(tab: BrowserTab) -> Text? { tab.stored(:local, storage_key) }
+
+// Saves this as another tab would, or clears the plans for none. A tab that's asleep doesn't hear.
+pub fn store_text(tab: BrowserTab, text: Str?, is_heard: Bool = true) {
+  tab.store(:local, storage_key, text, is_heard: is_heard)
+}
+
 // The rows of the ledger's open page, each with " | " between its cells. Meetings has a table for
 // each pair, and they all have the same columns.
 pub fn rows(tab: BrowserTab) -> List<Text> {

@@ -1,7 +1,7 @@
 import codec
 import json
 import test_tabs { BrowserTab, css, open_tab, wait }
-import ./helpers { age_shown, enter, open_plan }
+import ./helpers { age_shown, enter, open_plan, store_text, stored_text }
 import ./rules/earlier_plans { shared_earlier }
 import ./rules/goals { calm_winner, low_water_winner }
 import ./rules/saved { Saved }
@@ -53,11 +53,11 @@ test "a link that gives Afi four stops in Low water is refused, and my plan stay
   tab = open_tab("/")
   tab.click("Low water")
   enter(tab, "Buying price of fish", "5")
-  before = tab.stored(:local, "market-rounds")
+  before = stored_text(tab)
   tab.visit("/#plan={codec.base64_url(json.encode(long).replace("calm", "low_water"))}")
   expect tab.has_text(css("dialog"), "couldn’t be read")
   tab.click("Close")
-  expect tab.stored(:local, "market-rounds") == before
+  expect stored_text(tab) == before
 }
 
 test "a plan with offers to canoes comes back whole after a reload, and from its link" {
@@ -141,7 +141,7 @@ test "the question offers a link to just the plan that would be lost, and only i
   all_mine = Season.all.map(it => priced(it, if it == season { mine } else { 9 }))
   text = json.encode(Saved { season: on_show, plans: all_mine })
   tab = open_tab("/")
-  tab.store(:local, "market-rounds", text, is_heard: each(true, false))
+  store_text(tab, text, is_heard: each(true, false))
   wait(1s)
   tab.visit("/#{link.write(priced(season, theirs))}")
 
@@ -151,7 +151,7 @@ test "the question offers a link to just the plan that would be lost, and only i
   if not would_be_lost { return }
   tab.click(copy_mine)
   expect copied_address(tab) == "/#{link.write(priced(season, mine))}"
-  expect tab.is_visible("Open it") and tab.stored(:local, "market-rounds") == text
+  expect tab.is_visible("Open it") and stored_text(tab) == text
 }
 
 test "a plan that the browser couldn't save is still offered as a link" {

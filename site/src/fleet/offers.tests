@@ -1,5 +1,5 @@
 import test_tabs { BrowserTab, css, open_tab, role, wait }
-import ../helpers { age_limit, age_shown, choose_age, enter, open_plan }
+import ../helpers { age_limit, age_shown, choose_age, enter, open_plan, stored_text }
 import ../rules/month { Month }
 import ../rules/records { Party }
 import ../rules/samples { Kind, sample_plan }
@@ -209,9 +209,9 @@ test "a number for canoes that's out of range changes nothing" {
     ("Selling price of flour to canoes", "21"),
   )
   tab = open_plan(flour_kept_back([:market]))
-  before = tab.stored(:local, "market-rounds")
+  before = stored_text(tab)
   enter(tab, field, text)
-  expect tab.stored(:local, "market-rounds") == before
+  expect stored_text(tab) == before
 }
 
 test "one who sells fish only to canoes isn't cautioned, and still chooses whether to mark it down" {

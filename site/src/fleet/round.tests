@@ -1,6 +1,6 @@
 import json
 import test_tabs { BrowserTab, css, open_tab }
-import ../helpers { pick }
+import ../helpers { pick, store_text, stored_text }
 import ../rules/saved { Saved }
 import ../rules/starter { starter_plan }
 
@@ -132,9 +132,9 @@ test "a tab that missed another's third stop doesn't add a fourth" {
   tab.click("Low water")
   tab.click("Remove Guesthouse")
   theirs = json.encode(Saved { season: :low_water, plans: [starter_plan(:low_water)] })
-  tab.store(:local, "market-rounds", theirs, is_heard: false)
+  store_text(tab, theirs, is_heard: false)
   tab.click("Afi calls at School")
-  expect tab.stored(:local, "market-rounds") == theirs and tab.is_visible(refusal)
+  expect stored_text(tab) == theirs and tab.is_visible(refusal)
 }
 
 test "the other seasons still allow ten stops" {
