@@ -350,6 +350,17 @@ test "one damaged plan gives way to its starter, and the other stays through a l
   expect price_in(tab, "Calm water") == "5" and notices(tab).is_empty()
 }
 
+test "if only the choice of season is damaged, the page opens on Calm water with every plan" {
+  tab = open_tab("/")
+  tab.click("Hyacinth")
+  enter(tab, "Buying price of fish", "17")
+  damaged = saved_text(tab).replace(`"hyacinth","plans"`, `"moon","plans"`)
+  store_text(tab, damaged, is_heard: false)
+  tab.reload()
+  expect tab.attribute("Calm water", "aria-pressed") == "true" and notices(tab).is_empty()
+  expect price_in(tab, "Hyacinth") == "17"
+}
+
 test "if both plans are damaged, or the text is cut in half, both give way" {
   tab = open_two_plans()
   text = saved_text(tab)

@@ -127,6 +127,16 @@ test "a link to my plan, copied from the question, brings it back once that tab 
   expect third.value("Buying price of fish") == "5" and third.count(css(".canoe")) == 3
 }
 
+test "copying a link to mine and then canceling leaves my plan as it was" {
+  tab = open_tab("/")
+  enter(tab, "Buying price of fish", "5")
+  tab.visit("/#{link.write(calm_winner())}")
+  tab.click(copy_mine)
+  tab.click("Cancel")
+  expect tab.count(css("dialog")) == 0 and tab.count(css(".canoe")) == 3
+  expect tab.value("Buying price of fish") == "5"
+}
+
 test "with nothing saved, a friend's link gives neither the warning nor the button" {
   tab = open_tab("/#{link.write(calm_winner())}")
   expect tab.texts(css("dialog button")) == ["Cancel", "Open it"]

@@ -67,6 +67,15 @@ test "a whole time finds just that hour, with or without its leading zero" {
   expect times_found(tab, "Day 3").size == 15
 }
 
+test "half a time matches in part, and a whole one needs a day and no other time" {
+  tab = open_deals()
+  at_four: List<Text> = List.filled(3, "Day 3, 16:00")
+  expect times_found(tab, "Day 3 6") == at_four + ["Day 3, 06:00"]
+  expect times_found(tab, "Day 3 16") == at_four
+  expect times_found(tab, "Day 3 6:00 Bayi") == ["Day 3, 06:00"]
+  for search in ["6:00", "Day 3 6:00 16:00"] { expect times_found(tab, search).is_empty() }
+}
+
 test "each hour's search finds all of that hour's deals, and no others" {
   set_time_limit(2m)
   tab = open_deals()

@@ -1,5 +1,7 @@
 import test_tabs { css, open_tab }
-import ../helpers { open_shuttle, rows }
+import ../helpers { open_plan, open_shuttle, rows }
+import ../rules/plan { Order }
+import ../rules/test_plans { canoe_with, plan_with }
 
 with test_tabs
 
@@ -45,6 +47,18 @@ test "wasted journeys are counted, explained, and drawn at their hours" {
   expect tab.count(css(`.wasted[x="7"][width="2.5"]`)) == 1
 }
 
+test "a canoe with no offers wastes every journey, to a house and to the market alike" {
+  tab = open_plan(plan_with([canoe_with([:home(:school), :market], [])]))
+  tab.click("Skip to the end")
+  tab.click("Wasted journeys")
+  expect tab.texts(css(".summary"))
+    == ["58 of 58 journeys brought no trade, either on the way or at the stop."]
+  expect rows(tab) == [
+    "Afi | Floating Market | 29 | 29 | 264 | She met no other canoe",
+    "Afi | School | 29 | 29 | 87 | She has no offer that suits them",
+  ]
+}
+
 test "the money page follows each purse, and each kind of purse" {
   tab = open_shuttle()
   tab.click("Money")
@@ -76,6 +90,30 @@ test "spoiled fish is put down to whoever held it" {
   expect tab.has_text(css(".summary"), "9 fish reached 4 days old")
   expect rows(tab)
     == ["Reed End | 5 | No canoe bought it in time", "Far Pens | 4 | No canoe bought it in time"]
+}
+
+test "in the starter's month, fish spoil at a house that catches them and at one that buys them" {
+  tab = open_tab("/")
+  tab.click("Skip to the end")
+  tab.click("Spoiled fish")
+  expect rows(tab) == [
+    "Far Pens | 81 | No canoe bought it in time",
+    "School | 39 | It was already old when they bought it",
+  ]
+}
+
+test "fish that a canoe starts with and never sells spoil as the fourth day ends" {
+  unsold = Order { cargo: 8, buy_price: 4, sell_price: 7 }
+  tab = open_plan(plan_with([canoe_with([:market], [(:fish, unsold)])]))
+  tab.click("Spoiled fish")
+  tab.type("Time", "47")
+  expect rows(tab).is_empty() and tab.is_visible("No fish has spoiled.")
+  tab.type("Time", "48")
+  expect rows(tab) == [
+    "Afi | 8 | She couldn’t sell it in time",
+    "Reed End | 5 | No canoe bought it in time",
+    "Far Pens | 4 | No canoe bought it in time",
+  ]
 }
 
 test "the deals are listed, newest first" {
