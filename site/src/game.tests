@@ -256,7 +256,7 @@ test "plans from before Low water open with no notice, and it has its starter pl
   var earlier = starter_plan(:hyacinth)
   earlier.canoes[0].orders[0].buy_price = 7
   tab = open_tab("/")
-  store_text(tab, saved_earlier([earlier]), is_heard: false)
+  store_text(tab, saved_earlier(earlier, :before_canoe_offers), is_heard: false)
   tab.reload()
   expect price(tab) == "7" and not tab.is_visible(unread_notice)
   tab.click("Low water")

@@ -87,7 +87,7 @@ test "a link with any other age of fish is refused" {
 }
 
 test "an earlier link to Low water's winning plan has everyone at any age, and still wins" {
-  tab = open_tab("/#{shared_earlier(low_water_winner())}")
+  tab = open_tab("/#{shared_earlier(low_water_winner(), :before_oldest_fish)}")
   tab.click("Open it")
   for trader in ["Afi", "Sika", "Bayi", "Dansi", "Yabo"] {
     tab.click(trader)

@@ -1,6 +1,7 @@
 // Plans that were saved or shared by earlier versions have to open, and play as they did. The
 // formats and the fingerprints here are those versions', so don't bring them up to date.
 import codec
+import json
 import sha256
 import ./goals
 import ./ledger { Ledger }
@@ -11,6 +12,14 @@ import ./records { Cause }
 import ./samples { Kind, sample_plan }
 import ./saved { Saved, read_saved }
 import ./season { Season }
+
+// The earlier versions, each named for what came after it. A version's fingerprints cover its kinds
+// of sample plan, and its meetings and goals' figures if it says so.
+pub table Version      | kinds: List<Kind>         | has_meetings: Bool | has_figures: Bool {
+  before_canoe_offers  | [:busy, :extreme, :relay] | false              | false
+  before_oldest_fish   | [:relay, :dealer]         | true               | false
+  before_spoiled_blame | [:choosy]                 | true               | true
+}
 
 fn offers_text(it: CanoeOffers) -> Text {
   buying = "\"buys\":{it.buys},\"buy_price\":{it.buy_price},\"up_to\":{it.up_to}"
@@ -24,27 +33,36 @@ fn order_text(it: Order) -> Text {
   "\{\"cargo\":{it.cargo},{buying},\"sells\":{it.sells},\"sell_price\":{it.sell_price}{others}}"
 }
 
-fn canoe_text(canoe: Canoe) -> Text {
+fn canoe_text(canoe: Canoe, version: Version) -> Text {
   stops = canoe.stops.map(stop => match stop {
     :home(home) => "\{\"home\":\"{home.name}\"}"
     :market => "\"market\""
   })
 
   orders = canoe.orders.map(order_text).join(",")
-  "\{\"stops\":[{stops.join(",")}],\"orders\":[{orders}],\"marks_down\":{canoe.marks_down}}"
+  age = if version == :before_spoiled_blame {
+    ",\"oldest_fish\":\"{canoe.oldest_fish.name}\""
+  } else {
+    ""
+  }
+
+  "\{\"stops\":[{stops.join(",")}],\"orders\":[{orders}],\"marks_down\":{canoe.marks_down}{age}}"
 }
 
-fn plan_text(plan: Plan) -> Text {
-  "\{\"season\":\"{plan.season.name}\",\"canoes\":[{plan.canoes.map(canoe_text).join(",")}]}"
+fn plan_text(plan: Plan, version: Version) -> Text {
+  canoes = plan.canoes.map(canoe => canoe_text(canoe, version))
+  "\{\"season\":\"{plan.season.name}\",\"canoes\":[{canoes.join(",")}]}"
 }
 
-pub fn saved_earlier(plans: [Plan]) -> Text {
-  "\{\"season\":\"{plans[0].season.name}\",\"plans\":[{plans.map(plan_text).join(",")}]}"
+pub fn saved_earlier(plan: Plan, version: Version) -> Text {
+  "\{\"season\":\"{plan.season.name}\",\"plans\":[{plan_text(plan, version)}]}"
 }
 
-pub fn shared_earlier(plan: Plan) -> Text { "plan={codec.base64_url(plan_text(plan))}" }
+pub fn shared_earlier(plan: Plan, version: Version) -> Text {
+  "plan={codec.base64_url(plan_text(plan, version))}"
+}
 
-fn story(month: Month) -> Text {
+fn story_of_records(month: Month) -> Text {
   deals = month.deals.map(it => {
     "{it.hour} {it.seller.seat()} {it.buyer.seat()} {it.good.name} {it.age} {it.price} {it.count}"
   })
@@ -60,26 +78,6 @@ fn story(month: Month) -> Text {
   (deals + shortages + spoilage + journeys).join("\n")
 }
 
-test "earlier plans open from storage and from links, and leave the very same records" {
-  (season, fingerprint) = each(
-    (Season.calm, "49f6733c4b5369b2"),
-    (Season.hyacinth, "db6fca06ebc275c6"),
-    (Season.harmattan, "cf775ce5c35af39a"),
-  )
-
-  var stories = ""
-  for kind in [Kind.busy, Kind.extreme, Kind.relay] {
-    for seed in 0..10 {
-      sample = sample_plan(kind, seed, season)
-      opened = link.read_plan(shared_earlier(sample)) else panic("it's lost")
-      expect read_saved(saved_earlier([sample])) == Saved { season, plans: [opened] }
-      stories.add(story(Month(opened)))
-    }
-  }
-
-  expect codec.hex(sha256.sha256(stories)[..8]) == fingerprint
-}
-
 fn story_of_meetings(month: Month) -> Text {
   lines = month.meetings.map(it => {
     misses = it.misses.map(miss => "{miss.seller.name} {miss.good.name} {miss.why.label}")
@@ -89,42 +87,45 @@ fn story_of_meetings(month: Month) -> Text {
   lines.join("\n")
 }
 
-test "so do plans from before old fish could be turned down, with or without offers to canoes" {
-  (season, fingerprint) = each(
-    (Season.calm, "53063f950b58918b"),
-    (Season.hyacinth, "911ac22718373fc0"),
-    (Season.harmattan, "28ae8cb7af3dafd9"),
-    (Season.low_water, "d47aba93ac951b44"),
-  )
+fn story_of_figures(month: Month) -> Text {
+  goals.scores(Ledger(month, 360), month.plan.season).map(it => "{it.figure else -1}").join(" ")
+}
 
+const fingerprints: List<(Version, Season, Text)> = [
+  (:before_canoe_offers, :calm, "49f6733c4b5369b2"),
+  (:before_canoe_offers, :hyacinth, "db6fca06ebc275c6"),
+  (:before_canoe_offers, :harmattan, "cf775ce5c35af39a"),
+  (:before_oldest_fish, :calm, "53063f950b58918b"),
+  (:before_oldest_fish, :hyacinth, "911ac22718373fc0"),
+  (:before_oldest_fish, :harmattan, "28ae8cb7af3dafd9"),
+  (:before_oldest_fish, :low_water, "d47aba93ac951b44"),
+  (:before_spoiled_blame, :calm, "4b47b9e42cdf0547"),
+  (:before_spoiled_blame, :hyacinth, "6b3e37c079934f7a"),
+  (:before_spoiled_blame, :harmattan, "14ae6e3d2037f2c8"),
+  (:before_spoiled_blame, :low_water, "d4d7d1d35d1ce317"),
+]
+
+test "each earlier version's plans open from storage and from links, and play as they did" {
+  (version, season, fingerprint) = each(fingerprints)
   var stories = ""
-  for kind in [Kind.relay, Kind.dealer] {
+  for kind in version.kinds {
     for seed in 0..10 {
       sample = sample_plan(kind, seed, season)
-      opened = link.read_plan(shared_earlier(sample)) else panic("it's lost")
-      expect read_saved(saved_earlier([sample])) == Saved { season, plans: [opened] }
+      opened = link.read_plan(shared_earlier(sample, version)) else panic("it's lost")
+      expect read_saved(saved_earlier(sample, version)) == Saved { season, plans: [opened] }
       month = Month(opened)
-      stories.add(story(month) + story_of_meetings(month))
+      stories.add(story_of_records(month))
+      if version.has_meetings { stories.add(story_of_meetings(month)) }
+      if version.has_figures { stories.add(story_of_figures(month)) }
     }
   }
 
   expect codec.hex(sha256.sha256(stories)[..8]) == fingerprint
 }
 
-test "so do plans from before spoiled fish were blamed, with the same figures for their goals" {
-  (season, fingerprint) = each(
-    (Season.calm, "4b47b9e42cdf0547"),
-    (Season.hyacinth, "6b3e37c079934f7a"),
-    (Season.harmattan, "14ae6e3d2037f2c8"),
-    (Season.low_water, "d4d7d1d35d1ce317"),
-  )
-
-  var stories = ""
-  for seed in 0..10 {
-    month = Month(sample_plan(:choosy, seed, season))
-    figures = goals.scores(Ledger(month, 360), season).map(it => "{it.figure else -1}")
-    stories.add(story(month) + story_of_meetings(month) + figures.join(" "))
-  }
-
-  expect codec.hex(sha256.sha256(stories)[..8]) == fingerprint
+test "a plan is still saved and shared in just the form that the last version wrote" {
+  sample = sample_plan(each(Kind.all), each(0..4), each(Season.all))
+  expect link.write(sample) == shared_earlier(sample, :before_spoiled_blame)
+  expect json.encode(Saved { season: sample.season, plans: [sample] })
+    == saved_earlier(sample, :before_spoiled_blame)
 }
