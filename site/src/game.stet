@@ -6,13 +6,14 @@ import ./clock
 import ./rules/goods { Good }
 import ./rules/month { Month }
 import ./rules/plan { Canoe, CanoeOffers, OldestFish, Order, Paddler, Plan, Stop }
-import ./rules/saved { Saved, read_saved }
+import ./rules/reading { Reading, read_saved }
+import ./rules/saved { Saved }
 import ./rules/season { Season }
 import ./words
 
 live saved = storage.slot(
   "market-rounds",
-  Saved {},
+  Reading {},
   from_text: read_saved,
   on.outside_change: take_in_change(),
 )
@@ -32,9 +33,9 @@ task report_unreadable {
   )
 }
 
-// A plan that this tab has put back no longer counts as unread.
+// A plan that this tab has put back no longer counts as lost.
 task report_partly_unreadable {
-  run while @known.unread > 0
+  run while @known.lost > 0
 
   toasts.show(
     "Some of your saved plans couldn’t be read, so those seasons have their starter plans.",
@@ -48,12 +49,12 @@ data Trail { history: undo.History<Plan>, plan: Plan }
 
 var trails = Map<Season, Trail>()
 
-pub live plan = @known.plan()
+pub live plan = @known.saved.plan()
 pub live month = Month(@plan)
 pub live can_undo = @trails.get(@plan.season)?.history.can_undo() else false
 pub live can_redo = @trails.get(@plan.season)?.history.can_redo() else false
 
-pub fn plan_for(season: Season) -> Plan { @known.plan_for(season) }
+pub fn plan_for(season: Season) -> Plan { @known.saved.plan_for(season) }
 
 // Takes in what another tab saved while this one slept.
 pub fn catch_up() { @saved.read_again() }
@@ -61,19 +62,19 @@ pub fn catch_up() { @saved.read_again() }
 fn take_in_change() {
   // If the browser's storage has been cleared, the plans go too.
   var latest = copy @saved.value
-  if @saved.found is not none { latest.restore(@known) }
+  if @saved.found is not none { latest.restore(@known.saved) }
 
   // Undoing past another tab's change would erase it, so such a change ends that season's history.
-  @trails.retain((season, trail) => trail.plan == latest.plan_for(season))
+  @trails.retain((season, trail) => trail.plan == latest.saved.plan_for(season))
   @known = latest
 }
 
 // Every save comes through here, so that it puts back the plans that only this tab still has.
 fn save<R: Owned>(change: pure fn(edit Saved) -> R) -> R {
-  earlier = copy @known
+  earlier = copy @known.saved
   outcome = @saved.change(it => {
     it.restore(earlier)
-    change(edit it)
+    change(edit it.saved)
   })
 
   @known = copy @saved.value

@@ -8,9 +8,10 @@ import ./ledger { Ledger }
 import ./link
 import ./month { Month }
 import ./plan { Canoe, CanoeOffers, Order, Plan }
+import ./reading { Reading, read_saved }
 import ./records { Cause }
 import ./samples { Kind, sample_plan }
-import ./saved { Saved, read_saved }
+import ./saved { Saved }
 import ./season { Season }
 
 // The earlier versions, each named for what came after it. A version's fingerprints cover its kinds
@@ -112,7 +113,8 @@ test "each earlier version's plans open from storage and from links, and play as
     for seed in 0..10 {
       sample = sample_plan(kind, seed, season)
       opened = link.read_plan(shared_earlier(sample, version)) else panic("it's lost")
-      expect read_saved(saved_earlier(sample, version)) == Saved { season, plans: [opened] }
+      expect read_saved(saved_earlier(sample, version))
+        == Reading { saved: Saved { season, plans: [opened] } }
       month = Month(opened)
       stories.add(story_of_records(month))
       if version.has_meetings { stories.add(story_of_meetings(month)) }

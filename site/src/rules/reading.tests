@@ -1,4 +1,27 @@
 import ./samples { sample_plan }
+import ./starter { starter_plan }
+
+test "whatever is saved reads back" (saved: Saved) {
+  expect read_saved(json.encode(saved)) == Reading { saved }
+}
+
+test "a plan that breaks the rules isn't read" {
+  text = json.encode(Saved { plans: [starter_plan(:calm)] })
+  expect read_saved(text)?.saved.plan() == starter_plan(:calm)
+  for (sound, broken) in [
+    (`"buy_price":4`, `"buy_price":0`),
+    (`"cargo":0`, `"cargo":16`),
+    (`"guesthouse"`, `"reed_end"`),
+  ] {
+    expect read_saved(text.replace(sound, broken)) is none
+  }
+}
+
+test "a round of four stops is read in every season but Low water" {
+  season = each(Season.all)
+  text = json.encode(Saved { plans: [starter_plan(:calm)] }).replace("calm", season.name)
+  expect (read_saved(text) is none) == (season == :low_water)
+}
 
 // Ways to damage one plan that leave the text around it whole.
 fn damage(text: Str, way: Int) -> Text {
@@ -30,12 +53,20 @@ test "whichever plans are damaged, and however, just the others are read" {
   if sound.is_empty() {
     expect found is none
   } else {
-    expect found?.plans == sound and found?.season == Season.harmattan
+    expect found
+      == Reading { saved: Saved { season: :harmattan, plans: sound }, lost: 4 - sound.size }
   }
 }
 
 test "damage to the choice of season loses no plan" {
   plans = Season.all.map(season => sample_plan(:choosy, 0, season))
-  choice = each(`"season":"moon",`, `"season":3,`, `"season":null,`, "")
-  expect read_saved("\{{choice}\"plans\":{json.encode(plans)}}") == Saved { season: :calm, plans }
+  choice = each(
+    `"season":"moon",`,
+    `"season":3,`,
+    `"season":null,`,
+    `"season":"calm","season":"hyacinth",`,
+    "",
+  )
+  expect read_saved("\{{choice}\"plans\":{json.encode(plans)}}")
+    == Reading { saved: Saved { season: :calm, plans } }
 }
