@@ -3,6 +3,7 @@ import widgets/toasts
 import widgets/tooltips
 import ./caption { Caption }
 import ./controls { Controls }
+import ./damage { DamageNotice }
 import ./fleet/fleet { Fleet }
 import ./help { Help }
 import ./house_card { HouseCard }
@@ -31,6 +32,7 @@ view Page() {
     if @visiting is some(home) { <HouseCard home={home} on.close={@visiting = none}/> }
     <Help/>
     <SharedPlan/>
+    <DamageNotice/>
     <tooltips.Tooltips/>
     <toasts.ToastList/>
   </div>

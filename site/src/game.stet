@@ -1,84 +1,28 @@
 // The player's plans, and the month that the chosen one leads to.
-import storage
 import extra/undo
 import widgets/toasts
 import ./clock
 import ./rules/goods { Good }
 import ./rules/month { Month }
 import ./rules/plan { Canoe, CanoeOffers, OldestFish, Order, Paddler, Plan, Stop }
-import ./rules/reading { Reading, read_saved }
 import ./rules/saved { Saved }
 import ./rules/season { Season }
+import ./saving { save }
 import ./words
-
-live saved = storage.slot(
-  "market-rounds",
-  Reading {},
-  from_text: read_saved,
-  on.outside_change: take_in_change(),
-)
-
-// What's saved, along with any plans that were damaged after this tab had read them.
-var known = copy @saved.value
-
-// A tab that has already read the plans keeps them, and has nothing to report. The notice is a
-// toast so that no control moves when it comes or goes.
-task report_unreadable {
-  run while @saved.is_unreadable and @saved.found is none
-
-  toasts.show(
-    "Your saved plans couldn’t be read, so these are the starter plans.",
-    kind: :warning,
-    duration: 0s,
-  )
-}
-
-// A plan that this tab has put back no longer counts as lost.
-task report_partly_unreadable {
-  run while @known.lost > 0
-
-  toasts.show(
-    "Some of your saved plans couldn’t be read, so those seasons have their starter plans.",
-    kind: :warning,
-    duration: 0s,
-  )
-}
 
 // This tab's steps in one season, and the plan that they lead to.
 data Trail { history: undo.History<Plan>, plan: Plan }
 
 var trails = Map<Season, Trail>()
 
-pub live plan = @known.saved.plan()
+pub live plan = saving.saved.plan()
 pub live month = Month(@plan)
 pub live can_undo = @trails.get(@plan.season)?.history.can_undo() else false
 pub live can_redo = @trails.get(@plan.season)?.history.can_redo() else false
 
-pub fn plan_for(season: Season) -> Plan { @known.saved.plan_for(season) }
-
-// Takes in what another tab saved while this one slept.
-pub fn catch_up() { @saved.read_again() }
-
-fn take_in_change() {
-  // If the browser's storage has been cleared, the plans go too.
-  var latest = copy @saved.value
-  if @saved.found is not none { latest.restore(@known.saved) }
-
-  // Undoing past another tab's change would erase it, so such a change ends that season's history.
-  @trails.retain((season, trail) => trail.plan == latest.saved.plan_for(season))
-  @known = latest
-}
-
-// Every save comes through here, so that it puts back the plans that only this tab still has.
-fn save<R: Owned>(change: pure fn(edit Saved) -> R) -> R {
-  earlier = copy @known.saved
-  outcome = @saved.change(it => {
-    it.restore(earlier)
-    change(edit it.saved)
-  })
-
-  @known = copy @saved.value
-  outcome
+// Undoing past another tab's change would erase it, so such a change ends that season's history.
+pub fn forget_overtaken(latest: Saved) {
+  @trails.retain((season, trail) => trail.plan == latest.plan_for(season))
 }
 
 // The trader whose canoe is being planned.

@@ -9,6 +9,9 @@ pub fn enter(tab: BrowserTab, field: Str, text: Str) {
   tab.press("enter")
 }
 
+// The chosen trader's buying price for fish, which many tests use to tell one plan from another.
+pub fn fish_price(tab: BrowserTab) -> Text { tab.value("Buying price of fish") }
+
 // A page on which `flour_shuttle`, of rules/test_plans.tests, has been set up with the controls.
 pub fn open_shuttle() -> BrowserTab {
   tab = open_tab("/")
@@ -25,6 +28,12 @@ pub fn open_shuttle() -> BrowserTab {
   enter(tab, "Buying price of flour", "5")
   enter(tab, "Selling price of flour", "7")
   tab
+}
+
+// Pastes a link to the plan into a tab that's open, and accepts it.
+pub fn open_link(tab: BrowserTab, plan: Plan) {
+  tab.visit("/#{link.write(plan)}")
+  tab.click("Open it")
 }
 
 pub fn open_plan(plan: Plan) -> BrowserTab {

@@ -7,6 +7,7 @@ import ./game
 import ./rules/link
 import ./rules/plan { Plan }
 import ./rules/starter { starter_plan }
+import ./saving
 
 pub action copy_link(plan: Plan, called: Str) {
   skip if running
@@ -37,13 +38,13 @@ pub view SharedPlan() {
 }
 
 view Question(theirs: Plan, on.close) {
-  live mine = game.plan_for(theirs.season)
+  live mine = saving.saved.plan_for(theirs.season)
   live would_be_lost = @mine != theirs and @mine != starter_plan(theirs.season)
 
   task look_at_mine {
     restart on theirs
 
-    game.catch_up()
+    saving.catch_up()
   }
 
   <header><h2>"Open this shared plan?"</h2></header>

@@ -62,6 +62,24 @@ pub fn priced(season: Season, price: Price) -> Plan {
   made
 }
 
+// Calm water's starter plan, after changes to Afi's round, offers and cargo, and to Sika's flour.
+pub fn worked_on() -> Plan {
+  var made = starter_plan(:calm)
+  made.canoes[0].toggle_stop(:home(:mill))
+  made.canoes[0].set_order(:fish, Order {
+    cargo: 2,
+    buys: true,
+    buy_price: 7,
+    up_to: 5,
+    sells: true,
+    sell_price: 11,
+  })
+
+  made.canoes[0].orders[2].switch_other_offers(true)
+  made.canoes[1].orders[2].sell_price = 9
+  made
+}
+
 // Only Afi goes out. She takes flour from the mill to the school twice a day, buying up to 4 at 5
 // and selling at 7, which is simple enough to follow by hand.
 pub fn flour_shuttle() -> Plan {
