@@ -1,29 +1,16 @@
-// The player's plans, and the month that the chosen one leads to.
-import extra/undo
+// The plan on show, the month that it leads to, and every change that the player can make to it.
 import widgets/toasts
 import ./clock
+import ./history { Change }
 import ./rules/goods { Good }
 import ./rules/month { Month }
 import ./rules/plan { Canoe, CanoeOffers, OldestFish, Order, Paddler, Plan, Stop }
-import ./rules/saved { Saved }
 import ./rules/season { Season }
 import ./saving { save }
 import ./words
 
-// This tab's steps in one season, and the plan that they lead to.
-data Trail { history: undo.History<Plan>, plan: Plan }
-
-var trails = Map<Season, Trail>()
-
 pub live plan = saving.saved.plan()
 pub live month = Month(@plan)
-pub live can_undo = @trails.get(@plan.season)?.history.can_undo() else false
-pub live can_redo = @trails.get(@plan.season)?.history.can_redo() else false
-
-// Undoing past another tab's change would erase it, so such a change ends that season's history.
-pub fn forget_overtaken(latest: Saved) {
-  @trails.retain((season, trail) => trail.plan == latest.plan_for(season))
-}
 
 // The trader whose canoe is being planned.
 pub var paddler = Paddler.afi
@@ -49,15 +36,7 @@ fn change_plan(change: pure fn(edit Plan)) {
     (latest, next)
   })
 
-  if after == before { return }
-  var history = if @trails.get(season) is some(trail) and trail.plan == before {
-    copy trail.history
-  } else {
-    undo.History<Plan>.new()
-  }
-
-  history.record(before)
-  @trails[season] = Trail { history, plan: after }
+  if after != before { history.record(Change { before, after }) }
 }
 
 pub fn replace_plan(next: Plan) {
@@ -65,25 +44,13 @@ pub fn replace_plan(next: Plan) {
   change_plan(it => it = copy next)
 }
 
-pub fn step_back() { retrace(trail => trail.history.undo(edit trail.plan)) }
+pub fn step_back() { turn_to(history.step_back() else return) }
 
-pub fn step_forward() { retrace(trail => trail.history.redo(edit trail.plan)) }
+pub fn step_forward() { turn_to(history.step_forward() else return) }
 
-fn retrace(step: fn(edit Trail) -> Bool) {
-  var trail = @trails.get(@plan.season) else return
-  before = copy trail.plan
-  if not step(edit trail) { return }
-  after = copy trail.plan
-  is_overtaken = save(it => {
-    if it.plan_for(before.season) != before { return true }
-    it.keep(after)
-    false
-  })
-
-  if is_overtaken { return }
-  @trails[after.season] = trail
-
-  // Turns to a canoe that differs, or an undo in another canoe's orders would seem to do nothing.
+// Turns to a canoe that differs, or an undo in another canoe's orders would seem to do nothing.
+fn turn_to(change: Change) {
+  Change { before, after } = change
   if after.canoe(@paddler) == before.canoe(@paddler) {
     @paddler = Paddler.all.first_where(it => after.canoe(it) != before.canoe(it)) else @paddler
   }

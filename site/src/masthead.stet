@@ -3,6 +3,7 @@ import icons { Icon }
 import widgets/toasts
 import ./game
 import ./help
+import ./history
 import ./rules/season { Season }
 import ./rules/starter { starter_plan }
 import ./sharing
@@ -29,7 +30,7 @@ pub view Masthead() {
         class="ghost icon"
         aria-label="Undo"
         data-tip="Undo"
-        disabled={not game.can_undo}
+        disabled={not history.can_undo}
         on.click={game.step_back()}
       >
         <Icon name={icons.undo_2}/>
@@ -38,7 +39,7 @@ pub view Masthead() {
         class="ghost icon"
         aria-label="Redo"
         data-tip="Redo"
-        disabled={not game.can_redo}
+        disabled={not history.can_redo}
         on.click={game.step_forward()}
       >
         <Icon name={icons.redo_2}/>

@@ -1,6 +1,6 @@
 // Keeping the plans in the browser's storage, where every tab shares them.
 import storage
-import ./game
+import ./history
 import ./rules/reading { Reading, read_saved }
 import ./rules/saved { Saved }
 
@@ -50,6 +50,6 @@ fn take_in_change() {
   // If the browser's storage has been cleared, the plans go too.
   var latest = copy @slot.value
   if @slot.found is not none { latest.restore(@known.saved) }
-  game.forget_overtaken(latest.saved)
+  history.forget_overtaken(latest.saved)
   @known = latest
 }
