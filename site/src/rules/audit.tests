@@ -4,9 +4,8 @@
 import ./goods { Good }
 import ./month { Month }
 import ./plan { OldestFish, Paddler, Plan, all_stops }
-import ./records {
-  Cause, Deal, Hitch, Journey, Meeting, Miss, Outcome, Party, Shortage, Spoilage, all_parties,
-}
+import ./reasons { Cause, Outcome, Refusal }
+import ./records { Deal, Journey, Meeting, Miss, Party, Shortage, Spoilage, all_parties }
 import ./samples { Kind, sample_plan }
 import ./season { Season }
 import ./town { Home }
@@ -48,21 +47,21 @@ data Books {
 
 // What stops a sale, and how the ledger puts it. If several apply, the first is named. Only a
 // canoe finds a fish `aged`, so that row's first two columns are never read.
-table Snag | for_house: Cause | for_seller: Outcome | for_buyer: Outcome | for_meeting: Hitch {
-  full     | :long_wait       | :house_full         | :hold_full         | :hold_full
-  enough   | :long_wait       | :house_full         | :has_enough        | :has_enough
-  empty    | :sold_out        | :hold_empty         | :house_empty       | :had_none
-  kept     | :sold_out        | :hold_empty         | :house_empty       | :kept_back
+table Snag | for_house: Cause | for_seller: Outcome | for_buyer: Outcome | for_meeting: Refusal {
+  full     | :long_wait       | :house_has_enough   | :canoe_no_room     | :no_room
+  enough   | :long_wait       | :house_has_enough   | :canoe_has_enough  | :has_enough
+  empty    | :sold_out        | :canoe_sold_out     | :house_sold_out    | :sold_out
+  kept     | :sold_out        | :canoe_sold_out     | :house_sold_out    | :kept_back
   aged     | :held_up         | :too_old            | :too_old           | :too_old
   stale    | :held_up         | :held_up            | :held_up           | :held_up
-  dear     | :too_dear        | :prices_apart       | :prices_apart      | :prices_apart
-  poor     | :no_coins        | :house_poor         | :purse_empty       | :no_coins
+  dear     | :prices_apart    | :prices_apart       | :prices_apart      | :prices_apart
+  poor     | :no_coins        | :house_no_coins     | :canoe_no_coins    | :no_coins
 }
 
 // A wasted journey is put down to the first of these that applies.
 const excuses_in_order: List<Outcome> = [
-  :purse_empty, :house_poor, :too_old, :held_up, :prices_apart, :hold_empty, :house_empty,
-  :hold_full, :has_enough, :house_full, :no_offer, :no_deal,
+  :canoe_no_coins, :house_no_coins, :too_old, :held_up, :prices_apart, :canoe_sold_out,
+  :house_sold_out, :canoe_no_room, :canoe_has_enough, :house_has_enough, :no_offer, :no_deal,
 ]
 
 fn Books.in_season(self, amounts: [Int; 3], good: Good) -> Int {

@@ -4,9 +4,10 @@ import ./goods { Good }
 import ./market { Market }
 import ./plan { Paddler, Plan }
 import ./promises { Session, can_sell, is_between, is_fair_deal, is_seated }
-import ./records { Cause, Deal, Hitch, Meeting, Miss, Outcome, Party, Spoilage }
+import ./reasons { Cause, Outcome, Refusal, cause_of }
+import ./records { Deal, Meeting, Miss, Party, Spoilage }
 import ./town { Home }
-import ./trade { Refusal, Terms }
+import ./trade { Terms }
 
 part proofs/dealing
 
@@ -65,9 +66,10 @@ pub spec fn Trading.has_added(
 // lasts two nights, so it can only fail on the second, if some of it spoiled after the first.
 pub fn Trading.cause(self, home: Home, good: Good, today: Day, spoilage: [Spoilage]) -> Cause {
   last = @last_offers.get((home, good)) else return :no_seller
-  cause = cause_of(last.refusal)
-  if good != :fish or cause != :long_wait or last.day != today - 1 { return cause }
-  if spoilage.any(it => it.party == :home(home) and it.day == last.day) { :spoiled } else { cause }
+  has_spoiled = good == :fish
+    and last.day == today - 1
+    and spoilage.any(it => it.day == last.day and it.party == :home(home))
+  cause_of(last.refusal, has_spoiled)
 }
 
 pub spec fn Trading.fish_offered_on(self, home: Home) -> Day? {
@@ -135,12 +137,12 @@ fn Trading.round_of_call(
   for good in Good.all {
     refusal = @sell_all(plan, :canoe(paddler), :home(home), good, hour) else continue
     @last_offers[(home, good)] = Offered { day: day_of(hour), refusal }
-    outcome = outcome.or_better(outcome_of_selling(refusal))
+    outcome = outcome.or_better(refusal.when_selling)
   }
 
   for good in Good.all {
     refusal = @sell_all(plan, :home(home), :canoe(paddler), good, hour) else continue
-    outcome = outcome.or_better(outcome_of_buying(refusal))
+    outcome = outcome.or_better(refusal.when_buying)
   }
 
   outcome
@@ -215,7 +217,7 @@ fn Trading.offer(
   }
 
   refusal = try @sell_all(plan, :canoe(seller), :canoe(buyer), good, hour)
-  if @has_sold(seller, buyer, good) { none } else { Miss { seller, good, why: hitch_of(refusal) } }
+  if @has_sold(seller, buyer, good) { none } else { Miss { seller, good, why: refusal } }
 }
 
 // Two canoes meet at most once an hour, so this hour's deals between them are this meeting's.
@@ -324,48 +326,4 @@ table pricing(seller: Party, buyer: Party) -> trade.Pricing {
   :canoe(_) | :canoe(_) => :halfway
   :canoe(_) | :home(_)  => :at_ask
   :home(_)  | _         => :at_bid
-}
-
-table cause_of(refusal: Refusal) -> Cause {
-  :no_room      => :long_wait
-  :has_enough   => :long_wait
-  :sold_out     => :sold_out
-  :kept_back    => :sold_out
-  :too_old      => panic("a household takes fish of any age")
-  :held_up      => :held_up
-  :prices_apart => :too_dear
-  :no_coins     => :no_coins
-}
-
-table outcome_of_selling(refusal: Refusal) -> Outcome {
-  :no_room      => :house_full
-  :has_enough   => :house_full
-  :sold_out     => :hold_empty
-  :kept_back    => :hold_empty
-  :too_old      => panic("a household takes fish of any age")
-  :held_up      => :held_up
-  :prices_apart => :prices_apart
-  :no_coins     => :house_poor
-}
-
-table outcome_of_buying(refusal: Refusal) -> Outcome {
-  :no_room      => :hold_full
-  :has_enough   => :has_enough
-  :sold_out     => :house_empty
-  :kept_back    => :house_empty
-  :too_old      => :too_old
-  :held_up      => :held_up
-  :prices_apart => :prices_apart
-  :no_coins     => :purse_empty
-}
-
-table hitch_of(refusal: Refusal) -> Hitch {
-  :no_room      => :hold_full
-  :has_enough   => :has_enough
-  :sold_out     => :had_none
-  :kept_back    => :kept_back
-  :too_old      => :too_old
-  :held_up      => :held_up
-  :prices_apart => :prices_apart
-  :no_coins     => :no_coins
 }

@@ -14,7 +14,7 @@ test "a household sells at the canoe's price, and keeps back its supper" {
   var trading = opening(fleet)
   expect trading.call(fleet, :afi, :mill, 0) == :traded
   expect sold(trading) == ["Maize Mill > Afi: 6 at 6"]
-  expect trading.call(fleet, :afi, :mill, 1) == :house_empty
+  expect trading.call(fleet, :afi, :mill, 1) == :house_sold_out
 }
 
 test "a household buys at the canoe's price, until its shelf is full" {
@@ -24,7 +24,7 @@ test "a household buys at the canoe's price, until its shelf is full" {
   expect sold(trading) == ["Afi > School: 4 at 7"]
   expect trading.cause(:school, :flour, 0, []) == :long_wait
   expect trading.cause(:school, :fish, 0, []) == :no_seller
-  expect trading.call(fleet, :afi, :school, 1) == :house_full
+  expect trading.call(fleet, :afi, :school, 1) == :house_has_enough
 }
 
 test "a steep price is paid only for what's needed tonight" {
@@ -34,7 +34,7 @@ test "a steep price is paid only for what's needed tonight" {
   _ = trading.market.use_up(Party.home(:school).seat(), :flour, 4)
   expect trading.call(fleet, :afi, :school, 1) == :traded
   expect sold(trading) == ["Afi > School: 2 at 13"]
-  expect trading.cause(:school, :flour, 0, []) == :too_dear
+  expect trading.cause(:school, :flour, 0, []) == :prices_apart
 }
 
 test "a canoe with a full hold sells before she buys" {
@@ -49,9 +49,9 @@ test "a call that comes to nothing says why" {
   for (order, home, outcome) in [
     (buying(4), Home.mill, Outcome.prices_apart),
     (buying(5), Home.school, Outcome.no_offer),
-    (buying(5, up_to: 3, cargo: 3), Home.mill, Outcome.has_enough),
-    (buying(5, up_to: 3, cargo: 16), Home.mill, Outcome.hold_full),
-    (selling(5), Home.school, Outcome.hold_empty),
+    (buying(5, up_to: 3, cargo: 3), Home.mill, Outcome.canoe_has_enough),
+    (buying(5, up_to: 3, cargo: 16), Home.mill, Outcome.canoe_no_room),
+    (selling(5), Home.school, Outcome.canoe_sold_out),
   ] {
     fleet = plan_with([afloat(:flour, order)])
     var trading = opening(fleet)
@@ -81,12 +81,12 @@ test "a call says whose purse was empty" {
   fleet = plan_with([spent, afloat(:flour, selling(9, cargo: 16))])
   var trading = opening(fleet)
   expect trading.call(fleet, :afi, :reed_end, 0) == :traded
-  expect trading.call(fleet, :afi, :reed_end, 1) == :purse_empty
+  expect trading.call(fleet, :afi, :reed_end, 1) == :canoe_no_coins
 
   var traders = fleet.opening()
   traders[Party.home(:school).seat()] = trade.Trader(8, 9)
   var penniless = Trading(Market(traders))
-  expect penniless.call(fleet, :sika, :school, 0) == :house_poor
+  expect penniless.call(fleet, :sika, :school, 0) == :house_no_coins
 }
 
 test "a good that went one way in a meeting's first round doesn't come back in its second" {
@@ -115,12 +115,12 @@ test "a call goes round as often as it takes, and its last round gives the reaso
 test "a meeting gives the first reason that applies to each sale that wasn't made" {
   // Each case mends the one fault that the case before it was blamed on.
   for (cargo, keeps, bid, up_to, firewood, why) in [
-    (0, 2, 4, 0, 16, Hitch.hold_full),
-    (0, 2, 4, 0, 0, Hitch.has_enough),
-    (0, 2, 4, 8, 0, Hitch.had_none),
-    (2, 2, 4, 8, 0, Hitch.kept_back),
-    (3, 2, 4, 8, 0, Hitch.prices_apart),
-    (3, 2, 5, 8, 0, Hitch.no_coins),
+    (0, 2, 4, 0, 16, Refusal.no_room),
+    (0, 2, 4, 0, 0, Refusal.has_enough),
+    (0, 2, 4, 8, 0, Refusal.sold_out),
+    (2, 2, 4, 8, 0, Refusal.kept_back),
+    (3, 2, 4, 8, 0, Refusal.prices_apart),
+    (3, 2, 5, 8, 0, Refusal.no_coins),
   ] {
     fleet = plan_with([
       afloat(:flour, test_plans.also_selling(selling(1, cargo: cargo), 5, keeps)),
@@ -149,7 +149,7 @@ test "an old fish holds up fresher ones at a meeting, as it does at a house" {
     marks_down: false,
   }
 
-  for (bid, why) in [(5, Hitch.held_up), (4, Hitch.prices_apart)] {
+  for (bid, why) in [(5, Refusal.held_up), (4, Refusal.prices_apart)] {
     fleet = plan_with([firm, afloat(:fish, buying(bid))])
     var trading = opening(fleet)
     trading.market.store(Party.canoe(:afi).seat(), goods.Item { good: :fish, made_on: 1 }, 1)

@@ -9,7 +9,7 @@ import ./link
 import ./month { Month }
 import ./plan { Canoe, CanoeOffers, Order, Plan }
 import ./reading { Reading, read_saved }
-import ./records { Cause }
+import ./reasons { Cause }
 import ./samples { Kind, sample_plan }
 import ./saved { Saved }
 import ./season { Season }

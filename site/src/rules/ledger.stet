@@ -3,7 +3,8 @@ import ./calendar { Day, Hour, day_of }
 import ./goods { Good }
 import ./month { Month }
 import ./plan { Paddler, Stop }
-import ./records { Cause, Deal, Journey, Outcome, Party, Shortage, Spoilage }
+import ./reasons { Cause, Outcome }
+import ./records { Deal, Journey, Party, Shortage, Spoilage }
 import ./town { Home }
 
 // What one household has lacked of one good, and the cause of most of it.

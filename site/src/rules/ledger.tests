@@ -35,7 +35,7 @@ test "journeys are counted once they've ended, by canoe and stop" {
       made: 2,
       wasted: 1,
       hours_lost: 3,
-      why: :house_full,
+      why: :house_has_enough,
     },
   ]
   expect ledger.percent_wasted() == 34
@@ -51,9 +51,9 @@ test "each purse is what it began with, plus takings, less payments" {
 }
 
 test "a shortage is put down to its commonest cause, and not its first or its last" {
-  causes: List<Cause> = [:no_seller, :too_dear, :too_dear, :sold_out]
+  causes: List<Cause> = [:no_seller, :prices_apart, :prices_apart, :sold_out]
   shortages = causes.map(cause => Shortage { day: 0, home: :mill, good: :fish, count: 1, cause })
-  expect Ledger { ..Ledger(shuttle(), 0), shortages }.wants().map(it => it.cause) == [:too_dear]
+  expect Ledger { ..Ledger(shuttle(), 0), shortages }.wants().map(it => it.cause) == [:prices_apart]
 }
 
 // The auditor vouches for these months' records, so what's left to check is how they're added up.

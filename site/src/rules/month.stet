@@ -9,7 +9,8 @@ import ./promises {
   Session, can_meet, eats, is_at_a_meeting, is_fair_hour, is_fair_night, is_fair_opening, is_seated,
   makes, follows_spoiling, offers_fish,
 }
-import ./records { Deal, Journey, Meeting, Outcome, Party, Shortage, Spoilage, all_parties }
+import ./reasons { Outcome }
+import ./records { Deal, Journey, Meeting, Party, Shortage, Spoilage, all_parties }
 import ./season { Season }
 import ./timetable { Step, do_meet, timetable }
 import ./town { Home }

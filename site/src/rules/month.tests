@@ -1,4 +1,4 @@
-import ./records { Cause }
+import ./reasons { Cause }
 import ./samples { Kind, sample_plan }
 import ./test_plans { buying, canoe_with, carrying, flour_shuttle, plan_with, selling }
 
@@ -33,7 +33,7 @@ test "a shuttle keeps the school in flour, and earns the difference" {
 
   // She calls twice a day at each end, and her second call at the school finds nothing to do.
   expect month.journeys[..3].map(it => (it.began, it.ended, it.outcome))
-    == [(1, 4, :traded), (4, 7, :traded), (7, 10, :house_full)]
+    == [(1, 4, :traded), (4, 7, :traded), (7, 10, :house_has_enough)]
   expect month.journeys.size == 119
 }
 
@@ -84,7 +84,10 @@ test "fish is handed on at the dawn market, and keeps its age" {
 }
 
 test "a shortage is blamed on the price, or on an empty canoe" {
-  for (order, cause) in [(selling(20, cargo: 9), Cause.too_dear), (selling(5), Cause.sold_out)] {
+  for (order, cause) in [
+    (selling(20, cargo: 9), Cause.prices_apart),
+    (selling(5), Cause.sold_out),
+  ] {
     month = Month(plan_with([canoe_with([:home(:school)], [(:flour, order)])]))
     expect lacked(month, :school, :flour)[0].cause == cause
   }

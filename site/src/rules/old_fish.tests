@@ -6,7 +6,8 @@ import ./ledger { Ledger }
 import ./month { Month }
 import ./pairs { pairs }
 import ./plan { Canoe, Order, Paddler, Stop }
-import ./records { Outcome, Party, Spoilage }
+import ./reasons { Outcome }
+import ./records { Party, Spoilage }
 import ./test_plans { also_buying, buying, canoe_with, plan_with, school_run, selling }
 
 const too_old = "The fish were too old for the buyer"
@@ -119,6 +120,6 @@ test "yesterday's fish has to go first, so she buys none of today's, and her jou
 }
 
 test "among a journey's reasons, age ranks straight after the household's having no money" {
-  expect Outcome.too_old.or_better(:house_poor) == :house_poor
+  expect Outcome.too_old.or_better(:house_no_coins) == :house_no_coins
   expect Outcome.held_up.or_better(:too_old) == :too_old
 }

@@ -4,7 +4,8 @@ import ./goods { Good }
 import ./ledger { commonest }
 import ./month { Month, offers_matched }
 import ./plan { Paddler, Plan }
-import ./records { Deal, Hitch, Meeting }
+import ./reasons { Refusal }
+import ./records { Deal, Meeting }
 
 part proofs/pairs
 
@@ -17,7 +18,7 @@ pub data Exchange {
   items: Int,
   coins: Int,
   missed: Int,
-  why: Hitch?,
+  why: Refusal?,
 }
 
 // Two canoes that are out. `dealt` counts their meetings that had a deal.

@@ -2,6 +2,7 @@
 import ./calendar { Day, Hour }
 import ./goods { Good, Price }
 import ./plan { Paddler, Stop }
+import ./reasons { Cause, Outcome, Refusal }
 import ./town { Home }
 
 pub type Party = home(Home) | canoe(Paddler)
@@ -37,57 +38,11 @@ pub data Deal {
 
 pub fn Deal.total(self) -> Int { @price * @count }
 
-// Why a household went short, going by the last canoe that called with an offer to sell.
-pub table Cause | label: Str {
-  no_seller     | "No canoe has called to sell it"
-  sold_out      | "The canoe had run out"
-  held_up       | "An old fish held up the fresher ones"
-  too_dear      | "The price was too high"
-  no_coins      | "The household had no money"
-  spoiled       | "Their fish spoiled before it was eaten"
-  long_wait     | "Calls are too far apart"
-}
-
 pub data Shortage { day: Day, home: Home, good: Good, count: Int, cause: Cause }
 pub data Spoilage { day: Day, party: Party, count: Int }
 
-// How an hour or a journey went for a canoe. Where several apply, the earliest says the most.
-pub table Outcome | label: Str {
-  traded          | "She traded"
-  purse_empty     | "She had no money to buy"
-  house_poor      | "The household had no money"
-  too_old         | "The fish were too old for the buyer"
-  held_up         | "An old fish held up the fresher ones"
-  prices_apart    | "The prices didn't meet"
-  hold_empty      | "She had run out of what they wanted"
-  house_empty     | "The household had none to spare"
-  hold_full       | "She had no room for more"
-  has_enough      | "She had all that she was told to buy"
-  house_full      | "The household had enough"
-  no_offer        | "She has no offer that suits them"
-  no_deal         | "The canoes she met had no deal for her"
-  met_nobody      | "She met no other canoe"
-}
-
-pub fn Outcome.or_better(self, other: Outcome) -> Outcome {
-  if Int(other) < Int(self) { other } else { self }
-}
-
-// Why one canoe didn't sell a good to another. Where several apply, it's the earliest.
-pub table Hitch | label: Str {
-  other_way     | "It went the other way"
-  hold_full     | "The buyer's hold was full"
-  has_enough    | "The buyer had all that she was told to buy"
-  had_none      | "The seller had none"
-  kept_back     | "The seller was keeping it back"
-  too_old       | "The fish were too old for the buyer"
-  held_up       | "An old fish held up the fresher ones"
-  prices_apart  | "The prices didn't meet"
-  no_coins      | "The buyer had no money"
-}
-
 // A good that one canoe offered to sell and the other to buy, and that she sold none of.
-pub data Miss { seller: Paddler, good: Good, why: Hitch }
+pub data Miss { seller: Paddler, good: Good, why: Refusal }
 
 // `one` comes before `other` in the order of trade.
 pub data Meeting { hour: Hour, one: Paddler, other: Paddler, has_deal: Bool, misses: List<Miss> }

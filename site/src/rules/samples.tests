@@ -3,7 +3,8 @@ import random
 import ./goods { Good }
 import ./month { Month }
 import ./plan { Canoe, CanoeOffers, OldestFish, Order, Paddler, Plan }
-import ./records { Cause, Hitch, Outcome, Party }
+import ./reasons { Cause, Outcome, Refusal }
+import ./records { Party }
 import ./season { Season }
 import ./test_plans { in_season, plan_with }
 
@@ -150,8 +151,9 @@ test "the sample months reach the corners of the game" {
     expect months.any(it => it.shortages.any(one => one.cause == cause))
   }
 
-  hitches = months.flat_map(month => month.meetings.flat_map(it => it.misses.map(miss => miss.why)))
-  for hitch in Hitch.all { expect hitches.has(hitch) }
+  refusals =
+    months.flat_map(month => month.meetings.flat_map(it => it.misses.map(miss => miss.why)))
+  for refusal in Refusal.all { expect refusals.has(refusal) }
 
   for outcome in Outcome.all {
     expect months.any(it => it.journeys.any(one => one.outcome == outcome))

@@ -2,6 +2,7 @@
 // Households and canoes are both traders.
 import ./calendar { Day }
 import ./goods { Good, Item, Price, fish_life, worth }
+import ./reasons { Refusal }
 
 pub type Trader {
   pub readonly coins: Int,
@@ -130,16 +131,6 @@ fn Terms.price(self, age: Int) -> Price {
     :halfway => (@least(age) + @most(age)) / 2
   }
 }
-
-pub type Refusal =
-  | no_room
-  | has_enough
-  | sold_out
-  | kept_back
-  | too_old
-  | held_up
-  | prices_apart
-  | no_coins
 
 pub data Sale { item: Item, price: Price }
 
