@@ -1,24 +1,21 @@
-// What happens when a canoe calls at a house, or meets another canoe.
-import ./calendar { Day, Hour, day_of }
+// What happens when a canoe calls at a house, or meets another canoe. It reports what stopped each
+// sale, and leaves the explaining to reasons.stet and blame.stet.
+import ./calendar { Hour, day_of }
 import ./goods { Good }
 import ./market { Market }
 import ./plan { Paddler, Plan }
 import ./promises { Session, can_sell, is_between, is_fair_deal, is_seated }
-import ./reasons { Cause, Outcome, Refusal, cause_of }
-import ./records { Deal, Meeting, Miss, Party, Spoilage }
+import ./reasons { Refusal }
+import ./records { Call, Deal, Meeting, Miss, Party }
 import ./town { Home }
 import ./trade { Terms }
 
 part proofs/dealing
 
-// The day on which a canoe offered a good to a household, and what stopped her selling any more.
-data Offered { day: Day, refusal: Refusal }
-
 // The market, with a note of everything that has been sold in it this hour.
 pub type Trading {
   pub market: Market,
   pub readonly deals: List<Deal> = [],
-  last_offers: Map<(Home, Good), Offered> = Map(),
   // The market before the first deal, and after each one.
   pub readonly trail: ProofOnly<List<Market>>,
 }
@@ -62,42 +59,13 @@ pub spec fn Trading.has_added(
     }
 }
 
-// What would be to blame if this household ran short of this good tonight. A full store of fish
-// lasts two nights, so it can only fail on the second, if some of it spoiled after the first.
-pub fn Trading.cause(self, home: Home, good: Good, today: Day, spoilage: [Spoilage]) -> Cause {
-  last = @last_offers.get((home, good)) else return :no_seller
-  has_spoiled = good == :fish
-    and last.day == today - 1
-    and spoilage.any(it => it.day == last.day and it.party == :home(home))
-  cause_of(last.refusal, has_spoiled)
-}
-
-pub spec fn Trading.fish_offered_on(self, home: Home) -> Day? {
-  @last_offers.get((home, :fish))?.day
-}
-
-// The only note of an offer of fish that's new since then is this call's, if she made one.
-pub spec fn Trading.has_noted(
-  self,
-  earlier: Trading,
-  plan: Plan,
-  paddler: Paddler,
-  home: Home,
-  hour: Hour,
-) -> Bool {
-  is_offered = promises.sells(plan, :canoe(paddler), :home(home), :fish)
-    and promises.buys(plan, :canoe(paddler), :home(home), :fish)
-  every it: Home {
-    @fish_offered_on(it)
-      == if it == home and is_offered { some(day_of(hour)) } else { earlier.fish_offered_on(it) }
-  }
-}
-
 // One sale can make another possible, so a call goes round until a whole round makes none.
-pub fn Trading.call(edit self, plan: Plan, paddler: Paddler, home: Home, hour: Hour) -> Outcome {
+pub fn Trading.call(edit self, plan: Plan, paddler: Paddler, home: Home, hour: Hour) -> Call {
   proved require @is_in_order(plan, hour) and @session().finishes_business(plan, hour)
   claim @has_added(old self, plan, hour, :canoe(paddler), :home(home))
-  claim @has_noted(old self, plan, paddler, home, hour)
+  claim (result.selling[Int(Good.fish)] is not none)
+    == (promises.sells(plan, :canoe(paddler), :home(home), :fish)
+      and promises.buys(plan, :canoe(paddler), :home(home), :fish))
   claim @session().finishes_business(plan, hour)
   claim @session().has_settled(plan, hour, :canoe(paddler), :home(home))
   claim @session().leaves_no_sale(plan, hour, @market, :canoe(paddler), :home(home))
@@ -106,46 +74,36 @@ pub fn Trading.call(edit self, plan: Plan, paddler: Paddler, home: Home, hour: H
 
   deals_before = @deals.size
   loop {
-    invariant @last_offers == old @last_offers or @has_noted(old self, plan, paddler, home, hour)
-
     deals_so_far = @deals.size
-    outcome = @round_of_call(plan, paddler, home, hour)
+    last_round = @round_of_call(plan, paddler, home, hour)
     if @deals.size == deals_so_far {
       proof business_is_finished(old self, self, plan, hour, :canoe(paddler), :home(home))
-      return if @deals.size > deals_before { :traded } else { outcome }
+      return Call { ..last_round, has_deal: @deals.size > deals_before }
     }
   }
 }
 
-// A canoe sells first, which gives her the coins and the room to buy. The result is the most
-// telling of the things that stopped her.
-fn Trading.round_of_call(
-  edit self,
-  plan: Plan,
-  paddler: Paddler,
-  home: Home,
-  hour: Hour,
-) -> Outcome {
+// A canoe sells first, which gives her the coins and the room to buy.
+fn Trading.round_of_call(edit self, plan: Plan, paddler: Paddler, home: Home, hour: Hour) -> Call {
   proved require @is_in_order(plan, hour)
   claim @goes_on_from(old self, plan, hour, :canoe(paddler), :home(home))
-  claim @has_noted(old self, plan, paddler, home, hour)
+  claim (result.selling[Int(Good.fish)] is not none)
+    == (promises.sells(plan, :canoe(paddler), :home(home), :fish)
+      and promises.buys(plan, :canoe(paddler), :home(home), :fish))
   claim if @deals.size == old @deals.size {
     @session().leaves_no_sale(plan, hour, @market, :canoe(paddler), :home(home))
   }
 
-  var outcome = Outcome.no_offer
+  var call = Call {}
   for good in Good.all {
-    refusal = @sell_all(plan, :canoe(paddler), :home(home), good, hour) else continue
-    @last_offers[(home, good)] = Offered { day: day_of(hour), refusal }
-    outcome = outcome.or_better(refusal.when_selling)
+    call.selling[Int(good)] = @sell_all(plan, :canoe(paddler), :home(home), good, hour)
   }
 
   for good in Good.all {
-    refusal = @sell_all(plan, :home(home), :canoe(paddler), good, hour) else continue
-    outcome = outcome.or_better(refusal.when_buying)
+    call.buying[Int(good)] = @sell_all(plan, :home(home), :canoe(paddler), good, hour)
   }
 
-  outcome
+  call
 }
 
 // A meeting goes round until a whole round makes no sale, as a call does.

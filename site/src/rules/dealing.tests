@@ -1,9 +1,19 @@
+import ./blame { LastOffers }
 import ./plan { Order }
+import ./reasons { Cause, Outcome }
+import ./records { Lack }
 import ./test_plans { buying, canoe_with, carrying, plan_with, selling }
 
 fn opening(plan: Plan) -> Trading { Trading(Market(plan.opening())) }
 
 fn afloat(good: Good, order: Order) -> plan.Canoe { canoe_with([:market], [(good, order)]) }
+
+// What the house would put a shortage of this good down to, on the night after this call.
+fn cause_after(call: Call, home: Home, good: Good) -> Cause {
+  var last_offers = LastOffers()
+  last_offers.note(call, home, 0)
+  last_offers.blame(Lack { home, good, count: 1 }, 0, []).cause
+}
 
 fn sold(trading: Trading) -> List<Text> {
   trading.deals.map(it => "{it.seller.label()} > {it.buyer.label()}: {it.count} at {it.price}")
@@ -12,29 +22,31 @@ fn sold(trading: Trading) -> List<Text> {
 test "a household sells at the canoe's price, and keeps back its supper" {
   fleet = plan_with([afloat(:flour, buying(6, up_to: 16))])
   var trading = opening(fleet)
-  expect trading.call(fleet, :afi, :mill, 0) == :traded
+  expect trading.call(fleet, :afi, :mill, 0).outcome() == :traded
   expect sold(trading) == ["Maize Mill > Afi: 6 at 6"]
-  expect trading.call(fleet, :afi, :mill, 1) == :house_sold_out
+  expect trading.call(fleet, :afi, :mill, 1).outcome() == :house_sold_out
 }
 
 test "a household buys at the canoe's price, until its shelf is full" {
   fleet = plan_with([afloat(:flour, selling(7, cargo: 9))])
   var trading = opening(fleet)
-  expect trading.call(fleet, :afi, :school, 0) == :traded
+  call = trading.call(fleet, :afi, :school, 0)
+  expect call.outcome() == :traded
   expect sold(trading) == ["Afi > School: 4 at 7"]
-  expect trading.cause(:school, :flour, 0, []) == :long_wait
-  expect trading.cause(:school, :fish, 0, []) == :no_seller
-  expect trading.call(fleet, :afi, :school, 1) == :house_has_enough
+  expect cause_after(call, :school, :flour) == :long_wait
+  expect cause_after(call, :school, :fish) == :no_seller
+  expect trading.call(fleet, :afi, :school, 1).outcome() == :house_has_enough
 }
 
 test "a steep price is paid only for what's needed tonight" {
   fleet = plan_with([afloat(:flour, selling(13, cargo: 9))])
   var trading = opening(fleet)
-  expect trading.call(fleet, :afi, :school, 0) == :prices_apart
+  expect trading.call(fleet, :afi, :school, 0).outcome() == :prices_apart
   _ = trading.market.use_up(Party.home(:school).seat(), :flour, 4)
-  expect trading.call(fleet, :afi, :school, 1) == :traded
+  call = trading.call(fleet, :afi, :school, 1)
+  expect call.outcome() == :traded
   expect sold(trading) == ["Afi > School: 2 at 13"]
-  expect trading.cause(:school, :flour, 0, []) == :prices_apart
+  expect cause_after(call, :school, :flour) == :prices_apart
 }
 
 test "a canoe with a full hold sells before she buys" {
@@ -55,7 +67,7 @@ test "a call that comes to nothing says why" {
   ] {
     fleet = plan_with([afloat(:flour, order)])
     var trading = opening(fleet)
-    expect trading.call(fleet, :afi, home, 0) == outcome
+    expect trading.call(fleet, :afi, home, 0).outcome() == outcome
   }
 }
 
@@ -80,13 +92,13 @@ test "a call says whose purse was empty" {
   spent = canoe_with([:market], [(:flour, buying(1, cargo: 14)), (:fish, buying(20))])
   fleet = plan_with([spent, afloat(:flour, selling(9, cargo: 16))])
   var trading = opening(fleet)
-  expect trading.call(fleet, :afi, :reed_end, 0) == :traded
-  expect trading.call(fleet, :afi, :reed_end, 1) == :canoe_no_coins
+  expect trading.call(fleet, :afi, :reed_end, 0).outcome() == :traded
+  expect trading.call(fleet, :afi, :reed_end, 1).outcome() == :canoe_no_coins
 
   var traders = fleet.opening()
   traders[Party.home(:school).seat()] = trade.Trader(8, 9)
   var penniless = Trading(Market(traders))
-  expect penniless.call(fleet, :sika, :school, 0) == :house_no_coins
+  expect penniless.call(fleet, :sika, :school, 0).outcome() == :house_no_coins
 }
 
 test "a good that went one way in a meeting's first round doesn't come back in its second" {
@@ -106,10 +118,11 @@ test "a call goes round as often as it takes, and its last round gives the reaso
   fisher.store(goods.Item { good: :fish, made_on: 0 }, 9)
   traders[Party.home(:reed_end).seat()] = fisher
   var trading = Trading(Market(traders))
-  expect trading.call(fleet, :afi, :reed_end, 0) == :traded
+  call = trading.call(fleet, :afi, :reed_end, 0)
+  expect call.outcome() == :traded
   (flour, fish) = ("Afi > Reed End: 1 at 4", "Reed End > Afi: 1 at 4")
   expect sold(trading) == [flour, fish, flour, fish, flour, fish, flour]
-  expect trading.cause(:reed_end, :flour, 0, []) == :long_wait
+  expect cause_after(call, :reed_end, :flour) == :long_wait
 }
 
 test "a meeting gives the first reason that applies to each sale that wasn't made" {

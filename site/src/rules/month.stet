@@ -1,5 +1,6 @@
 // A whole month, played out from a plan. There's no chance in it, so the page works it out once
 // for each plan, and can then show any hour of it.
+import ./blame { LastOffers }
 import ./calendar { Day, Hour, day_of, days_a_month, hours_a_day, hours_a_month }
 import ./dealing { Trading }
 import ./goods { Good, Item, fish_life }
@@ -10,7 +11,7 @@ import ./promises {
   makes, follows_spoiling, offers_fish,
 }
 import ./reasons { Outcome }
-import ./records { Deal, Journey, Meeting, Party, Shortage, Spoilage, all_parties }
+import ./records { Deal, Journey, Lack, Meeting, Party, Shortage, Spoilage, all_parties }
 import ./season { Season }
 import ./timetable { Step, do_meet, timetable }
 import ./town { Home }
@@ -72,24 +73,24 @@ pub fn Month.new(take plan: Plan) -> Month {
 
   var markets: List<Market> = [trading.market], outcomes = List<List<Outcome>>()
   var deals = List<Deal>(), shortages = List<Shortage>(), spoilage = List<Spoilage>()
-  var meetings = List<Meeting>()
+  var meetings = List<Meeting>(), last_offers = LastOffers()
   spec var sessions = List<Session>()
   for hour in 0..hours_a_month {
     invariant markets.size == hour + 1 and sessions.size == hour
     invariant identical(markets[hour], trading.market) and is_seated(trading.market)
     invariant every deal in deals { is_at_a_meeting(plan, deal, meetings) }
-    invariant has_noted_offers(trading, plan, timetables, day_of(hour), hour)
+    invariant knows_todays_offers(last_offers, plan, timetables, hour, [])
     invariant every shortage in shortages {
       shortage.cause != :spoiled or follows_spoiling(plan, timetables, spoilage, shortage)
     }
 
-    outcomes.push(pass_hour(edit trading, edit meetings, plan, timetables, hour))
+    outcomes.push(pass_hour(edit trading, edit meetings, edit last_offers, plan, timetables, hour))
     deals.extend(trading.deals)
     spec session = trading.session()
     spec sessions.push(session)
     if (hour + 1) % hours_a_day == 0 {
-      (lacked, spoiled) = pass_night(edit trading, plan.season, day_of(hour), spoilage)
-      shortages.append(lacked)
+      (lacked, spoiled) = pass_night(edit trading.market, plan.season, day_of(hour))
+      shortages.append(lacked.map(lack => last_offers.blame(lack, day_of(hour), spoilage)))
       spoilage.append(spoiled)
     }
 
@@ -239,30 +240,34 @@ fn open_market(plan: Plan) -> Market {
 fn pass_hour(
   edit trading: Trading,
   edit meetings: List<Meeting>,
+  edit last_offers: LastOffers,
   plan: Plan,
   timetables: [List<Step>],
   hour: Hour,
 ) -> List<Outcome> {
   proved require is_seated(trading.market)
+    and knows_todays_offers(last_offers, plan, timetables, hour, [])
   claim trading.market.coins == old trading.market.coins and is_seated(trading.market)
   claim trading.session().is_fair(plan, hour, old trading.market, trading.market)
   claim trading.session().follows_meetings(plan, timetables, hour)
   claim trading.session().finishes_business(plan, hour) and trading.session().is_one_way()
   claim every deal in trading.deals { is_at_a_meeting(plan, deal, meetings) }
   claim every meeting in old meetings { meetings.has(meeting) }
-  claim has_noted_calls(old trading, trading, plan, timetables, hour, plan.crew())
+  claim knows_todays_offers(last_offers, plan, timetables, hour, plan.crew())
 
   trading.begin_hour()
   crew = plan.crew()
   var outcomes = List.filled(Paddler.all.size, Outcome.met_nobody)
   for i, paddler in crew {
     invariant have_called(trading, plan, timetables, hour, crew[..i])
-    invariant has_noted_calls(old trading, trading, plan, timetables, hour, crew[..i])
+    invariant knows_todays_offers(last_offers, plan, timetables, hour, crew[..i])
     invariant every deal in trading.deals { is_at_a_meeting(plan, deal, meetings) }
 
     step = timetables[Int(paddler)][hour]
     if step.is_call() and step.bound_for is :home(home) {
-      outcomes[Int(paddler)] = trading.call(plan, paddler, home, hour)
+      call = trading.call(plan, paddler, home, hour)
+      outcomes[Int(paddler)] = call.outcome()
+      last_offers.note(call, home, day_of(hour))
     }
   }
 
@@ -295,24 +300,18 @@ fn pass_hour(
   outcomes
 }
 
-fn pass_night(
-  edit trading: Trading,
-  season: Season,
-  day: Day,
-  spoilage: [Spoilage],
-) -> (List<Shortage>, List<Spoilage>) {
-  proved require is_seated(trading.market) and day < days_a_month
-  claim trading.market.coins == old trading.market.coins
-  claim is_fair_night(season, day, old trading.market, trading.market)
-  claim every shortage in result.0 { is_blamed_by(old trading, day, spoilage, shortage) }
+fn pass_night(edit market: Market, season: Season, day: Day) -> (List<Lack>, List<Spoilage>) {
+  proved require is_seated(market) and day < days_a_month
+  claim market.coins == old market.coins
+  claim is_fair_night(season, day, old market, market)
 
-  spec dusk = trading.market.traders
-  lacked = have_supper(edit trading, season, day, spoilage)
-  spec fed = trading.market.traders
-  spoiled = throw_out_spoiled(edit trading.market, day)
-  spec swept = trading.market.traders
-  if day + 1 < days_a_month { make_goods(edit trading.market, season, day + 1, lacked) }
-  spec dawn = trading.market.traders
+  spec dusk = market.traders
+  lacked = have_supper(edit market, season)
+  spec fed = market.traders
+  spoiled = throw_out_spoiled(edit market, day)
+  spec swept = market.traders
+  if day + 1 < days_a_month { make_goods(edit market, season, day + 1, lacked) }
+  spec dawn = market.traders
   prove every party: Party {
     every good: Good {
       promises.is_fair_night_for(party, good, season, day, dusk[party.seat()], dawn[party.seat()])
@@ -325,65 +324,36 @@ fn pass_night(
   (lacked, spoiled)
 }
 
-fn have_supper(
-  edit trading: Trading,
-  season: Season,
-  day: Day,
-  spoilage: [Spoilage],
-) -> List<Shortage> {
-  proved require is_seated(trading.market)
-  claim trading.market.coins == old trading.market.coins and is_seated(trading.market)
+fn have_supper(edit market: Market, season: Season) -> List<Lack> {
+  proved require is_seated(market)
+  claim market.coins == old market.coins and is_seated(market)
   claim every party: Party {
-    has_eaten(
-      party,
-      season,
-      old trading.market.traders[party.seat()],
-      trading.market.traders[party.seat()],
-    )
+    has_eaten(party, season, old market.traders[party.seat()], market.traders[party.seat()])
   }
 
-  claim every shortage in result { is_blamed_by(old trading, day, spoilage, shortage) }
+  var lacked = List<Lack>()
+  for home in Home.all { lacked.append(feed(edit market, home, season)) }
 
-  var shortages = List<Shortage>()
-  for home in Home.all {
-    shortages.append(feed(edit trading, home, season, day, spoilage))
-  }
-
-  shortages
+  lacked
 }
 
-fn feed(
-  edit trading: Trading,
-  home: Home,
-  season: Season,
-  day: Day,
-  spoilage: [Spoilage],
-) -> List<Shortage> {
+fn feed(edit market: Market, home: Home, season: Season) -> List<Lack> {
   spec seat = Party.home(home).seat()
-  proved require is_seated(trading.market)
-  claim trading.market.coins == old trading.market.coins and is_seated(trading.market)
-  claim has_eaten(
-    :home(home),
-    season,
-    old trading.market.traders[seat],
-    trading.market.traders[seat],
-  )
-  claim every other, trader in trading.market.traders {
-    other == seat or trader == old trading.market.traders[other]
+  proved require is_seated(market)
+  claim market.coins == old market.coins and is_seated(market)
+  claim has_eaten(:home(home), season, old market.traders[seat], market.traders[seat])
+  claim every other, trader in market.traders {
+    other == seat or trader == old market.traders[other]
   }
 
-  claim every shortage in result { is_blamed_by(old trading, day, spoilage, shortage) }
-
-  var shortages = List<Shortage>()
+  var lacked = List<Lack>()
   for good in Good.all {
     wanted = home.during(season).nightly_use(good)
-    count = trading.market.use_up(Party.home(home).seat(), good, wanted)
-    if count == 0 { continue }
-    cause = trading.cause(home, good, day, spoilage)
-    shortages.push(Shortage { day, home, good, count, cause })
+    count = market.use_up(Party.home(home).seat(), good, wanted)
+    if count > 0 { lacked.push(Lack { home, good, count }) }
   }
 
-  shortages
+  lacked
 }
 
 // Fish that won't last until the morning is counted against the day that's ending.
@@ -403,7 +373,7 @@ fn throw_out_spoiled(edit market: Market, day: Day) -> List<Spoilage> {
   spoilage
 }
 
-fn make_goods(edit market: Market, season: Season, day: Day, last_night: [Shortage]) {
+fn make_goods(edit market: Market, season: Season, day: Day, last_night: [Lack]) {
   proved require is_seated(market)
   claim market.coins == old market.coins and is_seated(market)
   claim every party: Party {
@@ -414,7 +384,7 @@ fn make_goods(edit market: Market, season: Season, day: Day, last_night: [Shorta
     good = home.makes else continue
     seat = Party.home(home).seat()
     household = home.during(season)
-    output = household.output(goods_lacked: last_night.count(shortage => shortage.home == home))
+    output = household.output(goods_lacked: last_night.count(lack => lack.home == home))
     room = household.room_for(good) - market.traders[seat].count(good)
     market.store(seat, Item { good, made_on: day }, min(output, room))
   }

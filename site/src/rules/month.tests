@@ -39,10 +39,7 @@ test "a shuttle keeps the school in flour, and earns the difference" {
 
 test "a household that goes short makes less the next morning" {
   var market = Market(Home.all.map(home => Trader(0, 99)))
-  hungry = [Good.fish, Good.firewood].map(good => {
-    Shortage { day: 0, home: :far_pens, good, count: 1, cause: :no_seller }
-  })
-
+  hungry = [Good.fish, Good.firewood].map(good => Lack { home: :far_pens, good, count: 1 })
   make_goods(edit market, :calm, 1, hungry)
   expect market.traders[Party.home(:far_pens).seat()].count(:fish) == 4
   expect market.traders[Party.home(:reed_end).seat()].count(:fish) == 9

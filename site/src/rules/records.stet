@@ -38,8 +38,31 @@ pub data Deal {
 
 pub fn Deal.total(self) -> Int { @price * @count }
 
+// What a household went without at supper. With its day and its cause, that makes a shortage.
+pub data Lack { home: Home, good: Good, count: Int }
+
 pub data Shortage { day: Day, home: Home, good: Good, count: Int, cause: Cause }
 pub data Spoilage { day: Day, party: Party, count: Int }
+
+// A canoe's call at a house. For each good, it has what stopped her selling and buying in the
+// call's last round, or none if either side had no such offer.
+pub data Call {
+  has_deal: Bool = false,
+  selling: [Refusal?; 3] = [none; 3],
+  buying: [Refusal?; 3] = [none; 3],
+}
+
+// If she made no deal, this is the most telling of the things that stopped her.
+pub fn Call.outcome(self) -> Outcome {
+  if @has_deal { return :traded }
+  var outcome = Outcome.no_offer
+  for good in Good.all {
+    if @selling[Int(good)] is some(refusal) { outcome = outcome.or_better(refusal.when_selling) }
+    if @buying[Int(good)] is some(refusal) { outcome = outcome.or_better(refusal.when_buying) }
+  }
+
+  outcome
+}
 
 // A good that one canoe offered to sell and the other to buy, and that she sold none of.
 pub data Miss { seller: Paddler, good: Good, why: Refusal }

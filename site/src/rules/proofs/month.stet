@@ -104,52 +104,23 @@ proof fn settling_is_mutual(session: Session, plan: Plan, hour: Hour) {
   }
 }
 
-// Each house that one of these traders offered fish to has today's date, and the rest have theirs.
-spec fn has_noted_calls(
-  before: Trading,
-  after: Trading,
+// Every house that has been offered fish today is noted with today's date. That covers the hours
+// before `now`, and in that hour the calls of the traders who have had their turn.
+spec fn knows_todays_offers(
+  last_offers: LastOffers,
   plan: Plan,
   timetables: [List<Step>],
-  hour: Hour,
-  paddlers: [Paddler],
+  now: Hour,
+  have_had_turn: [Paddler],
 ) -> Bool {
   every home: Home {
-    after.fish_offered_on(home) == day_of(hour)
-      or (after.fish_offered_on(home) == before.fish_offered_on(home)
-        and every paddler in paddlers { not offers_fish(plan, timetables, hour, paddler, home) })
-  }
-}
-
-// Each house that has been offered fish today, before this hour, has today's date.
-spec fn has_noted_offers(
-  trading: Trading,
-  plan: Plan,
-  timetables: [List<Step>],
-  today: Day,
-  now: Int,
-) -> Bool {
-  every home: Home {
-    trading.fish_offered_on(home) == today or every hour: Hour {
+    last_offers.fish_offered_on(home) == day_of(now) or every hour: Hour {
       every paddler: Paddler {
-        day_of(hour) != today
-          or hour >= now
+        is_past = hour < now or (hour == now and have_had_turn.has(paddler))
+        day_of(hour) != day_of(now)
+          or not is_past
           or not offers_fish(plan, timetables, hour, paddler, home)
       }
     }
   }
-}
-
-// The shortage is tonight's, and blames spoiled fish only as `trading`'s notes and `spoilage`
-// allow.
-spec fn is_blamed_by(
-  trading: Trading,
-  today: Day,
-  spoilage: [Spoilage],
-  shortage: Shortage,
-) -> Bool {
-  shortage.day == today
-    and (shortage.cause != :spoiled
-      or (shortage.good == :fish
-        and trading.fish_offered_on(shortage.home) != today
-        and spoilage.any(it => it.party == :home(shortage.home) and it.day == today - 1)))
 }
