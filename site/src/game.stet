@@ -4,7 +4,7 @@ import ./clock
 import ./history { Change }
 import ./rules/goods { Good }
 import ./rules/month { Month }
-import ./rules/plan { Canoe, CanoeOffers, OldestFish, Order, Paddler, Plan, Stop }
+import ./rules/plan { Canoe, Facing, Load, Offers, OldestFish, Order, Paddler, Plan, Stop }
 import ./rules/season { Season }
 import ./saving { save }
 import ./words
@@ -83,8 +83,15 @@ pub fn change_order(good: Good, change: pure fn(edit Order)) {
   })
 }
 
-pub fn change_canoe_offers(good: Good, change: pure fn(edit CanoeOffers)) {
-  change_order(good, order => if edit order.to_canoes is some(offers) { change(edit offers) })
+pub fn change_offers(good: Good, facing: Facing, change: pure fn(edit Offers)) {
+  change_order(good, order => match facing {
+    :houses => change(edit order.offers.value)
+    :canoes => if edit order.to_canoes is some(others) { change(edit others.offers.value) }
+  })
+}
+
+pub fn set_keeps(good: Good, count: Load) {
+  change_order(good, order => if edit order.to_canoes is some(others) { others.keeps = count })
 }
 
 pub fn set_marks_down(is_on: Bool) { change_canoe(canoe => canoe.marks_down = is_on) }

@@ -3,7 +3,7 @@ import widgets/tabs
 import ../game
 import ../rules/plan { Paddler }
 import ./cargo { Aboard, StartingCargo }
-import ./offers { Offers }
+import ./offers { StandingOffers }
 import ./round { Round }
 
 pub view Fleet() {
@@ -26,7 +26,7 @@ pub view Fleet() {
     </tabs.Tabs>
     <tabs.Panel id="fleet" class="instructions" key={(game.plan.season, game.paddler)}>
       <Round/>
-      <Offers/>
+      <StandingOffers/>
       <StartingCargo/>
       if not game.canoe.is_ashore() { <Aboard/> }
     </tabs.Panel>

@@ -3,17 +3,17 @@ import widgets/menus
 import ../art { GoodIcon }
 import ../game
 import ../rules/goods { Good, Price, fish_life, worth }
-import ../rules/plan { CanoeOffers, Load, OldestFish, Order, hold_size }
+import ../rules/plan { Facing, Load, OldestFish, Order, hold_size }
 import ../rules/town { usual_ask, usual_bid }
 
-pub view Offers() {
+pub view StandingOffers() {
   <section>
     <h2>"Standing offers"</h2>
-    for good in Good.all { <Offer good={good}/> }
+    for good in Good.all { <OffersFor good={good}/> }
   </section>
 }
 
-view Offer(good: Good) {
+view OffersFor(good: Good) {
   live order = game.canoe.order(good)
 
   <div class="offer" role="group" aria-label={good.label}>
@@ -21,40 +21,7 @@ view Offer(good: Good) {
       <strong><GoodIcon good={good}/>" {good.label}"</strong>
       <small>"makers ask {usual_ask(good)}, most houses pay up to {usual_bid(good)}"</small>
     </div>
-    <Line
-      verb="Buy"
-      label="Buy {good.name}"
-      is_on={@order.buys}
-      on.tick={game.change_order(good, it => it.buys = value)}
-    >
-      <PriceField
-        label="Buying price of {good.name}"
-        price={@order.buy_price}
-        is_on={@order.buys}
-        on.set={game.change_order(good, it => it.buy_price = value)}
-      />
-      "until she has"
-      <LoadField
-        label="Most {good.name} aboard"
-        count={@order.up_to}
-        is_on={@order.buys}
-        on.set={game.change_order(good, it => it.up_to = value)}
-      />
-    </Line>
-    <Line
-      verb="Sell"
-      label="Sell {good.name}"
-      is_on={@order.sells}
-      on.tick={game.change_order(good, it => it.sells = value)}
-    >
-      <PriceField
-        label="Selling price of {good.name}"
-        price={@order.sell_price}
-        is_on={@order.sells}
-        on.set={game.change_order(good, it => it.sell_price = value)}
-      />
-      if good == :fish and @order.sells { <Markdown price={@order.sell_price}/> }
-    </Line>
+    <BuyAndSell good={good} facing={:houses}/>
     <div class="cautions">
       if caution(@order, good) is some(text) { <p class="caution">{text}</p> }
     </div>
@@ -68,8 +35,13 @@ view Offer(good: Good) {
       />
       "Other offers to canoes"
     </label>
-    if @order.has_other_offers() { <ToCanoes good={good} offers={@order.at_meetings()}/> }
-    if good == :fish and (@order.buys or @order.at_meetings().buys) { <AgeLimit/> }
+    if @order.has_other_offers() {
+      <div class="to-canoes">
+        <small>"Those above are now for houses only."</small>
+        <BuyAndSell good={good} facing={:canoes}/>
+      </div>
+    }
+    if good == :fish and Facing.all.any(it => @order.offers_to(it).buys) { <AgeLimit/> }
   </div>
 }
 
@@ -94,53 +66,58 @@ view AgeLimit() {
   </div>
 }
 
-view ToCanoes(good: Good, offers: CanoeOffers) {
-  <div class="to-canoes">
-    <small>"Those above are now for houses only."</small>
-    <Line
-      verb="Buy"
-      label="Buy {good.name} from canoes"
-      is_on={offers.buys}
-      on.tick={game.change_canoe_offers(good, it => it.buys = value)}
-    >
-      <PriceField
-        label="Buying price of {good.name} from canoes"
-        price={offers.buy_price}
-        is_on={offers.buys}
-        on.set={game.change_canoe_offers(good, it => it.buy_price = value)}
-      />
-      "until she has"
-      <LoadField
-        label="Most {good.name} aboard when buying from canoes"
-        count={offers.up_to}
-        is_on={offers.buys}
-        on.set={game.change_canoe_offers(good, it => it.up_to = value)}
-      />
-    </Line>
-    <Line
-      verb="Sell"
-      label="Sell {good.name} to canoes"
-      is_on={offers.sells}
-      on.tick={game.change_canoe_offers(good, it => it.sells = value)}
-    >
-      <PriceField
-        label="Selling price of {good.name} to canoes"
-        price={offers.sell_price}
-        is_on={offers.sells}
-        on.set={game.change_canoe_offers(good, it => it.sell_price = value)}
-      />
+view BuyAndSell(good: Good, facing: Facing) {
+  live offers = game.canoe.order(good).offers_to(facing)
+
+  // These tell the two sets of controls apart, for a screen reader.
+  (from_whom, when_buying, to_whom) = match facing {
+    :houses => ("", "", "")
+    :canoes => (" from canoes", " when buying from canoes", " to canoes")
+  }
+
+  <Line
+    verb="Buy"
+    label="Buy {good.name}{from_whom}"
+    is_on={@offers.buys}
+    on.tick={game.change_offers(good, facing, it => it.buys = value)}
+  >
+    <PriceField
+      label="Buying price of {good.name}{from_whom}"
+      price={@offers.buy_price}
+      is_on={@offers.buys}
+      on.set={game.change_offers(good, facing, it => it.buy_price = value)}
+    />
+    "until she has"
+    <LoadField
+      label="Most {good.name} aboard{when_buying}"
+      count={@offers.up_to}
+      is_on={@offers.buys}
+      on.set={game.change_offers(good, facing, it => it.up_to = value)}
+    />
+  </Line>
+  <Line
+    verb="Sell"
+    label="Sell {good.name}{to_whom}"
+    is_on={@offers.sells}
+    on.tick={game.change_offers(good, facing, it => it.sells = value)}
+  >
+    <PriceField
+      label="Selling price of {good.name}{to_whom}"
+      price={@offers.sell_price}
+      is_on={@offers.sells}
+      on.set={game.change_offers(good, facing, it => it.sell_price = value)}
+    />
+    if facing == :canoes {
       "keeping"
       <LoadField
         label="Keeping {good.name} from canoes"
-        count={offers.keeps}
-        is_on={offers.sells}
-        on.set={game.change_canoe_offers(good, it => it.keeps = value)}
+        count={game.canoe.order(good).keeps_from(facing)}
+        is_on={@offers.sells}
+        on.set={game.set_keeps(good, value)}
       />
-      if good == :fish and offers.sells {
-        <Markdown price={offers.sell_price} is_to_canoes={true}/>
-      }
-    </Line>
-  </div>
+    }
+    if good == :fish and @offers.sells { <Markdown price={@offers.sell_price} facing={facing}/> }
+  </Line>
 }
 
 view Line(verb: Str, label: Str, is_on: Bool, on.tick: Bool, children: view()) {
@@ -179,7 +156,7 @@ view LoadField(label: Str, count: Load, is_on: Bool, on.set: Load) {
 }
 
 // It's one choice, which is shown beside each of her selling prices.
-view Markdown(price: Price, is_to_canoes: Bool = false) {
+view Markdown(price: Price, facing: Facing) {
   live later = List.filled_by(fish_life - 1, day => "{worth(price, :fish, day + 1)}")
 
   <label class="markdown">
@@ -189,24 +166,23 @@ view Markdown(price: Price, is_to_canoes: Bool = false) {
       on.change={game.set_marks_down(checked)}
     />
     "then {@later.join(", ")} as it ages"
-    if is_to_canoes { <span class="sr-only">" (to canoes)"</span> }
+    if facing == :canoes { <span class="sr-only">" (to canoes)"</span> }
   </label>
 }
 
 // Such an order is allowed, since a canoe may have her reasons, but it's more often a slip.
 fn caution(order: Order, good: Good) -> Str? {
-  if order.buys and order.buy_price < usual_ask(good) { return "That’s less than its makers ask." }
-  afloat = order.at_meetings()
-  pays = highest([(order.buys, order.buy_price), (afloat.buys, afloat.buy_price)])
-  asks = highest([(order.sells, order.sell_price), (afloat.sells, afloat.sell_price)])
+  to_houses = order.offers_to(:houses)
+  if to_houses.buys and to_houses.buy_price < usual_ask(good) {
+    return "That’s less than its makers ask."
+  }
+
+  in_force = Facing.all.map(facing => order.offers_to(facing))
+  pays = in_force.filter(it => it.buys).map(it => it.buy_price).max()
+  asks = in_force.filter(it => it.sells).map(it => it.sell_price).max()
   has_any = pays is not none or order.cargo > 0
   ask = asks else return if has_any { "She’ll carry it, but never sell it." } else { none }
   if not has_any { return "She’ll have none to sell." }
   if pays is some(bid) and ask <= bid { return "She asks no more than she’ll pay." }
   none
-}
-
-// The highest price among the offers that are ticked.
-fn highest(offers: [(Bool, Price)]) -> Price? {
-  offers.filter(offer => offer.0).map(offer => offer.1).max()
 }

@@ -5,8 +5,8 @@ import ../rules/records { Party }
 import ../rules/samples { Kind, sample_plan }
 import ../rules/starter { starter_plan }
 import ../rules/test_plans {
-  also_buying, also_selling, buying, carrying, fish_for_canoes, flour_kept_back, school_run,
-  selling,
+  also_buying, also_selling, buying, carrying, fish_for_canoes, flour_kept_back, holding,
+  school_run, selling,
 }
 
 with test_tabs
@@ -83,7 +83,7 @@ fn takings(month: Month, trader: Party, good: Good) -> Int {
 test "a trader who gains by splitting the difference isn't told that she makes nothing" {
   // Sika buys flour at 5 and asks 5, but Afi offers 8 and so pays her 6.
   var relay = starter_plan(:calm)
-  order = Order { buys: true, buy_price: 5, up_to: 10, sells: true, sell_price: 5 }
+  order = carrying(5, 5, up_to: 10)
   relay.canoes[1].set_order(:flour, order)
   expect takings(Month(relay), :canoe(:sika), :flour) > 0
   expect not (caution(order, :flour) else "").contains("makes nothing")
@@ -96,12 +96,13 @@ test "whatever a caution says comes true in the month that follows" {
       (order, trader) = (month.plan.canoe(paddler).order(good), Party.canoe(paddler))
       has_sold = month.deals.any(deal => deal.seller == trader and deal.good == good)
       match caution(order, good) else continue {
-        "That’s less than its makers ask." => expect order.buy_price < [4, 3, 5][Int(good)]
+        "That’s less than its makers ask." =>
+          expect order.offers.value.buy_price < [4, 3, 5][Int(good)]
         "She’ll carry it, but never sell it." | "She’ll have none to sell." => expect not has_sold
         "She asks no more than she’ll pay." => {
           canoe = month.plan.canoe(paddler)
-          asks = [canoe.ask_of_houses(good), canoe.ask_of_canoes(good)].filter_map(it => it?.price)
-          bids = [canoe.bid_to_houses(good), canoe.bid_to_canoes(good)].filter_map(it => it?.price)
+          asks = Facing.all.filter_map(facing => canoe.ask(good, facing)?.price)
+          bids = Facing.all.filter_map(facing => canoe.bid(good, facing)?.price)
           expect asks.size > 0 and asks.all(ask => bids.any(bid => ask <= bid))
         }
         else => panic("say here what this caution promises")
@@ -228,7 +229,7 @@ test "one who sells fish only to canoes isn't cautioned, and still chooses wheth
 }
 
 test "the cautions count the offers to canoes while they're on, and only then" {
-  idle = Order { buy_price: 5, sell_price: 8 }
+  idle = holding(0)
   (never_sells, has_none) = ("She’ll carry it, but never sell it.", "She’ll have none to sell.")
   no_margin = "She asks no more than she’ll pay."
   cases: List<(Order, Str, Str)> = [

@@ -1,7 +1,6 @@
 import test_tabs { css, open_tab }
 import ../helpers { open_plan, open_shuttle, rows }
-import ../rules/plan { Order }
-import ../rules/test_plans { canoe_with, plan_with }
+import ../rules/test_plans { canoe_with, holding, plan_with }
 
 with test_tabs
 
@@ -103,8 +102,7 @@ test "in the starter's month, fish spoil at a house that catches them and at one
 }
 
 test "fish that a canoe starts with and never sells spoil as the fourth day ends" {
-  unsold = Order { cargo: 8, buy_price: 4, sell_price: 7 }
-  tab = open_plan(plan_with([canoe_with([:market], [(:fish, unsold)])]))
+  tab = open_plan(plan_with([canoe_with([:market], [(:fish, holding(8))])]))
   tab.click("Spoiled fish")
   tab.type("Time", "47")
   expect rows(tab).is_empty() and tab.is_visible("No fish has spoiled.")

@@ -110,16 +110,16 @@ fn Books.selling(self, seller: Party, buyer: Party, good: Good) -> Offer? {
       canoe = @plan.canoes[Int(paddler)]
       order = canoe.orders[Int(good)]
       if buyer is :canoe(_) and order.to_canoes is some(other) and other.is_on {
-        if not other.sells { return none }
+        if not other.offers.value.sells { return none }
         return Offer {
-          price: other.sell_price,
+          price: other.offers.value.sell_price,
           count: other.keeps,
           falls_with_age: canoe.marks_down,
         }
       }
 
-      if not order.sells { return none }
-      Offer { price: order.sell_price, count: 0, falls_with_age: canoe.marks_down }
+      if not order.offers.value.sells { return none }
+      Offer { price: order.offers.value.sell_price, count: 0, falls_with_age: canoe.marks_down }
     }
   }
 }
@@ -138,11 +138,15 @@ fn Books.buying(self, seller: Party, buyer: Party, good: Good) -> Offer? {
     :canoe(paddler) => {
       order = @plan.canoes[Int(paddler)].orders[Int(good)]
       if seller is :canoe(_) and order.to_canoes is some(other) and other.is_on {
-        return if other.buys { Offer { price: other.buy_price, count: other.up_to } } else { none }
+        return if other.offers.value.buys {
+          Offer { price: other.offers.value.buy_price, count: other.offers.value.up_to }
+        } else {
+          none
+        }
       }
 
-      if not order.buys { return none }
-      Offer { price: order.buy_price, count: order.up_to }
+      if not order.offers.value.buys { return none }
+      Offer { price: order.offers.value.buy_price, count: order.offers.value.up_to }
     }
   }
 }

@@ -3,7 +3,7 @@
 import ./calendar { Hour, day_of }
 import ./goods { Good }
 import ./market { Market }
-import ./plan { Paddler, Plan }
+import ./plan { Facing, Paddler, Plan }
 import ./promises { Session, can_sell, is_between, is_fair_deal, is_seated }
 import ./reasons { Refusal }
 import ./records { Call, Deal, Meeting, Miss, Party }
@@ -267,17 +267,19 @@ fn terms_between(plan: Plan, seller: Party, buyer: Party, good: Good, buyer_has:
 
   ask = try match seller {
     :home(home) => home.during(plan.season).ask(good)
-    :canoe(paddler) if buyer is :home(_) => plan.canoe(paddler).ask_of_houses(good)
-    :canoe(paddler) => plan.canoe(paddler).ask_of_canoes(good)
+    :canoe(paddler) => plan.canoe(paddler).ask(good, facing(buyer))
   }
 
   bid = try match buyer {
     :home(home) => home.during(plan.season).bid(good, buyer_has)
-    :canoe(paddler) if seller is :home(_) => plan.canoe(paddler).bid_to_houses(good)
-    :canoe(paddler) => plan.canoe(paddler).bid_to_canoes(good)
+    :canoe(paddler) => plan.canoe(paddler).bid(good, facing(seller))
   }
 
   Terms { good, ask, bid, pricing: pricing(seller, buyer) }
+}
+
+fn facing(other: Party) -> Facing {
+  if other is :home(_) { :houses } else { :canoes }
 }
 
 table pricing(seller: Party, buyer: Party) -> trade.Pricing {

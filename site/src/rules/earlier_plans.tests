@@ -7,7 +7,7 @@ import ./goals
 import ./ledger { Ledger }
 import ./link
 import ./month { Month }
-import ./plan { Canoe, CanoeOffers, Order, Plan }
+import ./plan { Canoe, CanoeOffers, Offers, Order, Plan }
 import ./reading { Reading, read_saved }
 import ./reasons { Cause }
 import ./samples { Kind, sample_plan }
@@ -22,16 +22,18 @@ pub table Version      | kinds: List<Kind>         | has_meetings: Bool | has_fi
   before_spoiled_blame | [:choosy]                 | true               | true
 }
 
-fn offers_text(it: CanoeOffers) -> Text {
+fn offers_text(it: Offers) -> Text {
   buying = "\"buys\":{it.buys},\"buy_price\":{it.buy_price},\"up_to\":{it.up_to}"
-  selling = "\"sells\":{it.sells},\"sell_price\":{it.sell_price},\"keeps\":{it.keeps}"
-  "\{\"is_on\":{it.is_on},{buying},{selling}}"
+  "{buying},\"sells\":{it.sells},\"sell_price\":{it.sell_price}"
+}
+
+fn to_canoes_text(it: CanoeOffers) -> Text {
+  "\{\"is_on\":{it.is_on},{offers_text(it.offers.value)},\"keeps\":{it.keeps}}"
 }
 
 fn order_text(it: Order) -> Text {
-  buying = "\"buys\":{it.buys},\"buy_price\":{it.buy_price},\"up_to\":{it.up_to}"
-  others = if it.to_canoes is some(offers) { ",\"to_canoes\":{offers_text(offers)}" } else { "" }
-  "\{\"cargo\":{it.cargo},{buying},\"sells\":{it.sells},\"sell_price\":{it.sell_price}{others}}"
+  others = if it.to_canoes is some(found) { ",\"to_canoes\":{to_canoes_text(found)}" } else { "" }
+  "\{\"cargo\":{it.cargo},{offers_text(it.offers.value)}{others}}"
 }
 
 fn canoe_text(canoe: Canoe, version: Version) -> Text {

@@ -6,7 +6,8 @@ import ./pairs { pairs }
 import ./plan { Canoe, Load, Order, Plan, Stop }
 import ./starter { starter_plan }
 import ./test_plans {
-  also_buying, also_selling, buying, canoe_with, carrying, in_season, plan_with, round, selling,
+  also_buying, also_selling, buying, canoe_with, carrying, holding, in_season, plan_with, round,
+  selling,
 }
 import ./town { Home }
 
@@ -170,7 +171,7 @@ test "the harmattan can be won" {
       [
         (:fish, carrying(4, 7, up_to: 15, cargo: 4)),
         (:firewood, carrying(3, 5, up_to: 11, cargo: 4)),
-        (:flour, Order { ..selling(20, cargo: 7), sells: false }),
+        (:flour, holding(7)),
       ],
     ),
     round(
@@ -186,7 +187,7 @@ test "the harmattan can be won" {
       [
         (:fish, carrying(4, 9, up_to: 8)),
         (:firewood, carrying(5, 5, up_to: 13, cargo: 4)),
-        (:flour, Order { ..selling(20, cargo: 1), sells: false }),
+        (:flour, holding(1)),
       ],
     ),
     round(

@@ -5,7 +5,7 @@ import ./calendar { Day, Hour, day_of, days_a_month, hours_a_day, hours_a_month 
 import ./dealing { Trading }
 import ./goods { Good, Item, fish_life }
 import ./market { Market }
-import ./plan { CanoeOffers, Order, Paddler, Plan }
+import ./plan { Offers, Order, Paddler, Plan }
 import ./promises {
   Session, can_meet, eats, is_at_a_meeting, is_fair_hour, is_fair_night, is_fair_opening, is_seated,
   makes, follows_spoiling, offers_fish,
@@ -129,21 +129,21 @@ pub proof fn orders_are_obeyed(month: Month, deal: Deal, paddler: Paddler) {
   require month.deals.has(deal)
 
   spec canoe = month.plan.canoes[Int(paddler)]
-  spec order = as_told(canoe.orders[Int(deal.good)], deal)
-  claim if deal.buyer == :canoe(paddler) { order.buys and deal.price <= order.buy_price }
+  spec told = as_told(canoe.orders[Int(deal.good)], deal)
+  claim if deal.buyer == :canoe(paddler) { told.buys and deal.price <= told.buy_price }
   claim if deal.seller == :canoe(paddler) {
     is_marked_down = canoe.marks_down and deal.good == :fish and deal.age > 0
-    order.sells and (deal.price >= order.sell_price or is_marked_down)
+    told.sells and (deal.price >= told.sell_price or is_marked_down)
   }
 
   deal_is_sound(month, deal)
 }
 
 // Between canoes, offers to canoes that are switched on take the place of the others.
-spec fn as_told(order: Order, deal: Deal) -> Order {
-  if deal.seller is :home(_) or deal.buyer is :home(_) { return order }
-  CanoeOffers { is_on, buys, buy_price, sells, sell_price, .. } = order.to_canoes else return order
-  if is_on { Order { buys, buy_price, sells, sell_price } } else { order }
+spec fn as_told(order: Order, deal: Deal) -> Offers {
+  if deal.seller is :home(_) or deal.buyer is :home(_) { return order.offers.value }
+  others = order.to_canoes else return order.offers.value
+  if others.is_on { others.offers.value } else { order.offers.value }
 }
 
 // No sale to another canoe leaves a trader with fewer of that good than she was told to keep.

@@ -92,7 +92,8 @@ test "a shortage is blamed on the price, or on an empty canoe" {
 
 // The last day, up to that of the shortage, on which a canoe called with an offer to sell the good.
 fn last_offered(month: Month, shortage: Shortage) -> Int? {
-  sellers = month.plan.crew().filter(it => month.plan.canoe(it).order(shortage.good).sells)
+  sellers =
+    month.plan.crew().filter(it => month.plan.canoe(it).order(shortage.good).offers.value.sells)
   for hour in reverse 0..(shortage.day + 1) * 12 {
     steps = sellers.map(it => month.timetables[Int(it)][hour])
     if steps.any(it => it.is_call() and it.to == shortage.home.spot) { return hour / 12 }

@@ -1,4 +1,5 @@
 // What the player decides: each canoe's round, starting cargo and standing offers.
+import format { Flat }
 import json { Json }
 import ./calendar { Day }
 import ./goods { Good, Item, Price }
@@ -34,36 +35,45 @@ pub const stake = 100
 
 pub type Load = Int where 0 <= it <= hold_size, "A canoe holds 0 to 16."
 
-// What a canoe offers other canoes for one good. She sells only while she has more than `keeps`.
-pub data CanoeOffers {
-  is_on: Bool = true,
+// A canoe's offers to buy and to sell one good. A price is remembered while its offer is off.
+pub data Offers {
   buys: Bool = false,
   buy_price: Price,
   up_to: Load = 8,
   sells: Bool = false,
   sell_price: Price,
-  keeps: Load = 0,
 }
 
-// A canoe's instructions for one good. A price is remembered while its offer is switched off.
+// A canoe's instructions for one good. In a saved plan or a link, the fields of a `Flat` are
+// written as the record's own. In the code, they're its `.value`.
 pub data Order {
   cargo: Load = 0,
-  buys: Bool = false,
-  buy_price: Price,
-  up_to: Load = 8,
-  sells: Bool = false,
-  sell_price: Price,
-  // This is none until it's first switched on. While it's on, the offers above are for households.
+  offers: Flat<Offers>,
+  // This is none until it's first switched on. While it's on, `offers` are for households only.
   to_canoes: CanoeOffers? = none,
 }
 
+pub fn Order.new(offers: Offers, cargo: Load = 0) -> Order { Order { cargo, offers: Flat(offers) } }
+
+// Her other offers to canoes. She sells to them only while she has more than `keeps`.
+pub data CanoeOffers { is_on: Bool = true, offers: Flat<Offers>, keeps: Load = 0 }
+
+// Whom a canoe is dealing with.
+pub type Facing = houses | canoes
+
 pub fn Order.has_other_offers(self) -> Bool { @to_canoes?.is_on else false }
 
-// The offers that are in force when she meets another canoe.
-pub fn Order.at_meetings(self) -> CanoeOffers {
-  if @to_canoes is some(offers) and offers.is_on { return offers }
-  Order { buys, buy_price, up_to, sells, sell_price, .. } = self
-  CanoeOffers { buys, buy_price, up_to, sells, sell_price }
+// The offers that are in force.
+pub fn Order.offers_to(self, facing: Facing) -> Offers {
+  if facing == :canoes and @to_canoes is some(others) and others.is_on {
+    return others.offers.value
+  }
+
+  @offers.value
+}
+
+pub fn Order.keeps_from(self, facing: Facing) -> Load {
+  if facing == :canoes and @to_canoes is some(others) and others.is_on { others.keeps } else { 0 }
 }
 
 pub fn Order.switch_other_offers(edit self, is_on: Bool) {
@@ -74,18 +84,20 @@ pub fn Order.switch_other_offers(edit self, is_on: Bool) {
   claim if old @to_canoes is some(earlier) {
     @to_canoes == CanoeOffers { ..earlier, is_on }
   } else {
-    @at_meetings() == old @at_meetings() and (@to_canoes is none) == not is_on
+    @offers_to(:canoes) == old @offers_to(:canoes)
+      and @keeps_from(:canoes) == old @keeps_from(:canoes)
+      and (@to_canoes is none) == not is_on
   }
 
-  if edit @to_canoes is some(offers) {
-    offers.is_on = is_on
+  if edit @to_canoes is some(others) {
+    others.is_on = is_on
   } else if is_on {
-    @to_canoes = @at_meetings()
+    @to_canoes = CanoeOffers { offers: @offers }
   }
 }
 
 fn idle_order(good: Good) -> Order {
-  Order { buy_price: town.usual_ask(good), sell_price: town.usual_ask(good) + 3 }
+  Order(Offers { buy_price: town.usual_ask(good), sell_price: town.usual_ask(good) + 3 })
 }
 
 fn has_repeats(stops: [Stop]) -> Bool { stops.any(stop => stops.count(other => other == stop) > 1) }
@@ -122,7 +134,7 @@ pub fn Plan.refuses_stop(self, paddler: Paddler, stop: Stop) -> Bool {
 
 // When these two meet, one offers to sell this good and the other to buy it.
 pub fn Plan.offers_match(self, seller: Paddler, buyer: Paddler, good: Good) -> Bool {
-  @canoe(seller).ask_of_canoes(good) is not none and @canoe(buyer).bid_to_canoes(good) is not none
+  @canoe(seller).ask(good, :canoes) is not none and @canoe(buyer).bid(good, :canoes) is not none
 }
 
 // Everyone on the first morning, in the order of their seats in the market.
@@ -148,31 +160,18 @@ pub fn Canoe.is_ashore(self) -> Bool { @stops.is_empty() }
 
 pub fn Canoe.order(self, good: Good) -> Order { @orders[Int(good)] }
 
-pub fn Canoe.ask_of_houses(self, good: Good) -> Ask? {
+pub fn Canoe.ask(self, good: Good, facing: Facing) -> Ask? {
   order = @order(good)
-  if order.sells { Ask { price: order.sell_price, marks_down: @marks_down } } else { none }
-}
-
-pub fn Canoe.bid_to_houses(self, good: Good) -> Bid? {
-  order = @order(good)
-  if not order.buys { return none }
-  Bid { price: order.buy_price, up_to: order.up_to, max_age: @max_age(good) }
-}
-
-pub fn Canoe.ask_of_canoes(self, good: Good) -> Ask? {
-  offers = @order(good).at_meetings()
+  offers = order.offers_to(facing)
   if not offers.sells { return none }
-  Ask { price: offers.sell_price, marks_down: @marks_down, keeps: offers.keeps }
+  Ask { price: offers.sell_price, marks_down: @marks_down, keeps: order.keeps_from(facing) }
 }
 
-pub fn Canoe.bid_to_canoes(self, good: Good) -> Bid? {
-  offers = @order(good).at_meetings()
+pub fn Canoe.bid(self, good: Good, facing: Facing) -> Bid? {
+  offers = @order(good).offers_to(facing)
   if not offers.buys { return none }
-  Bid { price: offers.buy_price, up_to: offers.up_to, max_age: @max_age(good) }
-}
-
-fn Canoe.max_age(self, good: Good) -> Size? {
-  if good == :fish { @oldest_fish.days } else { none }
+  max_age = if good == :fish { @oldest_fish.days } else { none }
+  Bid { price: offers.buy_price, up_to: offers.up_to, max_age }
 }
 
 pub fn Canoe.cargo(self) -> Int { @orders.sum(order => order.cargo) }

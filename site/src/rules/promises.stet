@@ -63,16 +63,16 @@ spec fn other_offers(plan: Plan, paddler: Paddler, facing: Party, good: Good) ->
 pub spec fn sells(plan: Plan, seller: Party, buyer: Party, good: Good) -> Bool {
   match seller {
     :home(home) => home.makes == good
-    :canoe(paddler) => other_offers(plan, paddler, buyer, good)?.sells
-      else plan.canoes[Int(paddler)].orders[Int(good)].sells
+    :canoe(paddler) => other_offers(plan, paddler, buyer, good)?.offers.value.sells
+      else plan.canoes[Int(paddler)].orders[Int(good)].offers.value.sells
   }
 }
 
 pub spec fn buys(plan: Plan, seller: Party, buyer: Party, good: Good) -> Bool {
   match buyer {
     :home(home) => home.makes != good
-    :canoe(paddler) => other_offers(plan, paddler, seller, good)?.buys
-      else plan.canoes[Int(paddler)].orders[Int(good)].buys
+    :canoe(paddler) => other_offers(plan, paddler, seller, good)?.offers.value.buys
+      else plan.canoes[Int(paddler)].orders[Int(good)].offers.value.buys
   }
 }
 
@@ -80,8 +80,8 @@ pub spec fn buys(plan: Plan, seller: Party, buyer: Party, good: Good) -> Bool {
 pub spec fn least(plan: Plan, seller: Party, buyer: Party, good: Good, age: Int) -> Int {
   :canoe(paddler) = seller else return worth(usual_ask(good), good, age)
   canoe = plan.canoes[Int(paddler)]
-  price =
-    other_offers(plan, paddler, buyer, good)?.sell_price else canoe.orders[Int(good)].sell_price
+  price = other_offers(plan, paddler, buyer, good)?.offers.value.sell_price
+    else canoe.orders[Int(good)].offers.value.sell_price
   if canoe.marks_down { worth(price, good, age) } else { price }
 }
 
@@ -93,8 +93,8 @@ pub spec fn most(plan: Plan, seller: Party, buyer: Party, good: Good, age: Int, 
       worth(usual_bid(good) + home.premium + hunger, good, age)
     }
     :canoe(paddler) => {
-      usual = plan.canoes[Int(paddler)].orders[Int(good)].buy_price
-      worth(other_offers(plan, paddler, seller, good)?.buy_price else usual, good, age)
+      usual = plan.canoes[Int(paddler)].orders[Int(good)].offers.value.buy_price
+      worth(other_offers(plan, paddler, seller, good)?.offers.value.buy_price else usual, good, age)
     }
   }
 }
@@ -103,8 +103,8 @@ pub spec fn most(plan: Plan, seller: Party, buyer: Party, good: Good, age: Int, 
 pub spec fn wants(plan: Plan, seller: Party, buyer: Party, good: Good) -> Int {
   match buyer {
     :home(home) => home.during(plan.season).room_for(good)
-    :canoe(paddler) => other_offers(plan, paddler, seller, good)?.up_to
-      else plan.canoes[Int(paddler)].orders[Int(good)].up_to
+    :canoe(paddler) => other_offers(plan, paddler, seller, good)?.offers.value.up_to
+      else plan.canoes[Int(paddler)].orders[Int(good)].offers.value.up_to
   }
 }
 

@@ -1,8 +1,9 @@
 // Plans drawn at random, for the tests that check whole months.
+import format { Flat }
 import random
 import ./goods { Good }
 import ./month { Month }
-import ./plan { Canoe, CanoeOffers, OldestFish, Order, Paddler, Plan }
+import ./plan { Canoe, CanoeOffers, Offers, OldestFish, Order, Paddler, Plan }
 import ./reasons { Cause, Outcome, Refusal }
 import ./records { Party }
 import ./season { Season }
@@ -21,11 +22,13 @@ fn busy_canoe(edit dice: random.Rng) -> Canoe {
   for good in Good.all {
     canoe.set_order(good, Order {
       cargo: dice.below(9),
-      buys: dice.below(4) > 0,
-      buy_price: 2 + dice.below(8),
-      up_to: dice.below(17),
-      sells: dice.below(4) > 0,
-      sell_price: 3 + dice.below(11),
+      offers: Flat(Offers {
+        buys: dice.below(4) > 0,
+        buy_price: 2 + dice.below(8),
+        up_to: dice.below(17),
+        sells: dice.below(4) > 0,
+        sell_price: 3 + dice.below(11),
+      }),
     })
   }
 
@@ -55,11 +58,13 @@ fn extreme_canoe(edit dice: random.Rng) -> Canoe {
   for good in goods {
     canoe.set_order(good, Order {
       cargo: leaning_to_ends(edit dice, 0, 16),
-      buys: dice.below(4) > 0,
-      buy_price: leaning_to_ends(edit dice, 1, 20),
-      up_to: leaning_to_ends(edit dice, 0, 16),
-      sells: dice.below(4) > 0,
-      sell_price: leaning_to_ends(edit dice, 1, 20),
+      offers: Flat(Offers {
+        buys: dice.below(4) > 0,
+        buy_price: leaning_to_ends(edit dice, 1, 20),
+        up_to: leaning_to_ends(edit dice, 0, 16),
+        sells: dice.below(4) > 0,
+        sell_price: leaning_to_ends(edit dice, 1, 20),
+      }),
     })
   }
 
@@ -80,11 +85,13 @@ fn dealer_canoe(edit dice: random.Rng) -> Canoe {
     if dice.below(5) == 0 { continue }
     to_canoes = CanoeOffers {
       is_on: dice.below(5) > 0,
-      buys: dice.below(4) > 0,
-      buy_price: leaning_to_ends(edit dice, 1, 20),
-      up_to: leaning_to_ends(edit dice, 0, 16),
-      sells: dice.below(4) > 0,
-      sell_price: leaning_to_ends(edit dice, 1, 20),
+      offers: Flat(Offers {
+        buys: dice.below(4) > 0,
+        buy_price: leaning_to_ends(edit dice, 1, 20),
+        up_to: leaning_to_ends(edit dice, 0, 16),
+        sells: dice.below(4) > 0,
+        sell_price: leaning_to_ends(edit dice, 1, 20),
+      }),
       keeps: if dice.below(8) == 0 { 16 } else { dice.below(6) },
     }
 

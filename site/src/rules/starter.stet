@@ -1,33 +1,33 @@
 // The plan that each season starts from. It shows a relay at the market and a plain round, and it
 // leaves the east of the town for the player to see to.
 import ./month
-import ./plan { Canoe, Order, Plan }
+import ./plan { Canoe, Offers, Order, Plan }
 import ./season { Season }
 
 const fish_fetcher = Canoe {
   stops: [:home(:reed_end), :home(:guesthouse), :market],
   orders: [
-    Order { buys: true, buy_price: 4, up_to: 8, sells: true, sell_price: 6 },
-    Order { buy_price: 3, sell_price: 6 },
-    Order { cargo: 4, buys: true, buy_price: 8, up_to: 4, sells: true, sell_price: 9 },
+    Order(Offers { buys: true, buy_price: 4, up_to: 8, sells: true, sell_price: 6 }),
+    Order(Offers { buy_price: 3, sell_price: 6 }),
+    Order(Offers { buys: true, buy_price: 8, up_to: 4, sells: true, sell_price: 9 }, cargo: 4),
   ],
 }
 
 const flour_carrier = Canoe {
   stops: [:market, :home(:school), :home(:mill)],
   orders: [
-    Order { buys: true, buy_price: 6, up_to: 4, sells: true, sell_price: 8 },
-    Order { buy_price: 3, sell_price: 6 },
-    Order { cargo: 6, buys: true, buy_price: 5, up_to: 10, sells: true, sell_price: 7 },
+    Order(Offers { buys: true, buy_price: 6, up_to: 4, sells: true, sell_price: 8 }),
+    Order(Offers { buy_price: 3, sell_price: 6 }),
+    Order(Offers { buys: true, buy_price: 5, up_to: 10, sells: true, sell_price: 7 }, cargo: 6),
   ],
 }
 
 const wood_carrier = Canoe {
   stops: [:home(:woodyard), :home(:old_quarter), :home(:guesthouse), :home(:far_pens)],
   orders: [
-    Order { buy_price: 4, sell_price: 7 },
-    Order { cargo: 6, buys: true, buy_price: 3, up_to: 12, sells: true, sell_price: 7 },
-    Order { buy_price: 5, sell_price: 8 },
+    Order(Offers { buy_price: 4, sell_price: 7 }),
+    Order(Offers { buys: true, buy_price: 3, up_to: 12, sells: true, sell_price: 7 }, cargo: 6),
+    Order(Offers { buy_price: 5, sell_price: 8 }),
   ],
 }
 

@@ -1,28 +1,33 @@
 // Orders, canoes and plans that the tests are built from.
 import ./goods { Good, Price }
-import ./plan { Canoe, CanoeOffers, Load, OldestFish, Order, Plan, Stop }
+import ./plan { Canoe, CanoeOffers, Load, Offers, OldestFish, Order, Plan, Stop }
 import ./season { Season }
 import ./starter { starter_plan }
 import ./town { Home }
 
 pub fn buying(price: Price, up_to: Load = 8, cargo: Load = 0) -> Order {
-  Order { cargo, buys: true, buy_price: price, up_to, sell_price: 20 }
+  Order(Offers { buys: true, buy_price: price, up_to, sell_price: 20 }, cargo: cargo)
 }
 
 pub fn selling(price: Price, cargo: Load = 0) -> Order {
-  Order { cargo, buy_price: 1, sells: true, sell_price: price }
+  Order(Offers { buy_price: 1, sells: true, sell_price: price }, cargo: cargo)
 }
 
 pub fn carrying(buy_price: Price, sell_price: Price, up_to: Load = 8, cargo: Load = 0) -> Order {
-  Order { cargo, buys: true, buy_price, up_to, sells: true, sell_price }
+  Order(Offers { buys: true, buy_price, up_to, sells: true, sell_price }, cargo: cargo)
+}
+
+// She makes no offer.
+pub fn holding(cargo: Load) -> Order {
+  Order(Offers { buy_price: 1, sell_price: 20 }, cargo: cargo)
 }
 
 pub fn also_selling(order: Order, price: Price, keeps: Load) -> Order {
-  Order { ..order, to_canoes: CanoeOffers { buy_price: 1, sells: true, sell_price: price, keeps } }
+  Order { ..order, to_canoes: CanoeOffers { offers: selling(price).offers, keeps } }
 }
 
 pub fn also_buying(order: Order, price: Price, up_to: Load) -> Order {
-  Order { ..order, to_canoes: CanoeOffers { buys: true, buy_price: price, up_to, sell_price: 20 } }
+  Order { ..order, to_canoes: CanoeOffers { offers: buying(price, up_to: up_to).offers } }
 }
 
 pub fn canoe_with(stops: List<Stop>, orders: List<(Good, Order)>) -> Canoe {
@@ -58,7 +63,7 @@ pub fn in_season(plan: Plan, season: Season) -> Plan {
 // The season's starter plan, but for the price at which Afi buys fish.
 pub fn priced(season: Season, price: Price) -> Plan {
   var made = starter_plan(season)
-  made.canoes[0].orders[0].buy_price = price
+  made.canoes[0].orders[0].offers.value.buy_price = price
   made
 }
 
@@ -66,17 +71,9 @@ pub fn priced(season: Season, price: Price) -> Plan {
 pub fn worked_on() -> Plan {
   var made = starter_plan(:calm)
   made.canoes[0].toggle_stop(:home(:mill))
-  made.canoes[0].set_order(:fish, Order {
-    cargo: 2,
-    buys: true,
-    buy_price: 7,
-    up_to: 5,
-    sells: true,
-    sell_price: 11,
-  })
-
+  made.canoes[0].set_order(:fish, carrying(7, 11, up_to: 5, cargo: 2))
   made.canoes[0].orders[2].switch_other_offers(true)
-  made.canoes[1].orders[2].sell_price = 9
+  made.canoes[1].orders[2].offers.value.sell_price = 9
   made
 }
 
