@@ -88,6 +88,14 @@ test "each hour's search finds all of that hour's deals, and no others" {
   }
 }
 
+test "a search leaves every seller in the filter, with a count of the deals that it finds" {
+  tab = open_deals()
+  tab.type("Search", "Day 3 6 Bayi")
+  tab.click("Filter by Seller")
+  expect tab.texts(css(`[role="group"][aria-label="Filter by Seller"] label`))
+    == ["Afi 0", "Bayi 2", "Maize Mill 0", "Reed End 0", "Sika 0", "Woodyard 0"]
+}
+
 test "a search that names no day looks only at the names and goods" {
   tab = open_deals()
 

@@ -1,22 +1,22 @@
 // Where each canoe lies on the stroke of an hour, so that none covers another, or a sign.
 import ../rules/lake { Spot }
-import ../rules/plan { Paddler, all_stops }
+import ../rules/plan { Paddler, Stop, all_stops }
 import ../rules/timetable { Step }
-import ./layout { Point, point_of, site_of }
+import ./layout { Point, Rect, building_of, canoe_outline, point_of, sign_of, site_of }
 
 // A canoe that has a spot to herself keeps to a lane of her own, which lets her pass others in a
 // channel. A higher lane is nearer to the viewer.
 pub fn lane_of(paddler: Paddler) -> Int { [0, -1, 1, -2, 2][Int(paddler)] }
 
-// The room that a canoe takes up, with her paddler and her load.
-const canoe_length = 86.0
-const canoe_height = 48.0
+// How far apart two canoes lie. It allows for their hulls and loads, and their wakes may cross.
+const berth_length = 86.0
+const berth_height = 48.0
 
 // Berths lie around a spot in staggered rows. The nearest come first.
 const offsets: List<Point> = List
   .filled_by(81, i => {
     (row, column) = (i / 9 - 4, i % 9 - 4)
-    Point { x: (F64(column) + F64(row % 2) / 2.0) * canoe_length, y: F64(row) * canoe_height }
+    Point { x: (F64(column) + F64(row % 2) / 2.0) * berth_length, y: F64(row) * berth_height }
   })
   .sorted_by(it => (it.x * it.x + it.y * it.y).to_int_clamped(0, 1_000_000))
 
@@ -57,21 +57,29 @@ fn berths_around(spot: Spot) -> List<Point> {
 }
 
 fn is_free(at: Point, taken: Map<Paddler, Point>) -> Bool {
-  taken.all((_, it) => (it.x - at.x).abs() >= canoe_length or (it.y - at.y).abs() >= canoe_height)
+  taken.all((_, it) => (it.x - at.x).abs() >= berth_length or (it.y - at.y).abs() >= berth_height)
 }
 
-// A canoe or her wake touches a sign if her middle is inside its bounds, which overlap no other's.
-data Bounds { left: F64, right: F64, top: F64, bottom: F64 }
+// The water that's left between a canoe and a sign or a building.
+const gap = 1.0
 
-const sign_bounds: List<Bounds> = all_stops.map(stop => {
-  (side, up, down) = if stop == :market { (110.0, 13.0, 54.0) } else { (120.0, 30.0, 76.0) }
-  Point { x, y } = site_of(stop)
-  Bounds { left: x - side, right: x + side, top: y - up, bottom: y + down }
-})
-
-fn sign_under(at: Point) -> Bounds? {
-  sign_bounds.first_where(it => it.left < at.x < it.right and it.top < at.y < it.bottom)
+// Where a canoe's middle mustn't be, if she's to stay clear of this part of a stop.
+fn keep_out(stop: Stop, part: Rect) -> Rect {
+  site = site_of(stop)
+  Rect {
+    left: site.x + part.left - canoe_outline.right - gap,
+    right: site.x + part.right - canoe_outline.left + gap,
+    top: site.y + part.top - canoe_outline.bottom - gap,
+    bottom: site.y + part.bottom - canoe_outline.top + gap,
+  }
 }
+
+// These mustn't overlap each other, or a canoe that moves off one sign may land on another.
+const near_signs: List<Rect> = all_stops.map(stop => keep_out(stop, sign_of(stop)))
+
+const near_buildings: List<Rect> = all_stops.map(stop => keep_out(stop, building_of(stop)))
+
+fn sign_under(at: Point) -> Rect? { near_signs.first_where(it => it.has(at)) }
 
 // A canoe who'd touch a sign moves beside it or below it, whichever keeps her nearest to her spot.
 fn off_signs(at: Point, spot: Spot) -> Point {
@@ -88,8 +96,5 @@ fn off_signs(at: Point, spot: Spot) -> Point {
 // A canoe here is on the lake, below its shores, and covers no building or sign.
 fn is_open_water(at: Point) -> Bool {
   is_afloat = 45.0 < at.x < layout.width - 45.0 and 150.0 < at.y < layout.height - 20.0
-  is_afloat and sign_under(at) is none and all_stops.all(stop => {
-    (site, clearance) = (site_of(stop), if stop == :market { 55.0 } else { 75.0 })
-    (at.x - site.x).abs() >= 110.0 or (at.y - site.y).abs() >= clearance
-  })
+  is_afloat and sign_under(at) is none and not near_buildings.any(it => it.has(at))
 }

@@ -6,6 +6,7 @@ import ../rules/goods { Good }
 import ../rules/plan { Paddler }
 import ./motion { pose }
 
+// If this picture grows, so must `canoe_outline` in layout.stet, which keeps her off the signs.
 pub view Canoe(paddler: Paddler) {
   live now = pose(paddler, game.month.timetables, clock.time)
   live stroke = if @now.is_moving { 22.0 * (clock.time * 6.283).sin() } else { -20.0 }

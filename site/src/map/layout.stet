@@ -32,3 +32,41 @@ pub table site_of(stop: Stop) -> Point {
   :home(:far_pens)    => Point { x: 880.0, y: 588.0 }
   :market             => Point { x: 500.0, y: 418.0 }
 }
+
+// The room that something takes up, around the point where it's drawn.
+pub data Rect { left: F64, right: F64, top: F64, bottom: F64 }
+
+pub fn Rect.width(self) -> F64 { @right - @left }
+
+pub fn Rect.height(self) -> F64 { @bottom - @top }
+
+// A point on the edge is outside.
+pub fn Rect.has(self, at: Point) -> Bool { @left < at.x < @right and @top < at.y < @bottom }
+
+// The smallest that holds both.
+fn Rect.joined(self, other: Rect) -> Rect {
+  Rect {
+    left: min(@left, other.left),
+    right: max(@right, other.right),
+    top: min(@top, other.top),
+    bottom: max(@bottom, other.bottom),
+  }
+}
+
+// signs.stet draws these, and berths.stet keeps the canoes off them, so change a sign's size here.
+pub const house_board = Rect { left: -70.0, right: 70.0, top: 5.0, bottom: 47.0 }
+pub const house_purse = Rect { left: 14.0, right: 70.0, top: -14.0, bottom: 4.0 }
+pub const market_board = Rect { left: -60.0, right: 60.0, top: 3.0, bottom: 25.0 }
+
+// All of a stop's sign.
+pub fn sign_of(stop: Stop) -> Rect {
+  if stop == :market { market_board } else { house_board.joined(house_purse) }
+}
+
+// The bulk of what buildings.stet draws at a stop, up to a tin roof or the market's awnings.
+pub fn building_of(stop: Stop) -> Rect {
+  Rect { left: -60.0, right: 60.0, top: if stop == :market { -39.0 } else { -59.0 }, bottom: 0.0 }
+}
+
+// All that canoes.stet draws of a canoe, from her hat to her paddle, with her wake on either side.
+pub const canoe_outline = Rect { left: -49.0, right: 49.0, top: -28.0, bottom: 15.0 }

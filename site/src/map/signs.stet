@@ -5,13 +5,14 @@ import ../game
 import ../rules/calendar { day_of }
 import ../rules/goods { Good }
 import ../rules/town { Home }
+import ./layout { Rect, house_board, house_purse, market_board }
 
 pub view HouseSign(home: Home) {
   live trader = game.month.trader(:home(home), clock.hour)
   live yesterday = day_of(clock.hour) - 1
   live lacked = game.month.shortages.filter(it => it.home == home and it.day == @yesterday)
 
-  <rect class="board" x="-70" y="5" width="140" height="42" rx="8"/>
+  <Board at={house_board}/>
   <text class="name" y="21">{home.label}</text>
   for good in Good.all {
     <g transform="translate({-52 + 43 * Int(good)} 35)">
@@ -21,8 +22,8 @@ pub view HouseSign(home: Home) {
       </text>
     </g>
   }
-  <g transform="translate(14 -14)">
-    <rect class="purse" width="56" height="18" rx="9"/>
+  <g transform="translate({house_purse.left} {house_purse.top})">
+    <rect class="purse" width={house_purse.width()} height={house_purse.height()} rx="9"/>
     <g transform="translate(9 9)"><CoinShape/></g>
     <text class="coins" x="35" y="13.5">{@trader.coins}</text>
   </g>
@@ -41,6 +42,10 @@ view Bubble(goods: List<Good>) {
 }
 
 pub view MarketSign() {
-  <rect class="board" x="-60" y="3" width="120" height="22" rx="8"/>
+  <Board at={market_board}/>
   <text class="name" y="19">"Floating Market"</text>
+}
+
+view Board(at: Rect) {
+  <rect class="board" x={at.left} y={at.top} width={at.width()} height={at.height()} rx="8"/>
 }
